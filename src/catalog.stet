@@ -1,0 +1,95 @@
+// The sky catalog, and how it's read from a file.
+import unicode
+import ./rows { Invalid, Row }
+
+pub data Target {
+  name: Text,
+  // This is whatever word the catalog uses, in lower case.
+  kind: Text,
+  // Both coordinates are in degrees, for the equinox J2000.
+  right_ascension: F64,
+  declination: F64,
+  // A dark cloud or a radio source may not have one.
+  magnitude: F64? = none,
+  is_calibrator: Bool = false,
+}
+
+const columns: [Str; 6] = ["name", "kind", "ra", "dec", "magnitude", "calibrator"]
+
+pub fn parse(text: Str) -> List<Target> {
+  var targets = List<Target>()
+  rows.each_row(text, columns, row => targets.push(parse_target(row)))
+  if targets.is_empty() { fail Invalid { message: "it has no targets" } }
+  targets
+}
+
+fn parse_target(row: Row) -> Target {
+  Target {
+    name: required_text(row, "name"),
+    kind: unicode.lower(required_text(row, "kind")),
+    right_ascension: parse_right_ascension(row.cell("ra"))
+      else fail row.invalid("ra", "degrees from 0 to 360, or hours such as 06:45:09"),
+    declination: parse_declination(row.cell("dec"))
+      else fail row.invalid("dec", "degrees from -90 to 90, such as -16.7 or -16:42:58"),
+    magnitude: parse_magnitude(row),
+    is_calibrator: parse_flag(row.cell("calibrator").lower_ascii())
+      else fail row.invalid("calibrator", "yes, no or empty"),
+  }
+}
+
+fn required_text(row: Row, column: Str) -> Text {
+  text = row.cell(column)
+  if text.is_empty() { fail row.invalid(column, "filled in") }
+  text
+}
+
+fn parse_magnitude(row: Row) -> F64? {
+  text = row.cell("magnitude")
+  if text.is_empty() { return none }
+  text.to_float() else fail row.invalid("magnitude", "a number or empty")
+}
+
+table parse_flag(text: Str) -> Bool? {
+  "yes" or "true" or "1"       => true
+  "no" or "false" or "0" or "" => false
+  else                         => none
+}
+
+// By custom, a plain number is in degrees, but one with minutes is in hours.
+fn parse_right_ascension(text: Str) -> F64? {
+  degrees = text.to_float() else (15.0 * try parse_sexagesimal(text))
+  if 0.0 <= degrees <= 360.0 { degrees } else { none }
+}
+
+fn parse_declination(text: Str) -> F64? {
+  degrees = text.to_float() else try parse_signed_sexagesimal(text)
+  if -90.0 <= degrees <= 90.0 { degrees } else { none }
+}
+
+// The sign is read apart from the degrees, or -00:30 would lose it.
+fn parse_signed_sexagesimal(text: Str) -> F64? {
+  if text.strip_prefix("-") is some(rest) { return -(try parse_sexagesimal(rest)) }
+  parse_sexagesimal(text.trim_prefix("+"))
+}
+
+// Reads 12:30:15.5 or 12:30.25, with either colons or spaces between the parts.
+fn parse_sexagesimal(text: Str) -> F64? {
+  parts = if text.has(':') { text.split(':').list() } else { text.words().list() }
+  match parts {
+    [whole, minutes] => (try parse_whole(whole)) + (try parse_sixtieths(minutes)) / 60.0
+    [whole, minutes, seconds] if not minutes.has('.') => {
+      (try parse_whole(whole))
+        + (try parse_sixtieths(minutes)) / 60.0
+        + (try parse_sixtieths(seconds)) / 3600.0
+    }
+    else => none
+  }
+}
+
+fn parse_whole(text: Str) -> F64? { F64(try text.parse_digits(10)) }
+
+fn parse_sixtieths(text: Str) -> F64? {
+  if not text.bytes.all(byte => byte.is_digit() or byte == '.') { return none }
+  number = try text.to_float()
+  if number < 60.0 { number } else { none }
+}

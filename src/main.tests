@@ -1,0 +1,60 @@
+// These tests run the real main on a fake terminal. Time is simulated, so waiting takes no time.
+import sockets { FakeSignals }
+import system { FakeDisk, FakeEnv, FakeLog, FakeStdin, FakeStdout }
+import unix { FakeTerminal }
+
+const quit = "\x11"
+const catalog_text = "name,kind,ra,dec,magnitude,calibrator\nAcrux,star,12:26:36,-63:06,0.76,yes\n"
+
+fn disk_with_files() -> FakeDisk {
+  var disk = FakeDisk.new()
+  disk.files["catalog.csv"] = copy catalog_text.bytes
+  disk
+}
+
+with Env = FakeEnv { vars: Map(), arguments: ["catalog.csv"] },
+  Fs, Disk = disk_with_files(),
+  Log = FakeLog.new(),
+  Signals = FakeSignals.new(),
+  Stdin = FakeStdin { input: [], stays_open: true },
+  Stdout, Console = FakeStdout.new(),
+  Terminal = FakeTerminal.new()
+
+test "Ctrl-Q quits, and the terminal is put back" {
+  // If the key were lost, the program would rightly keep running.
+  run_as_written()
+  Stdin.after(1s, quit)
+  expect main() == 0 and Terminal.mode is :normal
+  expect Stdout.out.contains("Acrux")
+}
+
+test "Ctrl-C isn't a success" {
+  run_as_written()
+  Stdin.after(1s, "\x03")
+  expect main() == 130
+}
+
+test "the terminal is put back after SIGTERM" {
+  run_as_written()  // If the signal were lost, the program would rightly keep running.
+  Signals.after(1s, :term)
+  _ = main()
+  expect Terminal.mode is :normal and Signals.exit_signal == :term
+}
+
+test "it says so if there's no terminal" {
+  Terminal.attached = false
+  expect main() == 1 and Log.lines.any(line => line.contains("can't use the terminal"))
+}
+
+test "a wrong file is named, with its line" {
+  Fs.files["catalog.csv"] = copy catalog_text.replace("yes", "maybe").bytes
+  Stdin.after(1s, quit)  // A damaged copy of the file may be valid, and then it needs a way to end.
+  expect main() == 1
+  expect Log.lines
+    == [`balloon-targets: catalog.csv: line 2: calibrator must be yes, no or empty, not "maybe"`]
+}
+
+test "a missing file is named" {
+  _ = Fs.files.swap_remove("catalog.csv")
+  expect main() == 1 and Log.lines == ["balloon-targets: catalog.csv: no such file or folder"]
+}
