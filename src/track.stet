@@ -1,0 +1,84 @@
+// The predicted flight track, and where it puts the balloon in each minute.
+import time
+import ./rows { Invalid, Row }
+import ./sphere { Direction, angle_between, direction, sin }
+
+pub data Position { time: Moment, place: Direction, altitude_m: F64 }
+
+const columns: [Str; 4] = ["time", "latitude", "longitude", "altitude_m"]
+
+// A row that comes this long after the last has a mistyped year, and to fill in the minutes between
+// them could take all of the computer's memory.
+const mistyped_step = 24h * 365
+
+// Returns the position at the start of each UTC minute that lies wholly within the track.
+pub fn parse(text: Str) -> List<Position> {
+  var fixes = List<Position>()
+  rows.each_row(text, columns, row => {
+    fix = parse_fix(row)
+    if fixes.last() is some(previous) { check_step(previous, fix, row) }
+    fixes.push(fix)
+  })
+
+  positions = each_minute(fixes)
+  if positions.is_empty() { fail Invalid { message: "it doesn't cover a whole minute" } }
+  positions
+}
+
+fn parse_fix(row: Row) -> Position {
+  at = time.parse(row.cell("time"))
+    else fail row.invalid("time", "a date and time such as 2027-12-20T03:00:00Z")
+  latitude = number_within(row, "latitude", -90.0, 90.0)
+  longitude = number_within(row, "longitude", -180.0, 360.0)
+  altitude_m = number_within(row, "altitude_m", -500.0, 100_000.0)
+  Position { time: at, place: direction(longitude, latitude), altitude_m }
+}
+
+fn number_within(row: Row, column: Str, low: F64, high: F64) -> F64 {
+  if row.cell(column).to_float() is some(number) and low <= number <= high { return number }
+  fail row.invalid(column, "a number from {low} to {high}")
+}
+
+fn check_step(previous: Position, fix: Position, row: Row) {
+  if fix.time <= previous.time { fail row.invalid("time", "later than the row before") }
+  if fix.time - previous.time >= mistyped_step {
+    fail row.invalid("time", "less than a year after the row before")
+  }
+
+  // No one route is the shortest between opposite points.
+  if angle_between(previous.place, fix.place) > 179.99 {
+    fail row.invalid("longitude", "less than halfway round the Earth from the row before")
+  }
+}
+
+fn each_minute(fixes: [Position]) -> List<Position> {
+  var positions = List<Position>()
+  [first, .., last] = fixes else return positions
+  var minute = first.time.round_up(1m)
+  for next in 1..fixes.size {
+    while minute < fixes[next].time and minute + 1m <= last.time {
+      positions.push(between(fixes[next - 1], fixes[next], minute))
+      minute += 1m
+    }
+  }
+
+  positions
+}
+
+// The balloon follows a great circle at a steady speed. Averaging the coordinates instead would
+// send it the long way round at longitude 180, and in a loop near a pole.
+fn between(from: Position, to: Position, at: Moment) -> Position {
+  share = (at - from.time).float_seconds() / (to.time - from.time).float_seconds()
+  arc = angle_between(from.place, to.place)
+  place = if arc < 1e-9 {
+    from.place
+  } else {
+    (from.place * sin((1.0 - share) * arc) + to.place * sin(share * arc)) / sin(arc)
+  }
+
+  Position {
+    time: at,
+    place,
+    altitude_m: from.altitude_m + share * (to.altitude_m - from.altitude_m),
+  }
+}
