@@ -1,0 +1,70 @@
+// The sky from the balloon in each minute of the flight, and which limits a target breaks in it.
+import ./astronomy
+import ./limits { Limits }
+import ./sphere { Direction, angle_between, cos, sin }
+import ./track { Position }
+
+// The limits that a target breaks in one minute.
+pub data Causes { too_low: Bool = false, behind_balloon: Bool = false, near_sun: Bool = false }
+
+pub fn Causes.is_empty(self) -> Bool { not (@too_low or @behind_balloon or @near_sun) }
+
+// The limits are kept as sines and a cosine, so that two dot products can judge a target.
+pub data Minute {
+  zenith: Direction,
+  sun: Direction,
+  lowest_sine: F64,
+  highest_sine: F64,
+  sun_cosine: F64,
+}
+
+pub fn Minute.new(position: Position, limits: Limits) -> Minute {
+  horizon = astronomy.horizon_elevation(position.altitude_m)
+  Minute {
+    zenith: astronomy.zenith(position.place, position.time),
+    sun: astronomy.sun(position.time),
+    lowest_sine: sin(max(limits.min_elevation_deg, horizon)),
+    highest_sine: sin(limits.max_elevation_deg),
+    sun_cosine: cos(limits.min_sun_angle_deg),
+  }
+}
+
+pub fn Minute.causes(self, target: Direction) -> Causes {
+  // Each limit that isn't met is named, and no other.
+  claim result.too_low != (target.dot(@zenith) >= @lowest_sine)
+  claim result.behind_balloon != (target.dot(@zenith) <= @highest_sine)
+  claim result.near_sun != (target.dot(@sun) <= @sun_cosine)
+
+  height = target.dot(@zenith)
+  Causes {
+    too_low: not (height >= @lowest_sine),
+    behind_balloon: not (height <= @highest_sine),
+    near_sun: not (target.dot(@sun) <= @sun_cosine),
+  }
+}
+
+pub fn Minute.is_usable(self, target: Direction) -> Bool {
+  // A minute is usable if every limit is met, and only then.
+  claim result
+    == (@lowest_sine <= target.dot(@zenith) <= @highest_sine and target.dot(@sun) <= @sun_cosine)
+
+  @causes(target).is_empty()
+}
+
+// In degrees above the horizontal.
+pub fn Minute.elevation(self, target: Direction) -> F64 { 90.0 - angle_between(target, @zenith) }
+
+pub data Flight { start: Moment, limits: Limits, minutes: List<Minute> }
+
+// There has to be a position for each minute, as `track.parse` gives.
+pub fn Flight.new(positions: [Position], limits: Limits) -> Flight {
+  require positions.size > 0
+
+  Flight {
+    start: positions[0].time,
+    limits,
+    minutes: positions.map(position => Minute.new(position, limits)),
+  }
+}
+
+pub fn Flight.time_at(self, minute: Int) -> Moment { @start + 1m * minute }

@@ -1,0 +1,105 @@
+import time
+import ./sphere { direction }
+
+const usual = Limits { min_elevation_deg: 20.0, max_elevation_deg: 55.0, min_sun_angle_deg: 45.0 }
+
+// Over the South Pole a star's elevation is minus its declination. At this solstice, the Sun is at
+// right ascension 270 and declination -23.4.
+fn over_the_pole(altitude_m: F64, limits: Limits) -> Minute {
+  at = time.parse("2000-12-21T13:37:00Z") else panic("that's a time")
+  Minute(Position { time: at, place: direction(0.0, -90.0), altitude_m }, limits)
+}
+
+test "each limit blocks a target just beyond it, and not one just within it" {
+  minute = over_the_pole(37_000.0, usual)
+  expect minute.is_usable(direction(90.0, each(-20.1, -54.9)))
+  expect minute.causes(direction(90.0, -19.9)) == Causes { too_low: true }
+  expect minute.causes(direction(90.0, each(-55.1, -90.0))) == Causes { behind_balloon: true }
+
+  narrow = over_the_pole(37_000.0, Limits { ..usual, min_sun_angle_deg: 20.0 })
+  expect narrow.causes(direction(270.0, -43.3)) == Causes { near_sun: true }
+  expect narrow.is_usable(direction(270.0, -43.6))
+}
+
+test "two limits can be broken at once" {
+  minute = over_the_pole(37_000.0, usual)
+  expect minute.causes(direction(270.0, 0.0)) == Causes { too_low: true, near_sun: true }
+  expect minute.causes(direction(270.0, -60.0)) == Causes { behind_balloon: true, near_sun: true }
+}
+
+test "the Earth is in the way, however low the telescope can point" {
+  low = Limits { ..usual, min_elevation_deg: -30.0 }
+  expect over_the_pole(37_000.0, low).is_usable(direction(90.0, 6.0))
+  expect over_the_pole(37_000.0, low).causes(direction(90.0, 6.3)) == Causes { too_low: true }
+  expect over_the_pole(0.0, low).causes(direction(90.0, 0.1)) == Causes { too_low: true }
+}
+
+test "each minute is judged from where the balloon is then" {
+  text = "time,latitude,longitude,altitude_m\n"
+    + "2027-06-20T00:00:00Z,-90,0,37000\n2027-06-20T00:02:00Z,80,0,37000"
+  flight = Flight(track.parse(text), usual)
+  expect flight.minutes.map(minute => minute.elevation(direction(0.0, -90.0)).round())
+    == [90.0, 5.0]
+  expect time.format(flight.time_at(2)) == "2027-06-20T00:02:00.000Z"
+}
+
+type Latitude = Int where -90 <= it <= 90
+type Longitude = Int where 0 <= it < 360
+type HourSince2000 = Int where 0 <= it <= 50 * 8766
+
+// Returns a star's elevation and its angle from the Sun. This shares no code or method with the
+// program: it moves the star to the date by the yearly rates of precession, and then uses the
+// Astronomical Almanac's short formulas and spherical trigonometry.
+fn by_the_almanac(
+  latitude: F64,
+  longitude: F64,
+  days: F64,
+  ra_2000: F64,
+  dec_2000: F64,
+) -> (F64, F64) {
+  var ra = ra_2000.to_radians(), dec = dec_2000.to_radians()
+  for _ in 0..50 {
+    arcsecond_years = (days / 365.25 / 50.0 / 3600.0).to_radians()
+    ra += (46.124 + 20.043 * ra.sin() * dec.tan()) * arcsecond_years
+    dec += 20.043 * ra.cos() * arcsecond_years
+  }
+
+  hour_angle = (15.0 * (18.697374558 + 24.06570982441908 * days) + longitude).to_radians() - ra
+  anomaly = (357.528 + 0.9856003 * days).to_radians()
+  ecliptic = (
+    280.460 + 0.9856474 * days + 1.915 * anomaly.sin() + 0.020 * (2.0 * anomaly).sin()
+  ).to_radians()
+  tilt = (23.439 - 0.0000004 * days).to_radians()
+  sun_ra = (tilt.cos() * ecliptic.sin()).atan2(ecliptic.cos())
+  sun_dec = (tilt.sin() * ecliptic.sin()).asin()
+  (90.0 - haversine(latitude.to_radians(), dec, hour_angle), haversine(sun_dec, dec, ra - sun_ra))
+}
+
+fn haversine(latitude: F64, other_latitude: F64, longitudes_apart: F64) -> F64 {
+  square = ((latitude - other_latitude) / 2.0).sin().powi(2)
+    + latitude.cos() * other_latitude.cos() * (longitudes_apart / 2.0).sin().powi(2)
+  2.0 * min(square.abs().sqrt(), 1.0).asin().to_degrees()
+}
+
+test "the causes agree with the almanac, to 0.02°" (
+  latitude: Latitude,
+  longitude: Longitude,
+  hour: HourSince2000,
+) {
+  at = Moment.from_seconds(946_728_000) + 1h * hour
+  place = direction(F64(longitude), F64(latitude))
+  minute = Minute(Position { time: at, place, altitude_m: 37_000.0 }, usual)
+  for ra in 0..360 by 40 {
+    for dec in -88..=88 by 16 {
+      star = direction(F64(ra), F64(dec))
+      (elevation, sun_angle) =
+        by_the_almanac(F64(latitude), F64(longitude), F64(hour) / 24.0, F64(ra), F64(dec))
+      causes = minute.causes(star)
+      expect minute.elevation(star).is_near(elevation, 0.02)
+      expect angle_between(star, minute.sun).is_near(sun_angle, 0.02)
+      expect causes.too_low == (elevation < 20.0) or elevation.is_near(20.0, 0.02)
+      expect causes.behind_balloon == (elevation > 55.0) or elevation.is_near(55.0, 0.02)
+      expect causes.near_sun == (sun_angle < 45.0) or sun_angle.is_near(45.0, 0.02)
+    }
+  }
+}

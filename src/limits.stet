@@ -1,0 +1,21 @@
+// The telescope's pointing limits, and how they're read from a file.
+import json { Json }
+import ./rows { Invalid }
+
+// The lowest elevation may be negative, since a balloon can see below the horizontal.
+pub type LowestElevation = F64 where -90.0 <= it < 90.0, "must be from -90 to under 90"
+pub type HighestElevation = F64 where 0.0 < it < 90.0, "must be above 0 and under 90"
+pub type SunAngle = F64 where 0.0 <= it <= 180.0, "must be from 0 to 180"
+
+// None of these has a default, since a forgotten limit could damage the telescope.
+pub data Limits {
+  min_elevation_deg: LowestElevation,
+  max_elevation_deg: HighestElevation,
+  min_sun_angle_deg: SunAngle,
+} where min_elevation_deg < max_elevation_deg, "min_elevation_deg must be under max_elevation_deg"
+
+Limits is Json
+
+pub fn parse(text: Str) -> Limits {
+  json.decode_strict<Limits>(text) catch e { fail Invalid { message: "{e}" } }
+}
