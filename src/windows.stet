@@ -1,0 +1,100 @@
+// Divides a flight into the windows in which a target can be seen, and the gaps between them.
+import ./flight { Causes, Minute }
+import ./sphere { Direction }
+
+// The minutes of the flight from `start` up to `end`, which is left out.
+pub data Span { start: Size, end: Size } where start <= end
+
+pub fn Span.length(self) -> Size { @end - @start }
+
+// The target can be seen in every minute from `start` up to `end`.
+pub spec fn is_unbroken(minutes: [Minute], target: Direction, start: Int, end: Int) -> Bool {
+  0 <= start <= end <= minutes.size and every at in start..end { minutes[at].is_usable(target) }
+}
+
+// Between `from` and `to`, the target is never seen for more than `length` minutes in a row.
+pub spec fn has_no_longer_window(
+  minutes: [Minute],
+  target: Direction,
+  from: Int,
+  to: Int,
+  length: Int,
+) -> Bool {
+  every start in from..=to {
+    every end in start..=to {
+      if is_unbroken(minutes, target, start, end) { end - start <= length }
+    }
+  }
+}
+
+// Returns the target's longest window inside `within`, or the earliest if several tie. It's empty
+// if the target can't be seen there at all.
+pub fn longest(minutes: [Minute], target: Direction, within: Span) -> Span {
+  require within.end <= minutes.size
+
+  claim within.start <= result.start and result.end <= within.end
+  claim is_unbroken(minutes, target, result.start, result.end)
+  claim has_no_longer_window(minutes, target, within.start, within.end, result.length())
+
+  var best = Span { start: within.start, end: within.start }, opened: Size = within.start
+  for at in within.start..within.end {
+    invariant within.start <= opened <= at and at - opened <= best.length()
+    invariant is_unbroken(minutes, target, opened, at)
+    invariant is_unbroken(minutes, target, best.start, best.end)
+    invariant opened == within.start or not minutes[opened - 1].is_usable(target)
+    invariant has_no_longer_window(minutes, target, within.start, at, best.length())
+
+    if not minutes[at].is_usable(target) {
+      opened = at + 1
+    } else if at + 1 - opened > best.length() {
+      best = Span { start: opened, end: at + 1 }
+    }
+  }
+
+  best
+}
+
+// A run of minutes that all have the same causes. With none, it's a window. A gap whose causes
+// change is several stretches in a row.
+pub data Stretch { span: Span, causes: Causes }
+
+pub fn Stretch.is_window(self) -> Bool { @causes.is_empty() }
+
+// The stretches follow one another from minute 0 to `end`, and none could be any longer.
+spec fn covers(stretches: [Stretch], end: Int) -> Bool {
+  (if stretches.is_empty() {
+    end == 0
+  } else {
+    stretches[0].span.start == 0 and stretches[stretches.size - 1].span.end == end
+  })
+    and (every stretch in stretches { stretch.span.start < stretch.span.end <= end })
+    and every i in 1..stretches.size {
+      stretches[i - 1].span.end == stretches[i].span.start
+        and stretches[i - 1].causes != stretches[i].causes
+    }
+}
+
+pub fn timeline(minutes: [Minute], target: Direction) -> List<Stretch> {
+  claim covers(result, minutes.size)
+
+  // A stretch names the causes of each of its minutes, so a window has no blocked minute, and a gap
+  // no usable one.
+  claim every stretch in result {
+    every at in stretch.span.start..stretch.span.end {
+      minutes[at].causes(target) == stretch.causes
+        and minutes[at].is_usable(target) == stretch.is_window()
+    }
+  }
+
+  var stretches = List<Stretch>()
+  for at, minute in minutes {
+    causes = minute.causes(target)
+    if edit stretches.last() is some(current) and current.causes == causes {
+      current.span.end = at + 1
+    } else {
+      stretches.push(Stretch { span: Span { start: at, end: at + 1 }, causes })
+    }
+  }
+
+  stretches
+}
