@@ -1,7 +1,7 @@
 // The state of the interface, and what the user can do to it. Nothing here draws or reads keys.
-import ./catalog { Target }
+import ./survey { Survey }
 
 // The state is copied for every key, so what's large in it is Frozen.
-pub data App { targets: Frozen<List<Target>>, selected: Size = 0 }
+pub data App { survey: Frozen<Survey>, selected: Size = 0 }
 
-pub fn App.new(take targets: List<Target>) -> App { App { targets: Frozen.of(targets) } }
+pub fn App.new(take survey: Survey) -> App { App { survey: Frozen.of(survey) } }

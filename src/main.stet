@@ -7,7 +7,11 @@ import terminal
 import extra/term_ui as ui
 import ./app { App }
 import ./catalog
+import ./flight { Flight }
+import ./limits
 import ./rows { Invalid }
+import ./survey { Survey }
+import ./track
 import ./view
 
 const program = "balloon-targets"
@@ -15,9 +19,11 @@ const program = "balloon-targets"
 // Narrows a sky catalog to what a drifting balloon telescope can see.
 data Options {
   catalog: cli.File,  // CSV with name, kind, ra, dec, magnitude and calibrator
+  track: cli.File,    // CSV with time, latitude, longitude and altitude_m
+  limits: cli.File,   // JSON with min_elevation_deg, max_elevation_deg and min_sun_angle_deg
 }
 
-Options is cli.Cli { catalog as "CATALOG" }
+Options is cli.Cli { catalog as "CATALOG", track as "TRACK", limits as "LIMITS" }
 
 // How long the program has to finish after a signal such as SIGTERM.
 const time_to_stop = 5s
@@ -25,6 +31,12 @@ const time_to_stop = 5s
 fn load<T: Owned>(file: cli.File, parse: fn(Str) -> T fails Invalid) -> T {
   text = io.read_text(file.path()) catch e { fail Invalid { message: "{e.unquoted()}" } }
   parse(text) catch e { fail Invalid { message: "{file.text()}: {e.message}" } }
+}
+
+fn load_survey(options: Options) -> Survey {
+  targets = load(options.catalog, catalog.parse)
+  positions = load(options.track, track.parse)
+  Survey(targets, Flight(positions, load(options.limits, limits.parse)))
 }
 
 // Takes over the terminal, runs the view until it ends, and then puts the terminal back.
@@ -42,11 +54,11 @@ fn run_on_screen(edit app: App) -> ui.Ending {
 
 fn main() -> u8 {
   options = cli.read<Options>(program) catch e { return cli.report(e) }
-  targets = load(options.catalog, catalog.parse) catch e {
+  survey = load_survey(options) catch e {
     return io.report(1, system.unquoted_line("{program}: {e.message}"))
   }
 
-  var app = App.new(targets)
+  var app = App(survey)
   ending = run_on_screen(edit app) catch e {
     return io.report(1, "{program}: can't use the terminal: {e}")
   }

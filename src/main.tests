@@ -2,17 +2,19 @@
 import sockets { FakeSignals }
 import system { FakeDisk, FakeEnv, FakeLog, FakeStdin, FakeStdout }
 import unix { FakeTerminal }
+import ./fixtures { catalog_text, limits_text, track_text }
 
 const quit = "\x11"
-const catalog_text = "name,kind,ra,dec,magnitude,calibrator\nAcrux,star,12:26:36,-63:06,0.76,yes\n"
 
 fn disk_with_files() -> FakeDisk {
   var disk = FakeDisk.new()
   disk.files["catalog.csv"] = copy catalog_text.bytes
+  disk.files["track.csv"] = copy track_text.bytes
+  disk.files["limits.json"] = copy limits_text.bytes
   disk
 }
 
-with Env = FakeEnv { vars: Map(), arguments: ["catalog.csv"] },
+with Env = FakeEnv { vars: Map(), arguments: ["catalog.csv", "track.csv", "limits.json"] },
   Fs, Disk = disk_with_files(),
   Log = FakeLog.new(),
   Signals = FakeSignals.new(),
@@ -25,7 +27,7 @@ test "Ctrl-Q quits, and the terminal is put back" {
   run_as_written()
   Stdin.after(1s, quit)
   expect main() == 0 and Terminal.mode is :normal
-  expect Stdout.out.contains("Acrux")
+  expect Stdout.out.contains("Twice")
 }
 
 test "Ctrl-C isn't a success" {
@@ -51,10 +53,10 @@ test "a wrong file is named, with its line" {
   Stdin.after(1s, quit)  // A damaged copy of the file may be valid, and then it needs a way to end.
   expect main() == 1
   expect Log.lines
-    == [`balloon-targets: catalog.csv: line 2: calibrator must be yes, no or empty, not "maybe"`]
+    == [`balloon-targets: catalog.csv: line 5: calibrator must be yes, no or empty, not "maybe"`]
 }
 
 test "a missing file is named" {
-  _ = Fs.files.swap_remove("catalog.csv")
-  expect main() == 1 and Log.lines == ["balloon-targets: catalog.csv: no such file or folder"]
+  _ = Fs.files.swap_remove("limits.json")
+  expect main() == 1 and Log.lines == ["balloon-targets: limits.json: no such file or folder"]
 }

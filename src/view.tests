@@ -1,10 +1,10 @@
 // A Session runs the view with no terminal.
-import ./catalog
+import ./fixtures
 
-test "the catalog is listed" {
-  text = "name,kind,ra,dec,magnitude,calibrator\nVega,star,279,39,0.03,\nCoalsack,cloud,192,-62,,"
-  var app = App.new(catalog.parse(text)), session = ui.Session.new((40, 10))
+test "each target is listed with its longest window" {
+  var app = App(fixtures.survey_of()), session = ui.Session.new((80, 24))
   frame = session.render((edit provider) => with ui.View = edit provider { show(edit app) })
-  expect frame.text().lines()[1].words().list() == ["Vega", "star", "0.03"]
-  expect frame.text().lines()[2].words().list() == ["Coalsack", "cloud", "–"]
+  lines = frame.text().lines().map(line => line.words().list().join(" "))
+  expect lines.has("Long nebula – 8h 26m Mar 20 01:55")
+  expect lines.has("Dazzled galaxy 4.00 never")
 }

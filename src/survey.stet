@@ -1,0 +1,40 @@
+// Every target of the catalog, with its longest window in the flight.
+import parallel
+import ./catalog { Target }
+import ./flight { Flight, Minute }
+import ./sphere { Direction }
+import ./windows { Span }
+
+pub data Entry { target: Target, direction: Direction, longest: Span }
+
+pub type Survey { pub readonly flight: Flight, pub readonly entries: List<Entry> }
+  // The window that's kept for a target is a real one, and the flight has none longer.
+  claim every entry in @entries { has_its_longest(entry, @flight.minutes) }
+
+pub spec fn has_its_longest(entry: Entry, minutes: [Minute]) -> Bool {
+  windows.is_unbroken(minutes, entry.direction, entry.longest.start, entry.longest.end)
+    and windows.has_no_longer_window(
+      minutes,
+      entry.direction,
+      0,
+      minutes.size,
+      entry.longest.length(),
+    )
+}
+
+// This judges every target in every minute, so it's done once, on all cores.
+pub fn Survey.new(targets: [Target], take flight: Flight) -> Survey {
+  claim result.entries.size == targets.size
+  claim every i, target in targets { identical(result.entries[i].target, target) }
+
+  entries = parallel.map(targets, target => entry_for(target, flight.minutes))
+  Survey { flight, entries }
+}
+
+fn entry_for(target: Target, minutes: [Minute]) -> Entry {
+  claim identical(result.target, target) and has_its_longest(result, minutes)
+
+  direction = sphere.direction(target.right_ascension, target.declination)
+  longest = windows.longest(minutes, direction, Span { start: 0, end: minutes.size })
+  Entry { target, direction, longest }
+}
