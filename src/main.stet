@@ -28,6 +28,9 @@ Options is cli.Cli { catalog as "CATALOG", track as "TRACK", limits as "LIMITS" 
 // How long the program has to finish after a signal such as SIGTERM.
 const time_to_stop = 5s
 
+// It takes about a second to judge this many pairs of a target and a minute.
+const noticeable_work = 1_000_000_000
+
 fn load<T: Owned>(file: cli.File, parse: fn(Str) -> T fails Invalid) -> T {
   text = io.read_text(file.path()) catch e { fail Invalid { message: "{e.unquoted()}" } }
   parse(text) catch e { fail Invalid { message: "{file.text()}: {e.message}" } }
@@ -36,7 +39,12 @@ fn load<T: Owned>(file: cli.File, parse: fn(Str) -> T fails Invalid) -> T {
 fn load_survey(options: Options) -> Survey {
   targets = load(options.catalog, catalog.parse)
   positions = load(options.track, track.parse)
-  Survey(targets, Flight(positions, load(options.limits, limits.parse)))
+  flight = Flight(positions, load(options.limits, limits.parse))
+  if targets.size > noticeable_work / positions.size {
+    Log.line("Checking {targets.size} targets in each of {positions.size} minutes...")
+  }
+
+  Survey(targets, flight)
 }
 
 // Takes over the terminal, runs the view until it ends, and then puts the terminal back.
@@ -52,16 +60,14 @@ fn run_on_screen(edit app: App) -> ui.Ending {
   ending
 }
 
+fn report(problem: Str) -> u8 { io.report(1, system.unquoted_line("{program}: {problem}")) }
+
 fn main() -> u8 {
   options = cli.read<Options>(program) catch e { return cli.report(e) }
-  survey = load_survey(options) catch e {
-    return io.report(1, system.unquoted_line("{program}: {e.message}"))
-  }
+  survey = load_survey(options) catch e { return report(e.message) }
 
   var app = App(survey)
-  ending = run_on_screen(edit app) catch e {
-    return io.report(1, "{program}: can't use the terminal: {e}")
-  }
+  ending = run_on_screen(edit app) catch e { return report("can't use the terminal: {e}") }
 
   match ending {
     :quit => 0

@@ -1,0 +1,11 @@
+#!/usr/bin/env python3
+"""Types into the built program, with the files in samples/ loaded."""
+from pathlib import Path
+
+from terminal import Terminal
+
+samples = Path(__file__).resolve().parent.parent / "samples"
+
+with Terminal(samples / "catalog.csv", samples / "track.csv", samples / "limits.json") as terminal:
+    terminal.expect("Canopus")
+    terminal.quit()
