@@ -1,11 +1,12 @@
 // Every target of the catalog, with its longest window in the flight.
 import parallel
+import unicode
 import ./catalog { Target }
 import ./flight { Flight, Minute }
 import ./sphere { Direction }
 import ./windows { Span }
 
-pub data Entry { target: Target, direction: Direction, longest: Span }
+pub data Entry { target: Target, direction: Direction, longest: Span, search_key: Text }
 
 pub type Survey { pub readonly flight: Flight, pub readonly entries: List<Entry> }
   // The window that's kept for a target is a real one, and the flight has none longer.
@@ -36,5 +37,8 @@ fn entry_for(target: Target, minutes: [Minute]) -> Entry {
 
   direction = sphere.direction(target.right_ascension, target.declination)
   longest = windows.longest(minutes, direction, Span { start: 0, end: minutes.size })
-  Entry { target, direction, longest }
+  Entry { target, direction, longest, search_key: search_key(target.name) }
 }
+
+// Case and spaces don't count in a search, so ngc253 finds NGC 253.
+pub fn search_key(name: Str) -> Text { unicode.name_key(name).replace(" ", "") }
