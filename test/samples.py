@@ -7,5 +7,6 @@ from terminal import Terminal
 samples = Path(__file__).resolve().parent.parent / "samples"
 
 with Terminal(samples / "catalog.csv", samples / "track.csv", samples / "limits.json") as terminal:
-    terminal.expect("Canopus")
+    terminal.expect("of 70 targets")
+    terminal.press("ngc253", "Sculptor Galaxy")
     terminal.quit()

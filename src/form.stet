@@ -1,0 +1,38 @@
+// The filters as the user has typed them.
+import time
+import ./search { Filter }
+
+pub data Form { name: Text = "", kind: Text? = none, faintest: Text = "", unbroken: Text = "" }
+
+pub table Mistake | message: Str {
+  faintest        | "Type a magnitude, such as 6.5, or leave that field empty."
+  unbroken        | "Type a time, such as 90, 45m, 2h30 or 3d, or leave that field empty."
+}
+
+pub fn Form.filter(self) -> Filter {
+  var filter = Filter { words: search.name_words(@name), kind: @kind }
+  if not @faintest.is_blank() {
+    filter.faintest = @faintest.trim().to_float() else fail Mistake.faintest
+  }
+
+  if not @unbroken.is_blank() {
+    filter.unbroken_minutes = parse_minutes(@unbroken.trim()) else fail Mistake.unbroken
+  }
+
+  filter
+}
+
+// A last number with no unit is minutes. A part of a minute is rounded up, so that nobody is shown
+// less time than they asked for.
+fn parse_minutes(text: Str) -> Size? {
+  with_unit = if (try text.bytes.last()).is_digit() { "{text}m" } else { "{text}" }
+  duration = try time.parse_duration(with_unit.lower_ascii())
+  if duration < 0s { return none }
+  Size.of(duration.micros().ceil_div(60_000_000))
+}
+
+// Moves through `kinds` and "any", in a ring.
+pub fn Form.step_kind(edit self, kinds: [Text], step: Int) {
+  current = kinds.find_where(kind => @kind == kind) else kinds.size
+  @kind = kinds.get((current + step).floor_mod(kinds.size + 1))
+}

@@ -1,0 +1,134 @@
+// The first screen: the filters, and the targets that pass them.
+import extra/term_ui as ui
+import extra/tui { Style }
+import ./app { App }
+import ./flight { Flight }
+import ./form { Form }
+import ./search
+import ./survey { Entry }
+import ./words
+
+const muted = Style { dim: true }
+
+const columns = [
+  ui.TableColumn { title: "Name", width: :fill },
+  ui.TableColumn { title: "Kind", width: :fixed(12) },
+  ui.TableColumn { title: "Mag", width: :fixed(6), align: :right },
+  ui.TableColumn { title: "Unbroken", width: :fixed(10), align: :right },
+  ui.TableColumn { title: "From (UTC)", width: :fixed(13), align: :right },
+]
+
+pub fn show(edit app: App) {
+  heading(app.survey.flight)
+  filters(edit app)
+  if app.listed.value.is_empty() { nothing_listed(app) } else { targets(edit app) }
+  ui.label(tally(app), style: muted)
+
+  // The screen handles Tab itself, but the user has to be told of it.
+  ui.label("Type to narrow the list. Tab goes to the next filter.", style: muted)
+  if ui.is_pressed(:escape, help: "clear") { app.set_form(Form {}) }
+  if ui.is_pressed(:char('o'), mods: :ctrl, help: "order") { app.next_order() }
+}
+
+fn heading(flight: Flight) {
+  ui.row(gap: 2, () => {
+    ui.label("Targets from the balloon", style: Style { bold: true })
+    ui.spacer()
+    from = words.day_and_time(flight.start)
+    to = words.day_and_time(flight.time_at(flight.minutes.size))
+    ui.label("{from} to {to} UTC", style: muted)
+  })
+}
+
+fn filters(edit app: App) {
+  var form = app.form
+  ui.row(() => {
+    ui.panel("Name", width: :fill, () => {
+      _ = ui.text_input("name", edit form.name, placeholder: "any")
+    })
+
+    ui.panel("Kind", width: :fixed(18), () => kind_chooser(edit form, app.kinds.value))
+    ui.panel("Faintest mag", width: :fixed(18), () => {
+      _ = ui.text_input("faintest", edit form.faintest, placeholder: "any")
+    })
+
+    ui.panel("Unbroken time", width: :fixed(19), () => {
+      _ = ui.text_input("unbroken", edit form.unbroken, placeholder: "any, or e.g. 2h30")
+    })
+  })
+
+  app.set_form(form)
+}
+
+fn kind_chooser(edit form: Form, kinds: [Text]) {
+  ui.control("kind", children: has_focus => {
+    if ui.is_pressed(:left) { form.step_kind(kinds, -1) }
+    if ui.is_pressed(:right, help: "next kind") or ui.is_pressed(:char(' ')) {
+      form.step_kind(kinds, 1)
+    }
+
+    ui.label("‹ {form.kind else "any"} ›", style: Style {
+      dim: form.kind is none and not has_focus,
+    })
+  })
+}
+
+fn targets(edit app: App) {
+  listed = app.listed.value
+  selected = ui.table_list(
+    "targets",
+    columns,
+    listed.size,
+    app.selected,
+    takes_focus: false,
+    (row, column) => {
+      entry = app.survey.entries[listed[row]]
+      ui.label(
+        cell_text(entry, app.survey.flight, column),
+        style: Style { dim: entry.longest.length() == 0 },
+        align: columns[column].align,
+      )
+    },
+  )
+  app.selected = selected
+}
+
+fn cell_text(entry: Entry, flight: Flight, column: Size) -> Text {
+  is_ever_visible = entry.longest.length() > 0
+  match column {
+    0 => entry.target.name
+    1 => entry.target.kind
+    2 => words.magnitude(entry.target.magnitude)
+    3 => if is_ever_visible { words.duration(entry.longest.length()) } else { "never" }
+    _ if is_ever_visible => words.day_and_time(flight.time_at(entry.longest.start))
+    else => ""
+  }
+}
+
+fn nothing_listed(app: App) {
+  ui.column(height: :fill, padding: (1, 1), () => {
+    if app.mistake is some(mistake) {
+      ui.text(mistake.message, style: ui.theme().error)
+    } else if app.short_of_time > 0 {
+      ui.text(
+        "No match is visible for long enough. To list them and see why, set Unbroken time to 0."
+      )
+    } else {
+      ui.text("No target matches.")
+    }
+  })
+}
+
+fn tally(app: App) -> Text {
+  total = app.survey.entries.size.with_noun("target", "targets")
+  counted = "{app.listed.value.size} of {total}, {order_text(app.order)}"
+  if app.short_of_time == 0 { return counted }
+  reason = if app.form.unbroken.is_blank() { "never visible" } else { "without that much time" }
+  "{counted} · {app.short_of_time} more {reason}"
+}
+
+table order_text(order: search.Order) -> Str {
+  :longest   => "longest first"
+  :brightest => "brightest first"
+  :name      => "by name"
+}

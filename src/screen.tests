@@ -1,0 +1,39 @@
+// Runs the view with no terminal, for the tests of each screen.
+import extra/term_ui as ui
+import extra/tui { Frame }
+import ./app { App }
+import ./fixtures
+import ./survey { Survey }
+import ./view
+
+pub const down = "\x1b[B"
+pub const right = "\x1b[C"
+pub const left = "\x1b[D"
+pub const escape = "\x1b"
+
+pub type Screen { pub app: App, pub session: ui.Session }
+
+pub fn Screen.new(
+  take survey: Survey = fixtures.survey_of(),
+  size: (Int, Int) = (80, 24),
+) -> Screen {
+  Screen { app: App(survey), session: ui.Session.new(size) }
+}
+
+pub fn Screen.render(edit self) -> Frame {
+  edit app = @app
+  @session.render((edit provider) => with ui.View = edit provider { view.show(edit app) })
+}
+
+// Types the keys, and returns the screen's lines with one space between their words.
+pub fn Screen.press(edit self, keys: Str) -> List<Text> {
+  @session.send_keys(keys)
+  @render().text().lines().map(line => line.words().list().join(" "))
+}
+
+pub fn after(keys: Str) -> List<Text> {
+  var screen = Screen()
+  screen.press(keys)
+}
+
+pub fn shows(lines: [Text], text: Str) -> Bool { lines.any(line => line.contains(text)) }
