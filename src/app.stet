@@ -1,4 +1,5 @@
 // The state of the interface, and what the user can do to it. Nothing here draws or reads keys.
+import ./detail { Detail }
 import ./form { Form, Mistake }
 import ./search { Order }
 import ./survey { Survey }
@@ -16,6 +17,7 @@ pub type App {
   pub readonly short_of_time: Int = 0,
   // A row of `listed`.
   pub selected: Size = 0,
+  pub opened: Detail? = none,
 }
 
 pub fn App.new(take survey: Survey) -> App {
@@ -34,6 +36,11 @@ pub fn App.set_form(edit self, take form: Form) {
 pub fn App.next_order(edit self) {
   @order = Order.all[(Int(@order) + 1) % Order.all.size]
   @search_again()
+}
+
+pub fn App.open_selected(edit self) {
+  at = @listed.value.get(@selected) else return
+  @opened = Detail(@survey.entries[at], @survey.flight)
 }
 
 fn App.search_again(edit self) {

@@ -20,12 +20,15 @@ const columns = [
 
 pub fn show(edit app: App) {
   heading(app.survey.flight)
-  filters(edit app)
+  is_submitted = filters(edit app)
   if app.listed.value.is_empty() { nothing_listed(app) } else { targets(edit app) }
   ui.label(tally(app), style: muted)
 
-  // The screen handles Tab itself, but the user has to be told of it.
-  ui.label("Type to narrow the list. Tab goes to the next filter.", style: muted)
+  ui.label(
+    "Type to narrow the list. Tab goes to the next filter, and Enter opens a target.",
+    style: muted,
+  )
+  if ui.is_pressed(:enter) or is_submitted { app.open_selected() }
   if ui.is_pressed(:escape, help: "clear") { app.set_form(Form {}) }
   if ui.is_pressed(:char('o'), mods: :ctrl, help: "order") { app.next_order() }
 }
@@ -40,24 +43,28 @@ fn heading(flight: Flight) {
   })
 }
 
-fn filters(edit app: App) {
-  var form = app.form
+// Returns true when Enter is pressed in a text field.
+fn filters(edit app: App) -> Bool {
+  var form = app.form, is_submitted = false
   ui.row(() => {
     ui.panel("Name", width: :fill, () => {
-      _ = ui.text_input("name", edit form.name, placeholder: "any")
+      if ui.text_input("name", edit form.name, placeholder: "any") { is_submitted = true }
     })
 
     ui.panel("Kind", width: :fixed(18), () => kind_chooser(edit form, app.kinds.value))
     ui.panel("Faintest mag", width: :fixed(18), () => {
-      _ = ui.text_input("faintest", edit form.faintest, placeholder: "any")
+      if ui.text_input("faintest", edit form.faintest, placeholder: "any") { is_submitted = true }
     })
 
     ui.panel("Unbroken time", width: :fixed(19), () => {
-      _ = ui.text_input("unbroken", edit form.unbroken, placeholder: "any, or e.g. 2h30")
+      if ui.text_input("unbroken", edit form.unbroken, placeholder: "any, or e.g. 2h30") {
+        is_submitted = true
+      }
     })
   })
 
   app.set_form(form)
+  is_submitted
 }
 
 fn kind_chooser(edit form: Form, kinds: [Text]) {
