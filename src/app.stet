@@ -40,7 +40,7 @@ pub fn App.next_order(edit self) {
 
 pub fn App.open_selected(edit self) {
   at = @listed.value.get(@selected) else return
-  @opened = Detail(@survey.entries[at], @survey.flight)
+  @opened = Detail(@survey, at)
 }
 
 fn App.search_again(edit self) {

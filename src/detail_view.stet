@@ -1,20 +1,32 @@
-// The second screen: one target's windows and gaps.
+// The second screen: one target's windows and gaps, and the calibration stars for a window.
 import extra/term_ui as ui
 import extra/tui { Style }
+import ./calibration { Calibrator }
 import ./detail { Detail }
 import ./flight { Flight }
 import ./legend
-import ./survey { Survey }
 import ./windows { Stretch }
 import ./words
 
-pub fn show(edit detail: Detail, survey: Survey) {
+// This fits the longest row, in which a gap has two causes.
+const timeline_width = 50
+
+pub fn show(edit detail: Detail) {
   heading(detail)
-  timeline(edit detail, survey.flight)
+  ui.row(() => {
+    timeline(edit detail)
+    calibrators(detail)
+  })
+
+  if ui.is_pressed(:char('+'), help: "farther") or ui.is_pressed(:char('=')) {
+    detail.step_radius(1)
+  }
+
+  if ui.is_pressed(:char('-'), help: "nearer") { detail.step_radius(-1) }
 }
 
 fn heading(detail: Detail) {
-  target = detail.entry.target
+  target = detail.entry().target
   ui.row(gap: 2, () => {
     ui.label(target.name, style: Style { bold: true }, width: :fill)
     place = "RA {target.right_ascension.to_fixed(2)}°  Dec {target.declination.to_fixed(2)}°"
@@ -27,7 +39,7 @@ fn heading(detail: Detail) {
 fn summary(detail: Detail) -> Text {
   count = detail.stretches.value.count(stretch => stretch.is_window())
   if count == 0 { return "Never visible on this flight." }
-  longest = words.duration(detail.entry.longest.length())
+  longest = words.duration(detail.entry().longest.length())
   if count == 1 {
     "One window, of {longest}."
   } else {
@@ -35,11 +47,11 @@ fn summary(detail: Detail) -> Text {
   }
 }
 
-fn timeline(edit detail: Detail, flight: Flight) {
-  ui.panel("Windows and gaps (UTC)", () => {
+fn timeline(edit detail: Detail) {
+  ui.panel("Windows and gaps (UTC)", width: :fixed(timeline_width), () => {
     stretches = detail.stretches.value
     selected = ui.list("timeline", stretches.size, detail.selected, row => {
-      stretch_row(stretches[row], flight)
+      stretch_row(stretches[row], detail.survey.flight)
     })
 
     detail.select(selected)
@@ -50,4 +62,37 @@ fn stretch_row(stretch: Stretch, flight: Flight) {
   start = words.day_and_time(flight.time_at(stretch.span.start))
   length = words.duration(stretch.span.length()).pad_start(8)
   ui.label("{start} {length} {legend.label(stretch.causes)}", style: legend.style(stretch.causes))
+}
+
+fn calibrators(detail: Detail) {
+  ui.panel("Calibrators within {detail.radius}°", width: :fill, height: :fill, () => {
+    stars = detail.calibrators.value
+    if not detail.selected_stretch().is_window() {
+      ui.text("Select a window to see its calibration stars.", style: ui.theme().muted)
+    } else if stars.is_empty() {
+      ui.text("None is visible in this window. Press + to look farther.", style: ui.theme().muted)
+    } else {
+      // Each window's list has its own name, so that it starts at its top.
+      ui.scroll_list(
+        "calibrators {detail.selected}",
+        stars.size,
+        row => calibrator_rows(stars[row], detail),
+      )
+    }
+  })
+}
+
+fn calibrator_rows(star: Calibrator, detail: Detail) {
+  target = detail.survey.entries[star.at].target
+  ui.row(gap: 1, () => {
+    ui.label(target.name, style: Style { bold: true }, width: :fill)
+    ui.label("{star.degrees_away.to_fixed(1)}° mag {words.magnitude(target.magnitude)}")
+  })
+
+  if star.shared == detail.selected_stretch().span {
+    ui.label(" the whole window", style: Style { color: :green })
+  } else {
+    start = words.day_and_time(detail.survey.flight.time_at(star.shared.start))
+    ui.label(" {start} for {words.duration(star.shared.length())}")
+  }
 }

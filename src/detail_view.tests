@@ -44,3 +44,22 @@ test "Escape goes back to the list as it was" {
   _ = screen.press("tw{down}\r{escape}")
   expect screen.press("\r")[0].starts_with("Twin")
 }
+
+test "the calibration stars are those of the selected window" {
+  var screen = Screen()
+  first = screen.press("twice\r")
+  expect shows(first, "Twin 0.0° mag 3.00") and shows(first, "the whole window")
+  expect shows(first, "Lagging 5.0° mag 1.00") and shows(first, "Mar 20 01:49 for 2h 19m")
+
+  gap = screen.press(down)
+  expect shows(gap, "Select a window") and not shows(gap, "Twin")
+  expect shows(screen.press(down), "Mar 20 08:28 for 2h 19m")
+}
+
+test "+ and - change how far away a calibration star may be" {
+  expect shows(after("long\r"), "None is visible")
+  wider = after("long\r++++++")
+  expect shows(wider, "Calibrators within 45°") and shows(wider, "Twin 40.0°")
+  expect shows(after("long\r-----"), "Calibrators within 5°")
+  expect shows(after("long\r" + "+".repeat(40)), "Calibrators within 180°")
+}

@@ -7,7 +7,7 @@ import ./list_view
 // This runs again after every key, so change the state only inside a handler.
 pub fn show(edit app: App) {
   if edit app.opened is some(detail) {
-    detail_view.show(edit detail, app.survey.value)
+    detail_view.show(edit detail)
     if ui.is_pressed(:escape, help: "back") { app.opened = none }
   } else {
     list_view.show(edit app)

@@ -9,4 +9,5 @@ samples = Path(__file__).resolve().parent.parent / "samples"
 with Terminal(samples / "catalog.csv", samples / "track.csv", samples / "limits.json") as terminal:
     terminal.expect("of 70 targets")
     terminal.press("ngc253", "Sculptor Galaxy")
+    terminal.press("\r", "Calibrators within 15°")
     terminal.quit()
