@@ -1,7 +1,7 @@
 // The target that the user has opened.
 import ./calibration { Calibrator, Radius }
 import ./survey { Entry, Survey }
-import ./windows { Stretch }
+import ./windows { Span, Stretch }
 
 const radius_step = 5
 
@@ -15,6 +15,7 @@ pub type Detail {
   pub readonly radius: Radius = 15,
   // These are for the selected stretch, so there are none while it's a gap.
   pub readonly calibrators: Frozen<List<Calibrator>> = Frozen.of([]),
+  pub is_zoomed: Bool = false,
 }
 
 // It opens at the longest window, or at the first gap if there's no window.
@@ -31,6 +32,15 @@ pub fn Detail.new(take survey: Frozen<Survey>, target: Size) -> Detail {
 pub fn Detail.entry(self) -> read Entry { @survey.entries[@target] }
 
 pub fn Detail.selected_stretch(self) -> Stretch { @stretches.value[@selected] }
+
+// Returns the minutes that the chart shows. A zoom keeps some on each side of the selected stretch.
+pub fn Detail.charted(self) -> Span {
+  end = @survey.flight.minutes.size
+  if not @is_zoomed { return Span { start: 0, end } }
+  span = @selected_stretch().span
+  context = max(span.length() / 2, 60)
+  Span { start: max(span.start - context, 0), end: min(span.end + context, end) }
+}
 
 pub fn Detail.select(edit self, row: Size) {
   require row < @stretches.value.size

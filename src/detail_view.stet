@@ -1,7 +1,9 @@
-// The second screen: one target's windows and gaps, and the calibration stars for a window.
+// The second screen: one target's height, its windows and gaps, and the calibration stars for a
+// window.
 import extra/term_ui as ui
 import extra/tui { Style }
 import ./calibration { Calibrator }
+import ./chart
 import ./detail { Detail }
 import ./flight { Flight }
 import ./legend
@@ -13,10 +15,15 @@ const timeline_width = 50
 
 pub fn show(edit detail: Detail) {
   heading(detail)
-  ui.row(() => {
+  height_chart(detail)
+  ui.row(height: :weighted(3), () => {
     timeline(edit detail)
     calibrators(detail)
   })
+
+  if ui.is_pressed(:char('z'), help: if detail.is_zoomed { "whole flight" } else { "zoom" }) {
+    detail.is_zoomed = not detail.is_zoomed
+  }
 
   if ui.is_pressed(:char('+'), help: "farther") or ui.is_pressed(:char('=')) {
     detail.step_radius(1)
@@ -45,6 +52,21 @@ fn summary(detail: Detail) -> Text {
   } else {
     "{count} windows. The longest is {longest}."
   }
+}
+
+fn height_chart(detail: Detail) {
+  ui.canvas(height: :weighted(4), (edit frame) => {
+    selected = detail.selected_stretch().span
+    chart.draw(
+      edit frame,
+      detail.survey.flight,
+      detail.entry().direction,
+      detail.charted(),
+      selected,
+    )
+  })
+
+  ui.styled_text(legend.key(), wraps: false, align: :center)
 }
 
 fn timeline(edit detail: Detail) {

@@ -63,3 +63,14 @@ test "+ and - change how far away a calibration star may be" {
   expect shows(after("long\r-----"), "Calibrators within 5°")
   expect shows(after("long\r" + "+".repeat(40)), "Calibrators within 180°")
 }
+
+test "the chart shows the whole flight, until z zooms in on the selected window" {
+  var screen = Screen()
+  whole = screen.press("long\r")
+  expect shows(whole, "█ window L too low B behind balloon S near Sun ▒ partly usable")
+  expect shows(whole, "└Mar 20 00:00 └Mar 20 05:26 └Mar 20 10:52 └Mar 20 16:19")
+
+  // The window is from 01:55 to 10:21, so this ends half its length later, at 14:34.
+  expect shows(screen.press("z"), "└Mar 20 00:00 └Mar 20 03:18 └Mar 20 06:36 └Mar 20 09:54")
+  expect screen.press("z") == whole
+}

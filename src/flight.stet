@@ -9,6 +9,14 @@ pub data Causes { too_low: Bool = false, behind_balloon: Bool = false, near_sun:
 
 pub fn Causes.is_empty(self) -> Bool { not (@too_low or @behind_balloon or @near_sun) }
 
+pub fn Causes.union(self, other: Causes) -> Causes {
+  Causes {
+    too_low: @too_low or other.too_low,
+    behind_balloon: @behind_balloon or other.behind_balloon,
+    near_sun: @near_sun or other.near_sun,
+  }
+}
+
 // The limits are kept as sines and a cosine, so that two dot products can judge a target.
 pub data Minute {
   zenith: Direction,
@@ -53,6 +61,9 @@ pub fn Minute.is_usable(self, target: Direction) -> Bool {
 
 // In degrees above the horizontal.
 pub fn Minute.elevation(self, target: Direction) -> F64 { 90.0 - angle_between(target, @zenith) }
+
+// The telescope's lowest limit or the Earth's edge, whichever is higher.
+pub fn Minute.lowest_elevation(self) -> F64 { @lowest_sine.asin().to_degrees() }
 
 pub data Flight { start: Moment, limits: Limits, minutes: List<Minute> }
 

@@ -1,6 +1,9 @@
-// The words and the color that stand for a window, and for each cause of a gap.
-import extra/tui { Style }
+// The words, marks and colors that stand for a window, and for each cause of a gap.
+import extra/tui { Run, Style }
 import ./flight { Causes }
+
+// For a column of the chart that has both usable and blocked minutes.
+pub const mixed_mark = "▒"
 
 pub fn label(causes: Causes) -> Text {
   // A gap's row names each of its causes and no other, and never calls it a window.
@@ -16,10 +19,29 @@ pub fn label(causes: Causes) -> Text {
   if names.is_empty() { "window" } else { names.join(" + ") }
 }
 
-// The Sun comes first, since it's the one that can do damage.
-pub fn style(causes: Causes) -> Style {
-  if causes.near_sun { return Style { color: :yellow } }
-  if causes.behind_balloon { return Style { color: :magenta } }
-  if causes.too_low { return Style { color: :blue } }
-  Style { color: :green, bold: true }
+// Where there's room for only one cause, the Sun comes first, since it can do damage.
+fn look(causes: Causes) -> (Str, Style) {
+  if causes.near_sun { return ("S", Style { color: :yellow }) }
+  if causes.behind_balloon { return ("B", Style { color: :magenta }) }
+  if causes.too_low { return ("L", Style { color: :blue }) }
+  ("█", Style { color: :green })
+}
+
+pub fn mark(causes: Causes) -> Str { look(causes).0 }
+
+pub fn style(causes: Causes) -> Style { look(causes).1 }
+
+// The line that explains the marks.
+pub fn key() -> List<Run> {
+  var runs = List<Run>()
+  for causes in [
+    Causes {},
+    Causes { too_low: true },
+    Causes { behind_balloon: true },
+    Causes { near_sun: true },
+  ] {
+    runs.push(Run { text: "{mark(causes)} {label(causes)}  ", style: style(causes) })
+  }
+
+  runs + [Run { text: "{mixed_mark} partly usable" }]
 }

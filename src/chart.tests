@@ -1,0 +1,50 @@
+import ./fixtures
+
+const whole_day = Span { start: 0, end: 1440 }
+
+// Twice is the first target. Its first window is selected.
+fn drawn(columns: Int, rows: Int, shown: Span = whole_day) -> List<Text> {
+  sky = fixtures.survey_of()
+  var frame = Frame.new((columns, rows))
+  draw(edit frame, sky.flight, sky.entries[0].direction, shown, Span { start: 89, end: 248 })
+  frame.text().lines().map(line => "{line.trim_end()}")
+}
+
+test "the strip has a column for each hour, and marks the selected window" {
+  lines = drawn(margin + 24, 10)
+  expect lines[7] == "     L▒██▒BBB▒█▒LLLLLLLLLLLLL"
+  expect lines[8] == "      ▔▔▔▔"
+  expect lines[9] == "     └Mar 20 00:00"
+}
+
+test "the curve is highest when the target is overhead, and lowest 12 hours later" {
+  lines = drawn(margin + 24, 21)
+  expect lines[0].starts_with(" 90°") and lines[17].starts_with("-90°")
+  expect lines[3].starts_with(" 60°") and lines[7].starts_with(" 20°")
+
+  // It's overhead at 06:08.
+  (top, bottom) = (lines[0].char_list(), lines[17].char_list())
+  expect top.size == margin + 7 and top[margin + 4] == ' '
+  expect bottom.size == margin + 19 and bottom[margin + 16] == ' '
+}
+
+test "a column with one blocked minute doesn't look like a window" {
+  expect drawn(margin + 1, 4, Span { start: 89, end: 248 })[1] == "     █"
+  expect drawn(margin + 1, 4, Span { start: 88, end: 248 })[1] == "     ▒"
+}
+
+test "a few minutes are stretched across the chart" {
+  expect drawn(margin + 6, 4, Span { start: 88, end: 91 })[1] == "     LL████"
+}
+
+test "every minute is in some column" (minutes: u16, columns: u8) {
+  if minutes == 0 or columns == 0 { return }
+  var reached = 0
+  for column in 0..Int(columns) {
+    part = part_of(minutes, column, columns)
+    expect part.start <= reached and part.length() > 0
+    reached = part.end
+  }
+
+  expect reached == Int(minutes)
+}

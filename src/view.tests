@@ -1,0 +1,36 @@
+import ./fixtures
+import ./screen { Screen }
+
+type Choices = List<u8> where it.size <= 40
+
+test "whatever is pressed or clicked, the calibrators belong to the selected window" (
+  choices: Choices,
+) {
+  var screen = Screen()
+  _ = screen.press(each("", "\r"))
+  for choice in choices {
+    events = screen.session.active_events()
+    screen.session.send_event(events[choice % events.size])
+    _ = screen.render()
+    expect screen.app.selected < max(screen.app.listed.value.size, 1)
+    detail = screen.app.opened else continue
+    stretch = detail.selected_stretch()
+    for star in detail.calibrators.value {
+      expect stretch.is_window()
+      expect stretch.span.start <= star.shared.start and star.shared.end <= stretch.span.end
+    }
+  }
+}
+
+test "both screens can be drawn at any size" (columns: u8, rows: u8) {
+  var screen = Screen(size: (Int(columns), Int(rows)))
+  _ = screen.press("")
+  _ = screen.press("\r")
+  expect screen.app.opened is not none
+}
+
+test "a flight of one minute can be shown" {
+  sky = fixtures.survey_of(track_file: fixtures.track_text.replace("21T00:00", "20T00:01"))
+  var screen = Screen(sky)
+  expect screen.press("twice\t\t\t0\rz").any(line => line.contains("Mar 20 00:00 1m too low"))
+}
