@@ -12,7 +12,7 @@ const muted = Style { dim: true }
 
 const columns = [
   ui.TableColumn { title: "Name", width: :fill },
-  ui.TableColumn { title: "Kind", width: :fixed(12) },
+  ui.TableColumn { title: "Kind", width: :fixed(17) },
   ui.TableColumn { title: "Mag", width: :fixed(6), align: :right },
   ui.TableColumn { title: "Unbroken", width: :fixed(10), align: :right },
   ui.TableColumn { title: "From (UTC)", width: :fixed(13), align: :right },
@@ -51,7 +51,7 @@ fn filters(edit app: App) -> Bool {
       if ui.text_input("name", edit form.name, placeholder: "any") { is_submitted = true }
     })
 
-    ui.panel("Kind", width: :fixed(18), () => kind_chooser(edit form, app.kinds.value))
+    ui.panel("Kind", width: :fixed(22), () => kind_chooser(edit form, app.kinds.value))
     ui.panel("Faintest mag", width: :fixed(18), () => {
       if ui.text_input("faintest", edit form.faintest, placeholder: "any") { is_submitted = true }
     })

@@ -1,3 +1,4 @@
+import ./fixtures
 import ./screen { Screen, after, escape, left, right, shows }
 
 // Returns the names in the table, from the top.
@@ -52,4 +53,11 @@ test "Ctrl-O changes the order" {
   expect names(after("\x0f")) == ["Distant", "Lagging", "Twin", "Twice", "Long"]
   expect names(after("\x0f\x0f")) == ["Distant", "Lagging", "Long", "Twice", "Twin"]
   expect after("\x0f\x0f\x0f") == after("")
+}
+
+test "a kind of two words fits in its filter and its column" {
+  var screen =
+    Screen(fixtures.survey_of(fixtures.catalog_text.replace("galaxy", "globular cluster")))
+  lines = screen.press("\t{right}")
+  expect shows(lines, "‹ globular cluster ›") and shows(lines, "Twice globular cluster 9.50")
 }
