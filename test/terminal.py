@@ -11,11 +11,12 @@ import time
 
 
 class Terminal:
-    def __init__(self, *arguments):
+    def __init__(self, *arguments, rows=24):
         self.keyboard, screen = pty.openpty()
-        fcntl.ioctl(screen, termios.TIOCSWINSZ, struct.pack("4H", 24, 80, 0, 0))
+        fcntl.ioctl(screen, termios.TIOCSWINSZ, struct.pack("4H", rows, 80, 0, 0))
         command = [os.environ["PROGRAM"], *arguments]
         self.program = subprocess.Popen(command, stdin=screen, stdout=screen, stderr=screen)
+        self.output = b""
         os.close(screen)
 
     def __enter__(self):
@@ -25,17 +26,24 @@ class Terminal:
         self.program.kill()
         self.program.wait()
 
-    def expect(self, text, seconds=20):
-        """Reads until this text is drawn. Spaces are ignored, since the cursor may skip them."""
-        output, deadline = b"", time.monotonic() + seconds
-        while text.replace(" ", "").encode() not in re.sub(rb"\x1b\[[0-?]*[@-~]| ", b"", output):
+    def drawn(self):
+        """Returns the text that was drawn since the last key, with a space for each escape code."""
+        text = re.sub(r"\x1b\[[0-?]*[@-~]", " ", self.output.decode(errors="replace"))
+        return re.sub(" +", " ", text)
+
+    def expect(self, pattern, seconds=20):
+        """Reads until text that matches this regular expression has been drawn."""
+        deadline = time.monotonic() + seconds
+        while not re.search(pattern, self.drawn(), re.DOTALL):
             is_ready = select.select([self.keyboard], [], [], max(deadline - time.monotonic(), 0))[0]
-            assert is_ready, f"it didn't draw {text!r}, but {output[-4000:]!r}"
-            output += os.read(self.keyboard, 65536)
+            assert is_ready, f"it didn't draw {pattern!r}, but {self.drawn()[-4000:]!r}"
+            self.output += os.read(self.keyboard, 65536)
 
     def press(self, keys, expected):
-        # Only what has changed is drawn, so Ctrl-L asks for the whole screen.
-        os.write(self.keyboard, keys.encode() + b"\x0c")
+        # Only what has changed is drawn, so Ctrl-L asks for the whole screen. It can't follow
+        # Escape, since a terminal sends the same two bytes for Alt-Ctrl-L.
+        self.output = b""
+        os.write(self.keyboard, keys.encode() + (b"" if keys.endswith("\x1b") else b"\x0c"))
         self.expect(expected)
 
     def quit(self):
