@@ -128,10 +128,10 @@ fn nothing_listed(app: App) {
 
 fn tally(app: App) -> Text {
   total = app.survey.entries.size.with_noun("target", "targets")
-  counted = "{app.listed.value.size} of {total}, {order_text(app.order)}"
+  counted = "{app.listed.value.size.with_commas()} of {total}, {order_text(app.order)}"
   if app.short_of_time == 0 { return counted }
   reason = if app.form.unbroken.is_blank() { "never visible" } else { "without that much time" }
-  "{counted} · {app.short_of_time} more {reason}"
+  "{counted} · {app.short_of_time.with_commas()} more {reason}"
 }
 
 table order_text(order: search.Order) -> Str {

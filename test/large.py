@@ -1,0 +1,42 @@
+#!/usr/bin/env python3
+"""Loads a catalog the size of Hipparcos with a month's flight, and uses each screen."""
+import math
+import random
+import time
+from datetime import datetime, timedelta
+from pathlib import Path
+
+from terminal import Terminal
+
+limits = Path(__file__).resolve().parent.parent / "samples" / "limits.json"
+random.seed(1)
+
+with open("catalog.csv", "w") as file:
+    print("name,kind,ra,dec,magnitude,calibrator", file=file)
+    for number in range(120_000):
+        ra, dec = random.uniform(0, 360), math.degrees(math.asin(random.uniform(-1, 1)))
+        print(f"Star {number},star,{ra},{dec},{random.uniform(0, 12)},{number % 2}", file=file)
+
+with open("track.csv", "w") as file:
+    print("time,latitude,longitude,altitude_m", file=file)
+    for minute in range(30 * 24 * 60 + 1):
+        at = (datetime(2027, 12, 20) + timedelta(minutes=minute)).isoformat()
+        print(f"{at}Z,{-78 + 3 * math.sin(minute / 3000)},{minute / 50 % 360},37000", file=file)
+
+with Terminal("catalog.csv", "track.csv", limits) as terminal:
+    terminal.expect("of 120,000 targets", seconds=240)
+    for keys, expected in [
+        ("\r", "One window, of 720h 00m"),
+        ("+", "Calibrators within 20°"),
+        ("z", "whole flight"),
+        ("\x1b", "of 120,000 targets"),
+        ("\t\t\t0", "120,000 of 120,000 targets"),
+        ("\x0f", "brightest first"),
+        ("\x0f", "by name"),
+        ("\t119999", " 1 of 120,000 targets"),
+    ]:
+        start = time.monotonic()
+        terminal.press(keys, expected)
+        print(f"{keys!r} took {time.monotonic() - start:.2f} s")
+
+    terminal.quit()
