@@ -11,3 +11,17 @@
 4. Every minute of the flight is in a window or a gap, and every gap names each limit that's broken in it, and no other.
 5. A calibration star that's offered for a window is near the target, and can be seen for all of the time that's shown, which is inside that window.
 6. A file that's wrong is refused, with the place and the reason. Nothing in it is skipped or guessed.
+
+## Other rules
+- The flight's minutes are the UTC minutes that lie wholly within the track. Each is judged at its start.
+- Between two rows of the track, the balloon follows a great circle at a steady speed and climbs at a steady rate.
+- A track is refused if two neighboring rows are a year or more apart, which is taken for a mistyped year, or at opposite points of the Earth. So is an altitude outside -500 to 100,000 m, which is likely to be in feet.
+- The lowest elevation has to be under the highest, and the highest has to be under 90°.
+- The Moon, the planets, mountains and daylight block nothing.
+- A gap whose causes change is shown as a row for each set of causes.
+- A target opens at its longest window, or the earliest of several that tie.
+- A filter that can't be read lists nothing, and says what to type. A typed time is rounded up to a whole minute.
+- Targets that tie in the list's order stay in the catalog's order. By brightness, those with no magnitude come last.
+- Calibration stars are looked for within 15° each time that a target is opened, whatever the list's filters are. Those that last for the whole window come first, and then the nearest. One that's visible more than once in the window is given its longest spell. A target is never its own calibrator.
+- A column of the chart's strip is drawn as a window only if all of its minutes are usable. Where it has several causes, it shows the Sun first, and then the balloon.
+- It exits with 0 after Ctrl-Q, 130 after Ctrl-C, 1 for a wrong file or no terminal, and 2 for a wrong command line.
