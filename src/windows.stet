@@ -38,10 +38,15 @@ pub fn longest(minutes: [Minute], target: Direction, within: Span) -> Span {
 
   var best = Span { start: within.start, end: within.start }, opened: Size = within.start
   for at in within.start..within.end {
+    // The current window runs from `opened` to here, and can't reach further back.
     invariant within.start <= opened <= at and at - opened <= best.length()
     invariant is_unbroken(minutes, target, opened, at)
-    invariant is_unbroken(minutes, target, best.start, best.end)
     invariant opened == within.start or not minutes[opened - 1].is_usable(target)
+
+    // `best` is a real window.
+    invariant is_unbroken(minutes, target, best.start, best.end)
+
+    // None of those so far is longer.
     invariant has_no_longer_window(minutes, target, within.start, at, best.length())
 
     if not minutes[at].is_usable(target) {
