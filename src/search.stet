@@ -53,6 +53,9 @@ pub fn matches(survey: Survey, filter: Filter, order: Order) -> List<Size> {
     }
   }
 
+  // No target is listed twice.
+  claim result.all_distinct(at => at)
+
   entries = survey.entries
   var found = List<Size>()
   for at, entry in entries {

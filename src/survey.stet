@@ -12,6 +12,15 @@ pub type Survey { pub readonly flight: Flight, pub readonly entries: List<Entry>
   // The window that's kept for a target is a real one, and the flight has none longer.
   claim every entry in @entries { has_its_longest(entry, @flight.minutes) }
 
+  // Each target is judged at its own place in the sky, and found by its own name.
+  claim every entry in @entries { is_from_its_target(entry) }
+
+spec fn is_from_its_target(entry: Entry) -> Bool {
+  target = entry.target
+  identical(entry.direction, sphere.direction(target.right_ascension, target.declination))
+    and entry.search_key == search_key(target.name)
+}
+
 pub spec fn has_its_longest(entry: Entry, minutes: [Minute]) -> Bool {
   windows.is_unbroken(minutes, entry.direction, entry.longest.start, entry.longest.end)
     and windows.has_no_longer_window(
@@ -25,7 +34,7 @@ pub spec fn has_its_longest(entry: Entry, minutes: [Minute]) -> Bool {
 
 // This judges every target in every minute, so it's done once, on all cores.
 pub fn Survey.new(targets: [Target], take flight: Flight) -> Survey {
-  claim result.entries.size == targets.size
+  claim identical(result.flight, flight) and result.entries.size == targets.size
   claim every i, target in targets { identical(result.entries[i].target, target) }
 
   entries = parallel.map(targets, target => entry_for(target, flight.minutes))
@@ -34,6 +43,7 @@ pub fn Survey.new(targets: [Target], take flight: Flight) -> Survey {
 
 fn entry_for(target: Target, minutes: [Minute]) -> Entry {
   claim identical(result.target, target) and has_its_longest(result, minutes)
+  claim is_from_its_target(result)
 
   direction = sphere.direction(target.right_ascension, target.declination)
   longest = windows.longest(minutes, direction, Span { start: 0, end: minutes.size })
