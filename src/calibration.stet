@@ -24,39 +24,70 @@ spec fn is_nearby_calibrator(survey: Survey, target: Int, other: Int, radius: Ra
       <= F64(radius)
 }
 
+// It's a nearby calibration star, and the distance that's given is its own. The time that's given
+// is inside the window, it can be seen throughout that time, and it has no longer spell there.
+pub spec fn is_rightly_offered(
+  survey: Survey,
+  target: Int,
+  window: Span,
+  radius: Radius,
+  star: Calibrator,
+) -> Bool {
+  if not is_nearby_calibrator(survey, target, star.at, radius) { return false }
+  (minutes, direction) = (survey.flight.minutes, survey.entries[star.at].direction)
+  star.degrees_away == angle_between(survey.entries[target].direction, direction)
+    and window.start <= star.shared.start < star.shared.end <= window.end
+    and windows.is_unbroken(minutes, direction, star.shared.start, star.shared.end)
+    and windows.has_no_longer_window(
+      minutes,
+      direction,
+      window.start,
+      window.end,
+      star.shared.length(),
+    )
+}
+
+// It isn't a nearby calibration star, or it can't be seen for even a minute of the window.
+pub spec fn is_rightly_left_out(
+  survey: Survey,
+  target: Int,
+  window: Span,
+  radius: Radius,
+  other: Int,
+) -> Bool {
+  if is_nearby_calibrator(survey, target, other, radius) {
+    windows.has_no_longer_window(
+      survey.flight.minutes,
+      survey.entries[other].direction,
+      window.start,
+      window.end,
+      0,
+    )
+  }
+}
+
 // Those that last for the whole window come first, and then the nearest.
 pub fn for_window(survey: Survey, target: Size, window: Span, radius: Radius) -> List<Calibrator> {
   require target < survey.entries.size, window.end <= survey.flight.minutes.size
 
-  // Each is a nearby calibration star, and can be seen throughout the time that's given for it,
-  // which is inside the window.
-  claim every star in result {
-    is_nearby_calibrator(survey, target, star.at, radius)
-      and window.start <= star.shared.start < star.shared.end <= window.end
-      and windows.is_unbroken(
-        survey.flight.minutes,
-        survey.entries[star.at].direction,
-        star.shared.start,
-        star.shared.end,
-      )
+  claim every star in result { is_rightly_offered(survey, target, window, radius, star) }
+  claim every other in 0..survey.entries.size {
+    result.any(star => star.at == other)
+      or is_rightly_left_out(survey, target, window, radius, other)
   }
 
-  // One is left out only if it can't be seen for even a minute of the window.
-  claim every at, entry in survey.entries {
-    if is_nearby_calibrator(survey, target, at, radius) {
-      result.any(star => star.at == at)
-        or windows.has_no_longer_window(
-          survey.flight.minutes,
-          entry.direction,
-          window.start,
-          window.end,
-          0,
-        )
-    }
-  }
+  // No star is offered twice.
+  claim result.all_distinct(star => star.at)
 
   var found = List<Calibrator>()
   for at, entry in survey.entries {
+    invariant found.all_distinct(star => star.at) and every star in found { star.at < at }
+    invariant every star in found { is_rightly_offered(survey, target, window, radius, star) }
+    invariant every other in 0..at {
+      found.any(star => star.at == other)
+        or is_rightly_left_out(survey, target, window, radius, other)
+    }
+
     if at == target or not entry.target.is_calibrator { continue }
     degrees_away = angle_between(survey.entries[target].direction, entry.direction)
     if degrees_away <= F64(radius) {
@@ -65,6 +96,8 @@ pub fn for_window(survey: Survey, target: Size, window: Span, radius: Radius) ->
     }
   }
 
+  spec unsorted = found
   found.sort_by(star => (star.shared != window, star.degrees_away))
+  proof permutation_distinct(found, unsorted, star => star.at)
   found
 }

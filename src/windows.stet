@@ -27,6 +27,13 @@ pub spec fn has_no_longer_window(
   }
 }
 
+// After `from`, no window that starts before `span` is as long as it.
+spec fn is_earliest(minutes: [Minute], target: Direction, from: Int, span: Span) -> Bool {
+  every start in from..span.start {
+    not is_unbroken(minutes, target, start, start + span.length())
+  }
+}
+
 // Returns the target's longest window inside `within`, or the earliest if several tie. It's empty
 // if the target can't be seen there at all.
 pub fn longest(minutes: [Minute], target: Direction, within: Span) -> Span {
@@ -35,6 +42,7 @@ pub fn longest(minutes: [Minute], target: Direction, within: Span) -> Span {
   claim within.start <= result.start and result.end <= within.end
   claim is_unbroken(minutes, target, result.start, result.end)
   claim has_no_longer_window(minutes, target, within.start, within.end, result.length())
+  claim is_earliest(minutes, target, within.start, result)
 
   var best = Span { start: within.start, end: within.start }, opened: Size = within.start
   for at in within.start..within.end {
@@ -48,6 +56,7 @@ pub fn longest(minutes: [Minute], target: Direction, within: Span) -> Span {
 
     // None of those so far is longer.
     invariant has_no_longer_window(minutes, target, within.start, at, best.length())
+    invariant is_earliest(minutes, target, within.start, best)
 
     if not minutes[at].is_usable(target) {
       opened = at + 1
