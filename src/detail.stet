@@ -3,30 +3,57 @@ import ./calibration { Calibrator, Radius }
 import ./survey { Entry, Survey }
 import ./windows { Span, Stretch }
 
+const first_radius = 15
 const radius_step = 5
 
 pub type Detail {
   pub readonly survey: Frozen<Survey>,
   // A position in the survey.
-  target: Size,
+  pub readonly target: Size,
   pub readonly stretches: Frozen<List<Stretch>>,
   // A position in `stretches`.
   pub readonly selected: Size,
-  pub readonly radius: Radius = 15,
+  pub readonly radius: Radius,
   // These are for the selected stretch, so there are none while it's a gap.
-  pub readonly calibrators: Frozen<List<Calibrator>> = Frozen.of([]),
+  pub readonly calibrators: Frozen<List<Calibrator>>,
   pub is_zoomed: Bool = false,
 }
+  claim @target < @survey.entries.size and @selected < @stretches.value.size
+
+  // The timeline is this target's.
+  claim @stretches.value
+    == windows.timeline(@survey.flight.minutes, @survey.entries[@target].direction)
+
+  // The stars are those for the stretch that's selected now, and the radius that's set now.
+  claim identical(
+    @calibrators.value,
+    calibrators_for(@survey.value, @target, @stretches.value[@selected], @radius),
+  )
 
 // It opens at the longest window, or at the first gap if there's no window.
 pub fn Detail.new(take survey: Frozen<Survey>, target: Size) -> Detail {
+  claim identical(result.survey, survey) and result.target == target
+  claim if survey.entries[target].longest.length() > 0 {
+    result.selected_stretch().is_window()
+      and result.selected_stretch().span == survey.entries[target].longest
+  }
+
   entry = survey.entries[target]
   stretches = windows.timeline(survey.flight.minutes, entry.direction)
   selected = stretches.find_where(stretch => stretch.span.start == entry.longest.start)
     else panic("a flight has minutes, and a window starts a stretch")
-  var detail = Detail { survey, target, stretches: Frozen.of(stretches), selected }
-  detail.find_calibrators()
-  detail
+  proof windows.longest_is_a_stretch(
+    survey.flight.minutes, entry.direction, stretches, selected, entry.longest,
+  )
+  calibrators = calibrators_for(survey.value, target, stretches[selected], first_radius)
+  Detail {
+    survey,
+    target,
+    stretches: Frozen.of(stretches),
+    selected,
+    radius: first_radius,
+    calibrators: Frozen.of(calibrators),
+  }
 }
 
 pub fn Detail.entry(self) -> read Entry { @survey.entries[@target] }
@@ -45,24 +72,47 @@ pub fn Detail.charted(self) -> Span {
 pub fn Detail.select(edit self, row: Size) {
   require row < @stretches.value.size
 
+  claim @selected == row and @target == old @target and @radius == old @radius
+
   if row == @selected { return }
   @selected = row
-  @find_calibrators()
+  @calibrators =
+    Frozen.of(calibrators_for(@survey.value, @target, @stretches.value[@selected], @radius))
 }
 
 // It stays as it is at either end of its range.
 pub fn Detail.step_radius(edit self, steps: Int) {
   @radius = Radius.of(@radius + steps * radius_step) else return
-  @find_calibrators()
+  @calibrators =
+    Frozen.of(calibrators_for(@survey.value, @target, @stretches.value[@selected], @radius))
 }
 
-fn Detail.find_calibrators(edit self) {
-  stretch = @selected_stretch()
-  @calibrators = Frozen.of(
-    if stretch.is_window() {
-      calibration.for_window(@survey.value, @target, stretch.span, @radius)
-    } else {
-      []
+fn calibrators_for(
+  survey: Survey,
+  target: Size,
+  stretch: Stretch,
+  radius: Radius,
+) -> List<Calibrator> {
+  if not stretch.is_window() { return [] }
+  calibration.for_window(survey, target, stretch.span, radius)
+}
+
+// What the panel holds is right for the selected window and the radius in its title.
+pub proof fn offers_the_right_stars(detail: Detail) {
+  spec stretch = detail.stretches.value[detail.selected]
+  claim every star in detail.calibrators.value {
+    stretch.is_window()
+      and calibration.is_rightly_offered(
+        detail.survey.value, detail.target, stretch.span, detail.radius, star,
+      )
+  }
+
+  claim if stretch.is_window() {
+    every other in 0..detail.survey.entries.size {
+      detail.calibrators.value.any(star => star.at == other)
+        or calibration.is_rightly_left_out(
+          detail.survey.value, detail.target, stretch.span, detail.radius, other,
+        )
     }
-  )
+  }
 }

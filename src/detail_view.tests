@@ -64,6 +64,13 @@ test "+ and - change how far away a calibration star may be" {
   expect shows(after("long\r" + "+".repeat(40)), "Calibrators within 180°")
 }
 
+test "a star is dropped as soon as the radius no longer reaches it" {
+  var screen = Screen()
+  expect shows(screen.press("long\r++++++"), "Twin 40.0°")
+  nearer = screen.press("--")
+  expect shows(nearer, "Calibrators within 35°") and not shows(nearer, "Twin")
+}
+
 test "the chart shows the whole flight, until z zooms in on the selected window" {
   var screen = Screen()
   whole = screen.press("long\r")

@@ -75,7 +75,7 @@ pub data Stretch { span: Span, causes: Causes }
 pub fn Stretch.is_window(self) -> Bool { @causes.is_empty() }
 
 // The stretches follow one another from minute 0 to `end`, and none could be any longer.
-spec fn covers(stretches: [Stretch], end: Int) -> Bool {
+pub spec fn covers(stretches: [Stretch], end: Int) -> Bool {
   (if stretches.is_empty() {
     end == 0
   } else {
@@ -88,17 +88,19 @@ spec fn covers(stretches: [Stretch], end: Int) -> Bool {
     }
 }
 
+pub spec fn has_right_causes(stretch: Stretch, minutes: [Minute], target: Direction) -> Bool {
+  stretch.span.end <= minutes.size and every at in stretch.span.start..stretch.span.end {
+    minutes[at].causes(target) == stretch.causes
+      and minutes[at].is_usable(target) == stretch.is_window()
+  }
+}
+
 pub fn timeline(minutes: [Minute], target: Direction) -> List<Stretch> {
   claim covers(result, minutes.size)
 
   // A stretch names the causes of each of its minutes, so a window has no blocked minute, and a gap
   // no usable one.
-  claim every stretch in result {
-    every at in stretch.span.start..stretch.span.end {
-      minutes[at].causes(target) == stretch.causes
-        and minutes[at].is_usable(target) == stretch.is_window()
-    }
-  }
+  claim every stretch in result { has_right_causes(stretch, minutes, target) }
 
   var stretches = List<Stretch>()
   for at, minute in minutes {
@@ -111,4 +113,37 @@ pub fn timeline(minutes: [Minute], target: Direction) -> List<Stretch> {
   }
 
   stretches
+}
+
+// The timeline's row that starts where a longest window does is that very window.
+pub proof fn longest_is_a_stretch(
+  minutes: [Minute],
+  target: Direction,
+  stretches: [Stretch],
+  row: Int,
+  span: Span,
+) {
+  require covers(stretches, minutes.size)
+  require every stretch in stretches { has_right_causes(stretch, minutes, target) }
+  require is_unbroken(minutes, target, span.start, span.end)
+  require has_no_longer_window(minutes, target, 0, minutes.size, span.length())
+  require 0 <= row < stretches.size, stretches[row].span.start == span.start
+
+  claim if span.length() > 0 { stretches[row].is_window() and stretches[row].span == span }
+
+  if span.length() == 0 { return }
+  stretch = stretches[row]
+  prove minutes[span.start].is_usable(target) and stretch.is_window()
+
+  // The row is a window, so it can't be longer than the longest.
+  prove is_unbroken(minutes, target, stretch.span.start, stretch.span.end)
+  prove stretch.span.end <= span.end
+
+  // Nor can it be shorter, since the row after a window is a gap.
+  if stretch.span.end < span.end {
+    prove row + 1 < stretches.size
+    next = stretches[row + 1]
+    prove next.span.start == stretch.span.end and not next.is_window()
+    prove not minutes[next.span.start].is_usable(target)
+  }
 }
