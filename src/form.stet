@@ -10,6 +10,35 @@ pub table Mistake | message: Str {
 }
 
 pub fn Form.filter(self) -> Filter {
+  // Each field goes to its own filter, and one that's filled in is never ignored.
+  claim if succeeds {
+    result.words == search.name_words(@name) and result.kind == @kind
+  }
+
+  claim if succeeds {
+    identical(
+      result.faintest,
+      if @faintest.is_blank() { none } else { @faintest.trim().to_float() },
+    ) and (@faintest.is_blank() or result.faintest is not none)
+  }
+
+  claim if succeeds {
+    if @unbroken.is_blank() {
+      result.unbroken_minutes == 1
+    } else {
+      parse_minutes(@unbroken.trim()) == result.unbroken_minutes
+    }
+  }
+
+  // It's refused only for a field that can't be read.
+  claim if fails :faintest {
+    not @faintest.is_blank() and @faintest.trim().to_float() is none
+  }
+
+  claim if fails :unbroken {
+    not @unbroken.is_blank() and parse_minutes(@unbroken.trim()) is none
+  }
+
   var filter = Filter { words: search.name_words(@name), kind: @kind }
   if not @faintest.is_blank() {
     filter.faintest = @faintest.trim().to_float() else fail Mistake.faintest

@@ -21,7 +21,7 @@ const columns = [
 pub fn show(edit app: App) {
   heading(app.survey.flight)
   is_submitted = filters(edit app)
-  if app.listed.value.is_empty() { nothing_listed(app) } else { targets(edit app) }
+  if app.listing.listed.value.is_empty() { nothing_listed(app) } else { targets(edit app) }
   ui.label(tally(app), style: muted)
 
   ui.label(
@@ -81,7 +81,7 @@ fn kind_chooser(edit form: Form, kinds: [Text]) {
 }
 
 fn targets(edit app: App) {
-  listed = app.listed.value
+  listed = app.listing.listed.value
   selected = ui.table_list(
     "targets",
     columns,
@@ -114,9 +114,9 @@ fn cell_text(entry: Entry, flight: Flight, column: Size) -> Text {
 
 fn nothing_listed(app: App) {
   ui.column(height: :fill, padding: (1, 1), () => {
-    if app.mistake is some(mistake) {
+    if app.listing.mistake is some(mistake) {
       ui.text(mistake.message, style: ui.theme().error)
-    } else if app.short_of_time > 0 {
+    } else if app.listing.short_of_time > 0 {
       ui.text(
         "No match is visible for long enough. To list them and see why, set Unbroken time to 0."
       )
@@ -128,10 +128,10 @@ fn nothing_listed(app: App) {
 
 fn tally(app: App) -> Text {
   total = app.survey.entries.size.with_noun("target", "targets")
-  counted = "{app.listed.value.size.with_commas()} of {total}, {order_text(app.order)}"
-  if app.short_of_time == 0 { return counted }
+  counted = "{app.listing.listed.value.size.with_commas()} of {total}, {order_text(app.order)}"
+  if app.listing.short_of_time == 0 { return counted }
   reason = if app.form.unbroken.is_blank() { "never visible" } else { "without that much time" }
-  "{counted} · {app.short_of_time.with_commas()} more {reason}"
+  "{counted} · {app.listing.short_of_time.with_commas()} more {reason}"
 }
 
 table order_text(order: search.Order) -> Str {

@@ -12,7 +12,7 @@ test "whatever is pressed or clicked, the calibrators belong to the selected win
     events = screen.session.active_events()
     screen.session.send_event(events[choice % events.size])
     _ = screen.render()
-    expect screen.app.selected < max(screen.app.listed.value.size, 1)
+    expect screen.app.selected < max(screen.app.listing.listed.value.size, 1)
     detail = screen.app.opened else continue
     stretch = detail.selected_stretch()
     for star in detail.calibrators.value {
