@@ -131,8 +131,30 @@ fn draw_curve(
 // A column is drawn as a window only if all of its minutes are usable, so that a short gap can't
 // make two windows look like one.
 fn strip_mark(minutes: [Minute], target: Direction) -> (Str, Style) {
+  spec has_usable = minutes.any(minute => minute.is_usable(target))
+  spec has_blocked = minutes.any(minute => not minute.is_usable(target))
+  spec has_sun = minutes.any(minute => minute.causes(target).near_sun)
+  spec has_balloon = minutes.any(minute => minute.causes(target).behind_balloon)
+  claim (result.0 == "█") == not has_blocked
+  claim (result.0 == "▒") == (has_usable and has_blocked)
+
+  // No other cause hides the Sun, and only the Sun hides the balloon.
+  claim (result.0 == "S") == (not has_usable and has_sun)
+  claim (result.0 == "B") == (not has_usable and has_balloon and not has_sun)
+  claim (result.0 == "L") == (not has_usable and has_blocked and not has_balloon and not has_sun)
+
+  // A column that's partly usable shows the Sun by its color.
+  claim (result.1 == legend.style(Causes { near_sun: true })) == has_sun
+
   var causes = Causes {}
-  for minute in minutes { causes = causes.union(minute.causes(target)) }
+  for at, minute in minutes {
+    invariant causes.too_low == minutes[..at].any(done => done.causes(target).too_low)
+    invariant causes.behind_balloon == minutes[..at].any(done => done.causes(target).behind_balloon)
+    invariant causes.near_sun == minutes[..at].any(done => done.causes(target).near_sun)
+
+    causes = causes.union(minute.causes(target))
+  }
+
   is_mixed = not causes.is_empty() and minutes.any(minute => minute.is_usable(target))
   (if is_mixed { legend.mixed_mark } else { legend.mark(causes) }, legend.style(causes))
 }

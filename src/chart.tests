@@ -1,4 +1,5 @@
 import ./fixtures
+import ./made_up { Sky, minute_of }
 
 const whole_day = Span { start: 0, end: 1440 }
 
@@ -31,6 +32,21 @@ test "the curve is highest when the target is overhead, and lowest 12 hours late
 test "a column with one blocked minute doesn't look like a window" {
   expect drawn(margin + 1, 4, Span { start: 89, end: 248 })[1] == "     █"
   expect drawn(margin + 1, 4, Span { start: 88, end: 248 })[1] == "     ▒"
+}
+
+// Returns the strip of a chart that has `columns` columns for these minutes.
+fn strip_of(skies: [Sky], columns: Int) -> Text {
+  flight = Flight { ..fixtures.survey_of().flight, minutes: skies.map(minute_of) }
+  all = Span { start: 0, end: skies.size }
+  var frame = Frame.new((margin + columns, 4))
+  draw(edit frame, flight, made_up.target, all, all)
+  frame.text().lines()[1].trim()
+}
+
+test "a column shows the Sun first and then the balloon, wherever they come in it" {
+  expect strip_of([:low, :sunny, :sunny, :low, :high, :sunny, :low, :low_and_sunny], 4) == "SSSS"
+  expect strip_of([:low, :high, :high, :low, :low, :low], 3) == "BBL"
+  expect strip_of([:clear, :sunny, :sunny, :clear, :clear, :clear], 3) == "▒▒█"
 }
 
 test "a few minutes are stretched across the chart" {

@@ -7,7 +7,7 @@ import ./chart
 import ./detail { Detail }
 import ./flight { Flight }
 import ./legend
-import ./windows { Stretch }
+import ./windows { Span, Stretch }
 import ./words
 
 // This fits the longest row, in which a gap has two causes.
@@ -111,10 +111,16 @@ fn calibrator_rows(star: Calibrator, detail: Detail) {
     ui.label("{star.degrees_away.to_fixed(1)}° mag {words.magnitude(target.magnitude)}")
   })
 
-  if star.shared == detail.selected_stretch().span {
-    ui.label(" the whole window", style: Style { color: :green })
-  } else {
-    start = words.day_and_time(detail.survey.flight.time_at(star.shared.start))
-    ui.label(" {start} for {words.duration(star.shared.length())}")
-  }
+  (text, style) = shared_time(star.shared, detail.selected_stretch().span, detail.survey.flight)
+  ui.label(text, style: style)
+}
+
+fn shared_time(shared: Span, window: Span, flight: Flight) -> (Text, Style) {
+  // A star that rises late or sets early is never said to last for the whole window.
+  claim (result.0 == " the whole window")
+    == (shared.start == window.start and shared.end == window.end)
+
+  if shared == window { return (" the whole window", Style { color: :green }) }
+  start = words.day_and_time(flight.time_at(shared.start))
+  (" {start} for {words.duration(shared.length())}", Style {})
 }

@@ -64,6 +64,12 @@ test "+ and - change how far away a calibration star may be" {
   expect shows(after("long\r" + "+".repeat(40)), "Calibrators within 180°")
 }
 
+// Twin is already up when Long rises, and goes behind the balloon long before Long sets.
+test "a star that's lost early isn't said to last for the whole window" {
+  lines = after("long\r++++++")
+  expect shows(lines, "Mar 20 01:55 for 2h 13m") and not shows(lines, "the whole window")
+}
+
 test "a star is dropped as soon as the radius no longer reaches it" {
   var screen = Screen()
   expect shows(screen.press("long\r++++++"), "Twin 40.0°")

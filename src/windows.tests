@@ -1,25 +1,4 @@
-import ./sphere { cos, direction, sin }
-
-// What the target meets in a minute.
-type Sky = clear | low | high | sunny | low_and_sunny
-
-const target = direction(0.0, 0.0)
-
-fn minute_of(sky: Sky) -> Minute {
-  elevation = match sky {
-    :clear | :sunny => 40.0
-    :low | :low_and_sunny => 10.0
-    :high => 70.0
-  }
-
-  Minute {
-    zenith: direction(90.0 - elevation, 0.0),
-    sun: direction(0.0, if sky is :sunny | :low_and_sunny { 30.0 } else { 80.0 }),
-    lowest_sine: sin(20.0),
-    highest_sine: sin(55.0),
-    sun_cosine: cos(45.0),
-  }
-}
+import ./made_up { Sky, minute_of, target }
 
 fn longest_of(skies: [Sky], start: Size, end: Size) -> (Int, Int) {
   span = longest(skies.map(minute_of), target, Span { start, end })
