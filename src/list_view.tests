@@ -1,5 +1,6 @@
 import ./fixtures
-import ./screen { Screen, after, escape, left, right, shows }
+import ./model { Body, Kind, Magnitude, World }
+import ./screen { Screen, after, down, escape, left, right, shows }
 
 // Returns the names in the table, from the top.
 fn names(lines: [Text]) -> List<Text> {
@@ -60,4 +61,99 @@ test "a kind of two words fits in its filter and its column" {
     Screen(fixtures.survey_of(fixtures.catalog_text.replace("galaxy", "globular cluster")))
   lines = screen.press("\t{right}")
   expect shows(lines, "‹ globular cluster ›") and shows(lines, "Twice globular cluster 9.50")
+}
+
+table Query | typed: Str | found: [model.Name] {
+  nothing   | ""         | [:alpha, :alpha_two, :beta]
+  word      | "ALP"      | [:alpha, :alpha_two]
+  joined    | "a2"       | [:alpha_two, :beta]
+  two_words | "2 ph"     | [:alpha_two]
+}
+
+type Minutes = Int where 0 <= it <= 4
+type Step = name(Query) | next_kind | faintest(Magnitude?) | unbroken(Minutes?) | next_order | clear
+type Steps = List<Step> where it.size <= 10
+
+// What the steps so far have asked for.
+type Wish {
+  query: Query = :nothing,
+  kind: Kind? = none,
+  faintest: Magnitude? = none,
+  unbroken: Minutes? = none,
+  order_presses: Int = 0,
+}
+
+// Returns the keys that replace the text of a filter. They start and end in the first one.
+fn retyped(filter: Int, text: Str) -> Text {
+  "\t".repeat(filter) + "\x7f".repeat(4) + text + "\t".repeat(4 - filter)
+}
+
+// Returns the keys for the step.
+fn Wish.apply(edit self, step: Step, world: World) -> Text {
+  match step {
+    :name(query) => {
+      @query = query
+      retyped(0, query.typed)
+    }
+    :next_kind => {
+      later = Kind.all.filter(kind => Int(kind) > (@kind.map(now => Int(now)) else -1))
+      @kind = later.first_where(kind => world.bodies.any(body => body.kind == kind))
+      "\t{right}\t\t\t"
+    }
+    :faintest(limit) => {
+      @faintest = limit
+      retyped(2, limit.map(number => "{number}") else "")
+    }
+    :unbroken(minutes) => {
+      @unbroken = minutes
+      retyped(3, minutes.map(number => "{number}") else "")
+    }
+    :next_order => {
+      @order_presses += 1
+      "\x0f"
+    }
+    :clear => {
+      self = Wish { order_presses: @order_presses }
+      escape
+    }
+  }
+}
+
+fn Wish.describes(self, body: Body) -> Bool {
+  is_bright = if @faintest is some(limit) { (body.magnitude else 99) <= limit } else { true }
+  @query.found.has(body.name) and (@kind is none or @kind == body.kind) and is_bright
+}
+
+fn Wish.listed(self, world: World) -> List<Body> {
+  world.bodies
+    .filter(body => @describes(body) and world.longest(body).length >= (@unbroken else 1))
+    .sorted_by(body => match @order_presses % 3 {
+      0 => -world.longest(body).length
+      1 => body.magnitude else 99
+      else => Int(body.name)
+    })
+}
+
+fn row_of(body: Body, world: World) -> Text {
+  spell = world.longest(body)
+  time = if spell.length == 0 { "never" } else { "{spell.length}m {spell.time()}" }
+  "{body.name.text} {body.kind.name} {body.magnitude_text()} {time}"
+}
+
+test "the list agrees with a plain model after every change" (world: World, steps: Steps) {
+  var screen = Screen(world.survey()), wish = Wish {}
+  for step in [Step.clear] + steps {
+    lines = screen.press(wish.apply(step, world))
+    listed = wish.listed(world)
+    rows = lines.filter(line => world.bodies.any(body => line.starts_with(body.name.text)))
+    expect rows == listed.map(body => row_of(body, world))
+
+    more = world.bodies.count(body => wish.describes(body)) - listed.size
+    tally = lines[lines.size - 3]
+    expect tally.starts_with("{listed.size} of 6 targets")
+    expect if more == 0 { not tally.contains("more") } else { tally.contains("· {more} more") }
+  }
+
+  last = wish.listed(world).last() else return
+  expect screen.press(down.repeat(6) + "\r")[0] == last.heading()
 }
