@@ -1,4 +1,5 @@
-import ./screen { Screen, after, down, escape, right, shows }
+import ./model { Body, Spell, World }
+import ./screen { Screen, after, down, escape, right, shows, up }
 
 test "Enter opens the selected target, from any filter" {
   lines = after(each("twice\r", "\t{right}\r", "twice\t\t\r", "twice\t\t\t\r"))
@@ -86,4 +87,95 @@ test "the chart shows the whole flight, until z zooms in on the selected window"
   // The window is from 01:55 to 10:21, so this ends half its length later, at 14:34.
   expect shows(screen.press("z"), "└Mar 20 00:00 └Mar 20 03:18 └Mar 20 06:36 └Mar 20 09:54")
   expect screen.press("z") == whole
+}
+
+// Returns the rows of the timeline, each with its label.
+fn timeline_of(body: Body, world: World) -> List<(Spell, Text)> {
+  var rows = List<(Spell, Text)>(), start = 0
+  for end in 1..=world.ticks.size {
+    label = world.label(body, start)
+    if end == world.ticks.size or world.label(body, end) != label {
+      rows.push((Spell { start, length: end - start }, label))
+      start = end
+    }
+  }
+
+  rows
+}
+
+// Returns the two lines for each star that should be offered for a window of the first body.
+fn star_lines(world: World, window: Spell, radius: Int) -> List<Text> {
+  var stars = List<(Body, Int, Spell)>()
+  for star in world.bodies[1..] {
+    tenths = (star.place.tenths - world.bodies[0].place.tenths).abs()
+    shared = world.longest(star, window)
+    if star.is_calibrator and tenths < 10 * radius and shared.length > 0 {
+      stars.push((star, tenths, shared))
+    }
+  }
+
+  stars.sort_by(((_, tenths, shared)) => (shared.length < window.length, tenths))
+  var lines = List<Text>()
+  for (star, tenths, shared) in stars {
+    lines.push("{star.name.text} {tenths / 10}.{tenths % 10}° mag {star.magnitude_text()}")
+    lines.push(
+      if shared.length == window.length {
+        "the whole window"
+      } else {
+        "{shared.time()} for {shared.length}m"
+      }
+    )
+  }
+
+  lines
+}
+
+// Returns the lines of the left panel or the right one, without those that are blank.
+fn panel(lines: [Text], side: Int) -> List<Text> {
+  lines
+    .filter_map(line => line.split_text("│").get(1 + 2 * side).map(cell => "{cell.trim()}"))
+    .filter(cell => not cell.is_empty())
+}
+
+type Step = earlier | later | farther | much_farther | nearer
+type Steps = List<Step> where it.size <= 12
+
+test "the timeline and the stars agree with a plain model after every key" (
+  world: World,
+  steps: Steps,
+) {
+  body = world.bodies[0]
+  rows = timeline_of(body, world)
+  var selected =
+    rows.find_where(row => row.0.start == world.longest(body).start) else panic("it's a row")
+  var radius = 15, screen = Screen(world.survey(), (100, 40))
+  _ = screen.press("\t\t\t0")
+  screen.app.selected = screen.app.listing.listed.value.find(0) else panic("all are listed")
+  _ = screen.press("\r")
+
+  for step in [Step.farther, :nearer] + steps {
+    (keys, row_step, radius_step) = match step {
+      :earlier => (up, -1, 0)
+      :later => (down, 1, 0)
+      :farther => ("+", 0, 5)
+      :much_farther => ("+++", 0, 15)
+      :nearer => ("-", 0, -5)
+    }
+
+    selected = (selected + row_step).clamp(0, rows.size - 1)
+    radius = (radius + radius_step).clamp(5, 180)
+    lines = screen.press(keys)
+    expect lines[0] == body.heading() and shows(lines, "Calibrators within {radius}°")
+    expect panel(lines, 0) == rows.map(((spell, label)) => "{spell.time()} {spell.length}m {label}")
+
+    (window, selected_label) = rows[selected]
+    stars = star_lines(world, window, radius)
+    if selected_label != "window" {
+      expect panel(lines, 1) == ["Select a window to see its calibration stars."]
+    } else if stars.is_empty() {
+      expect panel(lines, 1).join(" ") == "None is visible in this window. Press + to look farther."
+    } else {
+      expect panel(lines, 1) == stars
+    }
+  }
 }

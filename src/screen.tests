@@ -6,6 +6,7 @@ import ./fixtures
 import ./survey { Survey }
 import ./view
 
+pub const up = "\x1b[A"
 pub const down = "\x1b[B"
 pub const right = "\x1b[C"
 pub const left = "\x1b[D"
