@@ -17,8 +17,10 @@ pub data Target {
 const columns: [Str; 6] = ["name", "kind", "ra", "dec", "magnitude", "calibrator"]
 
 pub fn parse(text: Str) -> List<Target> {
-  var targets = List<Target>()
-  rows.each_row(text, columns, row => targets.push(parse_target(row)))
+  // No row is skipped or repeated.
+  claim if succeeds { result.size == rows.row_count(text) }
+
+  targets = rows.parse_each(text, columns, row => parse_target(row))
   if targets.is_empty() { fail Invalid { message: "it has no targets" } }
   targets
 }

@@ -6,10 +6,24 @@ pub data Invalid { message: Text }
 
 pub type Row { reader: read csv.Reader }
 
-// Calls `handle` with each row below the header, which has to name all of `columns`. It may name
-// them in any order and any case, and may name others.
-pub fn each_row(text: Str, columns: [Str], handle: fn(Row) fails Invalid) {
+// How many rows a file has below its header, as the csv library defines them. A blank line isn't
+// one.
+pub spec fn row_count(text: Str) -> Int {
+  max(csv.table_of(csv.without_bom(text.bytes, true), ',').size - 1, 0)
+}
+
+// Parses each row below the header, which has to name all of `columns`. It may name them in any
+// order and any case, and may name others.
+pub fn parse_each<T: Owned>(
+  text: Str,
+  columns: [Str],
+  parse: fn(Row) -> T fails Invalid,
+) -> List<T> {
+  // Every row gives one item, or the whole file is refused.
+  claim if succeeds { result.size == row_count(text) }
+
   var reader = csv.named_reader(text, ',') catch e { fail malformed(e) }
+  proof csv.table_splits_at_first_record(reader.names, csv.without_bom(text.bytes, true), ',')
   reader.rename_columns(name => name.trim().lower_ascii()) catch e { fail malformed(e) }
   for column in columns {
     if not reader.names.any(name => name == column) {
@@ -17,7 +31,15 @@ pub fn each_row(text: Str, columns: [Str], handle: fn(Row) fails Invalid) {
     }
   }
 
-  while reader.next() catch e { fail malformed(e) } { handle(Row { reader }) }
+  var items = List<T>()
+  while reader.next() catch e { fail malformed(e) } {
+    invariant reader.separator_byte() == ',' and not reader.is_exact()
+    invariant items.size + csv.table_of(reader.remaining(), ',').size == row_count(text)
+
+    items.push(parse(Row { reader }))
+  }
+
+  items
 }
 
 fn malformed(problem: csv.ParseError) -> Invalid {
@@ -25,7 +47,7 @@ fn malformed(problem: csv.ParseError) -> Invalid {
 }
 
 pub fn Row.cell(self, column: Str) -> Str {
-  (@reader.get(column) else panic("each_row wasn't asked for this column")).trim()
+  (@reader.get(column) else panic("parse_each wasn't asked for this column")).trim()
 }
 
 // Returns the failure for a cell that isn't what it should be.

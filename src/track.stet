@@ -13,16 +13,22 @@ const mistyped_step = 24h * 365
 
 // Returns the position at the start of each UTC minute that lies wholly within the track.
 pub fn parse(text: Str) -> List<Position> {
-  var fixes = List<Position>()
-  rows.each_row(text, columns, row => {
-    fix = parse_fix(row)
-    if fixes.last() is some(previous) { check_step(previous, fix, row) }
-    fixes.push(fix)
-  })
-
-  positions = each_minute(fixes)
+  positions = each_minute(parse_fixes(text))
   if positions.is_empty() { fail Invalid { message: "it doesn't cover a whole minute" } }
   positions
+}
+
+fn parse_fixes(text: Str) -> List<Position> {
+  // No row is skipped or repeated.
+  claim if succeeds { result.size == rows.row_count(text) }
+
+  var previous: Position? = none
+  rows.parse_each(text, columns, row => {
+    fix = parse_fix(row)
+    if previous is some(before) { check_step(before, fix, row) }
+    previous = fix
+    fix
+  })
 }
 
 fn parse_fix(row: Row) -> Position {
