@@ -20,12 +20,24 @@ pub fn parse(text: Str) -> List<Target> {
   // No row is skipped or repeated.
   claim if succeeds { result.size == rows.row_count(text) }
 
-  targets = rows.parse_each(text, columns, row => parse_target(row))
+  claim if succeeds {
+    every target in result { is_complete(target) }
+  }
+
+  targets = rows.parse_each<Target>(text, columns, (row, _) => parse_target(row))
   if targets.is_empty() { fail Invalid { message: "it has no targets" } }
   targets
 }
 
+spec fn is_complete(target: Target) -> Bool {
+  not target.name.is_empty()
+    and 0.0 <= target.right_ascension <= 360.0
+    and -90.0 <= target.declination <= 90.0
+}
+
 fn parse_target(row: Row) -> Target {
+  claim if succeeds { is_complete(result) }
+
   Target {
     name: required_text(row, "name"),
     kind: unicode.lower(required_text(row, "kind")),

@@ -71,6 +71,12 @@ pub data Flight { start: Moment, limits: Limits, minutes: List<Minute> }
 pub fn Flight.new(positions: [Position], limits: Limits) -> Flight {
   require positions.size > 0
 
+  // Each minute is judged from the balloon's position in that minute, by the team's limits.
+  claim result.start == positions[0].time and result.minutes.size == positions.size
+  claim every at, position in positions {
+    identical(result.minutes[at], Minute.new(position, limits))
+  }
+
   Flight {
     start: positions[0].time,
     limits,

@@ -13,11 +13,11 @@ pub spec fn row_count(text: Str) -> Int {
 }
 
 // Parses each row below the header, which has to name all of `columns`. It may name them in any
-// order and any case, and may name others.
+// order and any case, and may name others. `parse` is also given the items from the rows above.
 pub fn parse_each<T: Owned>(
   text: Str,
   columns: [Str],
-  parse: fn(Row) -> T fails Invalid,
+  parse: fn(Row, [T]) -> T fails Invalid,
 ) -> List<T> {
   // Every row gives one item, or the whole file is refused.
   claim if succeeds { result.size == row_count(text) }
@@ -36,7 +36,7 @@ pub fn parse_each<T: Owned>(
     invariant reader.separator_byte() == ',' and not reader.is_exact()
     invariant items.size + csv.table_of(reader.remaining(), ',').size == row_count(text)
 
-    items.push(parse(Row { reader }))
+    items.push(parse(Row { reader }, items))
   }
 
   items

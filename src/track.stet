@@ -13,20 +13,32 @@ const mistyped_step = 24h * 365
 
 // Returns the position at the start of each UTC minute that lies wholly within the track.
 pub fn parse(text: Str) -> List<Position> {
+  // They're a minute apart, which `Flight.time_at` relies on.
+  claim if succeeds { result.size > 0 and is_by_the_minute(result, result[0].time) }
+
+  // They're made from all of the file's rows.
+  claim if succeeds { identical(result, each_minute(parse_fixes(text))) }
+
   positions = each_minute(parse_fixes(text))
   if positions.is_empty() { fail Invalid { message: "it doesn't cover a whole minute" } }
   positions
+}
+
+spec fn is_by_the_minute(positions: [Position], start: Moment) -> Bool {
+  every i, position in positions { position.time.micros() == start.micros() + 60_000_000 * i }
 }
 
 fn parse_fixes(text: Str) -> List<Position> {
   // No row is skipped or repeated.
   claim if succeeds { result.size == rows.row_count(text) }
 
-  var previous: Position? = none
-  rows.parse_each(text, columns, row => {
+  claim if succeeds {
+    every i in 1..result.size { result[i - 1].time < result[i].time }
+  }
+
+  rows.parse_each<Position>(text, columns, (row, above) => {
     fix = parse_fix(row)
-    if previous is some(before) { check_step(before, fix, row) }
-    previous = fix
+    if above.last() is some(previous) { check_step(previous, fix, row) }
     fix
   })
 }
@@ -57,12 +69,42 @@ fn check_step(previous: Position, fix: Position, row: Row) {
   }
 }
 
+spec fn is_on_track(position: Position, fixes: [Position]) -> Bool {
+  any next in 1..fixes.size {
+    fixes[next - 1].time <= position.time < fixes[next].time
+      and identical(position, between(fixes[next - 1], fixes[next], position.time))
+  }
+}
+
 fn each_minute(fixes: [Position]) -> List<Position> {
+  // They start at the track's first whole minute, and end with its last.
+  claim if fixes is [first, .., last] {
+    first_minute = first.time.round_up(1m)
+    is_by_the_minute(result, first_minute)
+      and result.size == max((last.time.micros() - first_minute.micros()) / 60_000_000, 0)
+  }
+
+  // Each is placed between the two rows that come on either side of it.
+  claim every position in result { is_on_track(position, fixes) }
+
   var positions = List<Position>()
   [first, .., last] = fixes else return positions
   var minute = first.time.round_up(1m)
+  spec start = minute
   for next in 1..fixes.size {
-    while minute < fixes[next].time and minute + 1m <= last.time {
+    invariant is_by_the_minute(positions, start)
+    invariant minute.micros() == start.micros() + 60_000_000 * positions.size
+    invariant positions.is_empty() or minute <= last.time
+    invariant minute >= fixes[next - 1].time or last.time - minute < 1m
+    invariant every position in positions { is_on_track(position, fixes) }
+
+    while minute < fixes[next].time and last.time - minute >= 1m {
+      invariant is_by_the_minute(positions, start)
+      invariant minute.micros() == start.micros() + 60_000_000 * positions.size
+      invariant positions.is_empty() or minute <= last.time
+      invariant minute >= fixes[next - 1].time or last.time - minute < 1m
+      invariant every position in positions { is_on_track(position, fixes) }
+
       positions.push(between(fixes[next - 1], fixes[next], minute))
       minute += 1m
     }
