@@ -1,3 +1,5 @@
+import ./sheet { Layout }
+
 const header = "name,kind,ra,dec,magnitude,calibrator\n"
 
 fn refusal(text: Str) -> Text {
@@ -54,4 +56,147 @@ test "a wrong file is refused, with the place and the reason" {
   expect refusal(header + "a,star,361,1,1,\n").starts_with("line 2: ra must be")
   expect refusal(header + "a,star,1,91,1,\n").starts_with("line 2: dec must be")
   expect refusal(header + "a,star,1,1\n").starts_with("line 2: ")
+}
+
+// Some of these could be taken for a comment, a header, a number or the end of a cell.
+const names: [Str; 7] = ["Sirius", "NGC 253", "# 1", "name", "47", "Étoile, \"la\"", "M 31"]
+
+const kinds: [(Str, Str); 3] = [
+  ("star", "star"),
+  ("Dark Cloud", "dark cloud"),
+  ("ÉTOILE", "étoile"),
+]
+
+const flags: [(Str, Bool); 8] = [
+  ("yes", true),
+  ("YES", true),
+  ("True", true),
+  ("1", true),
+  ("no", false),
+  ("false", false),
+  ("0", false),
+  ("", false),
+]
+
+type Notation = degrees | colons | spaces | decimal_minutes
+type Sixtieths = Int where 0 <= it < 60
+type Hours = Int where 0 <= it < 24
+type Degrees = Int where 0 <= it < 90
+
+// One row of a catalog. `name`, `kind` and `flag` choose from the lists above.
+data Sample {
+  name: u8,
+  kind: u8,
+  flag: u8,
+  notation: Notation,
+  ra: (Hours, Sixtieths, Sixtieths),
+  dec: (Degrees, Sixtieths, Sixtieths),
+  is_south: Bool,
+  quarter_magnitudes: i8?,
+}
+
+type Samples = List<Sample> where 1 <= it.size <= 12
+
+fn seconds_of(angle: (Int, Int, Int)) -> F64 { F64(3600 * angle.0 + 60 * angle.1 + angle.2) }
+
+fn Sample.target(self) -> Target {
+  Target {
+    name: names[@name % 7],
+    kind: kinds[@kind % 3].1,
+    right_ascension: seconds_of((@ra.0, @ra.1, @ra.2)) / 240.0,
+    declination: seconds_of((@dec.0, @dec.1, @dec.2)) / if @is_south { -3600.0 } else { 3600.0 },
+    magnitude: @quarter_magnitudes.map(quarters => F64(quarters) / 4.0),
+    is_calibrator: flags[@flag % 8].1,
+  }
+}
+
+fn Notation.write(self, whole: Int, minutes: Int, seconds: Int, degrees: F64) -> Text {
+  match self {
+    :degrees => degrees.abs().to_fixed(12)
+    :colons => "{whole.zero_pad(2)}:{minutes.zero_pad(2)}:{seconds.zero_pad(2)}"
+    :spaces => "{whole} {minutes} {seconds}.0"
+    :decimal_minutes => "{whole}:{(F64(minutes) + F64(seconds) / 60.0).to_fixed(12)}"
+  }
+}
+
+fn Sample.cells(self) -> List<Text> {
+  target = @target()
+  sign = if @is_south { "-" } else if @notation is :colons { "+" } else { "" }
+  [
+    target.name,
+    kinds[@kind % 3].0,
+    @notation.write(@ra.0, @ra.1, @ra.2, target.right_ascension),
+    sign + @notation.write(@dec.0, @dec.1, @dec.2, target.declination),
+    target.magnitude.map(value => "{value}") else "",
+    flags[@flag % 8].0,
+  ]
+}
+
+const column_names: List<Text> = ["name", "kind", "ra", "dec", "magnitude", "calibrator"]
+
+test "every row is read as it was written, in any layout" (samples: Samples, layout: Layout) {
+  targets = parse(layout.write(column_names, samples.map(sample => sample.cells())))
+  expect targets.size == samples.size
+  for at, target in targets {
+    written = samples[at].target()
+    expect target.right_ascension.is_near(written.right_ascension, 1e-9)
+    expect target.declination.is_near(written.declination, 1e-9)
+    expect target == Target {
+      ..written,
+      right_ascension: target.right_ascension,
+      declination: target.declination,
+    }
+  }
+}
+
+// For each column, what it must never accept.
+const wrong_cells: List<List<Text>> = [
+  [""],
+  [""],
+  [
+    "", "-0.01", "360.01", "24:00:01", "12:60", "12:30:60", "12.5:30", "-00:30", "12h30m", "1,5",
+    "nan",
+  ],
+  [
+    "", "-90.01", "90.01", "-90:00:01", "10:60", "10:30:", "+-10:30", "10 -30", "10:3e1", "10S",
+    "inf",
+  ],
+  ["-", "3.5v", "<6", "3,5", "3 5", "nan", "inf", "1e999"],
+  ["y", "2", "yes?", "nope"],
+]
+
+test "one wrong cell in any row refuses the file, and is named" (
+  samples: Samples,
+  layout: Layout,
+  choice: u8,
+) {
+  row = Int(choice) % samples.size
+  for column, name in column_names {
+    for wrong in wrong_cells[column] {
+      var cells = samples.map(sample => sample.cells())
+      cells[row][column] = wrong
+      message = refusal(layout.write(column_names, cells))
+      expect message.starts_with("line {layout.line_of(row)}: {name} must be ")
+      expect message.ends_with(", not \"{wrong}\"")
+    }
+  }
+}
+
+test "a row with a cell too few or too many refuses the file" (
+  samples: Samples,
+  layout: Layout,
+  choice: u8,
+) {
+  row = Int(choice) % samples.size
+  var cells = samples.map(sample => sample.cells())
+  if each(true, false) { cells[row].push("") } else { cells[row].truncate(5) }
+  expect refusal(layout.write(column_names, cells)).starts_with("line {layout.line_of(row)}: ")
+}
+
+test "a header that lacks a column, repeats one or isn't CSV is refused" {
+  missing = column_names[each(0..6)]
+  expect refusal(header.replace(missing, "other")) == "the header has no column named {missing}"
+  expect refusal(header.replace("\n", each(",ra", ", RA")))
+    == "line 1: two columns have the same name"
+  expect refusal("\"" + header) == "line 1: a quote isn't closed"
 }
