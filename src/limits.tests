@@ -18,3 +18,27 @@ test "a limit that's missing, unknown or out of range is refused" {
   expect refusal(valid.replace("55.5", "90")).contains("must be above 0 and under 90")
   expect refusal(valid.replace("20", "60")).contains("must be under max_elevation_deg")
 }
+
+test "limits are read as written if they're in range, and are otherwise refused" {
+  lowest = each(-90.5, -90.0, 0.0, 20.0, 89.5, 90.0)
+  highest = each(-1.0, 0.0, 0.5, 20.0, 89.9, 90.0)
+  sun = each(-0.5, 0.0, 45.0, 180.0, 180.5)
+  text = "\{\"min_sun_angle_deg\": {sun}, \"max_elevation_deg\": {highest}, \"min_elevation_deg\": {lowest}}"
+  if -90.0 <= lowest < highest and 0.0 < highest < 90.0 and 0.0 <= sun <= 180.0 {
+    limits = parse(text)
+    expect (limits.min_elevation_deg, limits.max_elevation_deg, limits.min_sun_angle_deg)
+      == (lowest, highest, sun)
+  } else {
+    expect refusal(text).contains("must be")
+  }
+}
+
+test "no limit is guessed" {
+  expect refusal(valid.replace(`"min_elevation_deg": 20, `, "")).contains("min_elevation_deg")
+  expect refusal(valid.replace(`"max_elevation_deg": 55.5, `, "")).contains("max_elevation_deg")
+  expect refusal(valid.replace("45", "null")) == `"min_sun_angle_deg": is null`
+  expect refusal(valid.replace("45", `"45"`)) == `"min_sun_angle_deg": must be a number`
+  expect refusal(valid.replace("}", `, "min_sun_angle_deg": 5}`))
+    == `"min_sun_angle_deg": appears twice`
+  expect refusal(valid + valid).starts_with("must be JSON")
+}

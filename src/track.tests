@@ -1,3 +1,5 @@
+import ./sheet { Layout }
+
 fn file(lines: [Str]) -> Text { "time,latitude,longitude,altitude_m\n" + lines.join("\n") }
 
 fn refusal(lines: [Str]) -> Text {
@@ -66,4 +68,139 @@ test "a wrong track is refused, with the place and the reason" {
     == `line 2: latitude must be a number from -90 to 90, not "91"`
   expect refusal(["2027-12-20T00:00:00Z,0,-181,0"]).starts_with("line 2: longitude must be")
   expect refusal(["2027-12-20T00:00:00Z,0,0,120000"]).starts_with("line 2: altitude_m must be")
+}
+
+type Latitude = Int where -90 <= it <= 90
+type Longitude = Int where -180 <= it <= 360
+type Altitude = Int where -500 <= it <= 100_000
+type Zone = Int where -12 <= it <= 14
+
+// One row of a track. Its time is written for a zone that's this many hours from UTC.
+data Sample { step: u8, zone: Zone, latitude: Latitude, longitude: Longitude, altitude_m: Altitude }
+
+type Samples = List<Sample> where 2 <= it.size <= 10
+
+const column_names: List<Text> = ["time", "latitude", "longitude", "altitude_m"]
+
+// The first two rows are far enough apart to cover a minute. The track may cross a new year.
+fn seconds_at(samples: [Sample], row: Int) -> Int {
+  1_830_297_300 + samples[..row + 1].sum(sample => Int(sample.step) + 1) + 120 * min(row, 1)
+}
+
+fn cells_of(samples: [Sample]) -> List<List<Text>> {
+  List.filled_by(samples.size, row => {
+    sample = samples[row]
+    local = time.format(Moment.from_seconds(seconds_at(samples, row)) + 1h * sample.zone)
+    offset = "{if sample.zone < 0 { "-" } else { "+" }}{sample.zone.abs().zero_pad(2)}:00"
+    cells: List<Text> = [
+      if sample.zone == 0 { local } else { local.replace("Z", offset) },
+      "{sample.latitude}",
+      "{sample.longitude}",
+      "{sample.altitude_m}",
+    ]
+    cells
+  })
+}
+
+// This uses the haversine formula, and none of the program's geometry.
+fn degrees_from(sample: Sample, latitude: F64, longitude: F64) -> F64 {
+  (from, to) = (F64(sample.latitude).to_radians(), latitude.to_radians())
+  apart = (F64(sample.longitude) - longitude).to_radians()
+  square = ((from - to) / 2.0).sin().powi(2) + from.cos() * to.cos() * (apart / 2.0).sin().powi(2)
+  2.0 * min(square.abs().sqrt(), 1.0).asin().to_degrees()
+}
+
+fn arc_to(samples: [Sample], row: Int) -> F64 {
+  degrees_from(samples[row - 1], F64(samples[row].latitude), F64(samples[row].longitude))
+}
+
+// Returns the first row that's at the other side of the Earth from the one before it.
+fn first_opposite(samples: [Sample]) -> Int? {
+  for row in 1..samples.size {
+    if arc_to(samples, row) > 179.999 { return row }
+  }
+
+  none
+}
+
+fn refusal_of(layout: Layout, cells: [List<Text>]) -> Text {
+  _ = parse(layout.write(column_names, cells)) catch e { return e.message }
+  "accepted"
+}
+
+test "every minute is where its two rows put it, in any layout" (samples: Samples, layout: Layout) {
+  if first_opposite(samples) is some(row) {
+    expect refusal_of(layout, cells_of(samples))
+      .starts_with("line {layout.line_of(row)}: longitude")
+    return
+  }
+
+  positions = parse(layout.write(column_names, cells_of(samples)))
+  first_minute = seconds_at(samples, 0).ceil_div(60)
+  expect positions.size == seconds_at(samples, samples.size - 1) / 60 - first_minute
+  for at, position in positions {
+    now = 60 * (first_minute + at)
+    var next = 1
+    while seconds_at(samples, next) <= now { next += 1 }
+    (from, to) = (samples[next - 1], samples[next])
+    left_at = seconds_at(samples, next - 1)
+    share = F64(now - left_at) / F64(seconds_at(samples, next) - left_at)
+    expect position.time == Moment.from_seconds(now)
+    expect position.altitude_m.is_near(
+      F64(from.altitude_m) * (1.0 - share) + F64(to.altitude_m) * share,
+      1e-6,
+    )
+
+    // Only one point is at both of these distances.
+    place = position.place
+    latitude = place.z.atan2(place.x.hypot(place.y)).to_degrees()
+    longitude = place.y.atan2(place.x).to_degrees()
+    expect place.length().is_near(1.0, 1e-9)
+    expect degrees_from(from, latitude, longitude).is_near(share * arc_to(samples, next), 1e-6)
+    expect degrees_from(to, latitude, longitude)
+      .is_near((1.0 - share) * arc_to(samples, next), 1e-6)
+  }
+}
+
+// For each column, what it must never accept.
+const wrong_cells: List<List<Text>> = [
+  [
+    "", "2028-01-01", "2028-01-01T00:00:00", "2028-02-30T00:00:00Z", "01/01/2028 00:00",
+    "1830297600",
+  ],
+  ["", "-90.01", "90.01", "78S", "78:30", "nan"],
+  ["", "-180.01", "360.01", "166E", "166,5", "inf"],
+  ["", "-500.5", "100000.5", "37 km", "37,000", "nan"],
+]
+
+test "one wrong cell in any row refuses the track, and is named" (
+  samples: Samples,
+  layout: Layout,
+  choice: u8,
+) {
+  // Only the first mistake is named, so this one mustn't come after another.
+  row = min(Int(choice) % samples.size, first_opposite(samples) else samples.size)
+  right = cells_of(samples)
+  for column, name in column_names {
+    var wrong_here = copy wrong_cells[column]
+    if name == "time" and row > 0 {
+      before = Moment.from_seconds(seconds_at(samples, row - 1))
+      wrong_here.extend([before, before - 1s, before + 24h * 365].map(at => time.format(at)))
+    }
+
+    for wrong in wrong_here {
+      var cells = copy right
+      cells[row][column] = wrong
+      message = refusal_of(layout, cells)
+      expect message.starts_with("line {layout.line_of(row)}: {name} must be ")
+      expect message.ends_with(", not \"{wrong}\"")
+    }
+  }
+}
+
+test "the ends of each range are accepted" {
+  start = "2027-12-20T00:00:00Z,0,0,0"
+  end = each("90,0,0", "-90,0,0", "45,-180,0", "0,360,0", "0,0,-500", "0,0,100000")
+  expect refusal([start, "2027-12-20T00:01:00Z,{end}"]) == "accepted"
+  expect parse_fixes(file([start, "2028-12-18T23:59:59Z,0,0,0"])).size == 2
 }
