@@ -32,8 +32,15 @@ const time_to_stop = 5s
 const noticeable_work = 1_000_000_000
 
 fn load<T: Owned>(file: cli.File, parse: fn(Str) -> T fails Invalid) -> T {
-  text = io.read_text(file.path()) catch e { fail Invalid { message: "{e.unquoted()}" } }
-  parse(text) catch e { fail Invalid { message: "{file.text()}: {e.message}" } }
+  bytes = io.read(file.path()) catch e { fail Invalid { message: "{e.unquoted()}" } }
+  parse(text_of(bytes)) catch e { fail Invalid { message: "{file.text()}: {e.message}" } }
+}
+
+fn text_of(bytes: [u8]) -> Str {
+  if bytes.utf8() is some(text) { return text }
+  at = bytes.split('\n').list().find_where(line => line.utf8() is none)
+    else panic("no character spans two lines")
+  fail Invalid { message: "line {at + 1}: it isn't UTF-8 text" }
 }
 
 fn load_survey(options: Options) -> Survey {

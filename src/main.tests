@@ -56,6 +56,15 @@ test "a wrong file is named, with its line" {
     == [`balloon-targets: catalog.csv: line 5: calibrator must be yes, no or empty, not "maybe"`]
 }
 
+test "a file that isn't UTF-8 is refused with its line" {
+  // In Latin-1, É is this one byte.
+  var bytes = copy catalog_text.bytes
+  bytes[bytes.find_bytes("Polar") else panic("it's listed")] = 0xc9
+  Fs.files["catalog.csv"] = bytes
+  Stdin.after(1s, quit)
+  expect main() == 1 and Log.lines == ["balloon-targets: catalog.csv: line 5: it isn't UTF-8 text"]
+}
+
 test "a missing file is named" {
   _ = Fs.files.swap_remove("limits.json")
   expect main() == 1 and Log.lines == ["balloon-targets: limits.json: no such file or folder"]
