@@ -3,6 +3,7 @@
 ## Open questions
 - **Does the Sun limit still apply when the Sun has set?** The brief says that every limit has to be met, so it does. On a night flight this gives up some sky near the horizon, but it never offers a minute that isn't safe.
 - **Does a calibration star have to be visible for all of the window?** A neighbor rises and sets a little before or after its target, so few are. A star that shares only part of the window is listed too, with the part that it shares.
+- **May a cell run over several lines?** CSV allows it, but two stray quotes, such as ditto marks, look the same and swallow the rows between them. So it's refused in a name or a kind. It's allowed in a column that's ignored, such as notes, where stray quotes can therefore still hide rows.
 
 ## Rules that must always hold
 1. A minute is offered as usable only if, from where the balloon is in that minute, the target is high enough, clear of the balloon and far enough from the Sun.

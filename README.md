@@ -58,7 +58,7 @@ The two CSV files need a header with these columns, in any order. Other columns 
 
 | Catalog | |
 |-|-|
-| `name`, `kind` | Any text |
+| `name`, `kind` | Any text on one line |
 | `ra`, `dec` | J2000. Either degrees, or hours and degrees as `06:45:09` and `-16:42:58`, with colons or spaces |
 | `magnitude` | A number, or empty |
 | `calibrator` | `yes` for a calibration star, and otherwise `no` or empty |

@@ -58,6 +58,16 @@ test "a wrong file is refused, with the place and the reason" {
   expect refusal(header + "a,star,1,1\n").starts_with("line 2: ")
 }
 
+// To CSV, each pair of rows is one row, which would give M 31 the position of M 33.
+test "two stray quotes don't swallow a row" {
+  ditto_marks = "M 31,\",10.7,41.3,3.4,\nM 33,\",23.5,30.7,5.7,\n"
+  expect refusal(header + ditto_marks)
+    == "line 2: kind runs over several lines, so check its quotes"
+  around_names = "\"M 31,galaxy,10.7,41.3,3.4,\nM 33\",galaxy,23.5,30.7,5.7,\n"
+  expect refusal(header + around_names)
+    == "line 2: name runs over several lines, so check its quotes"
+}
+
 // Some of these could be taken for a comment, a header, a number or the end of a cell.
 const names: [Str; 7] = ["Sirius", "NGC 253", "# 1", "name", "47", "Étoile, \"la\"", "M 31"]
 

@@ -52,5 +52,9 @@ pub fn Row.cell(self, column: Str) -> Str {
 
 // Returns the failure for a cell that isn't what it should be.
 pub fn Row.invalid(self, column: Str, expected: Str) -> Invalid {
-  Invalid { message: "line {@reader.line}: {column} must be {expected}, not \"{@cell(column)}\"" }
+  @problem("{column} must be {expected}, not \"{@cell(column)}\"")
+}
+
+pub fn Row.problem(self, reason: Str) -> Invalid {
+  Invalid { message: "line {@reader.line}: {reason}" }
 }
