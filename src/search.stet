@@ -1,4 +1,5 @@
 // Narrows a survey to the targets that the user asked for.
+import unicode
 import ./survey { Entry, Survey }
 import ./windows
 
@@ -11,7 +12,9 @@ pub data Filter {
   unbroken_minutes: Size = 1,
 }
 
-pub fn name_words(typed: Str) -> List<Text> { typed.words().map(word => survey.search_key(word)) }
+pub fn name_words(typed: Str) -> List<Text> {
+  unicode.words(typed).map(word => survey.search_key(word))
+}
 
 pub type Order = longest | brightest | name
 

@@ -33,6 +33,14 @@ test "spaces in a name are optional" {
   expect matches(sky, Filter { words }, :name) == [0]
 }
 
+// A name that's copied from a web page or a paper often has a no-break space or a thin one.
+test "no kind of space counts, in a name or in what's typed" {
+  name = "NGC{each(" ", "\u{a0}", "\u{2009}", "\t")}253"
+  sky = fixtures.survey_of(fixtures.catalog_text.replace("Twice", name))
+  words = name_words(each("ngc253", "NGC 253", "NGC\u{a0}253", "253\u{2009}ngc"))
+  expect matches(sky, Filter { words }, :name) == [0]
+}
+
 test "the list can be ordered by time or by brightness" {
   expect names(Filter { words: ["n"] }, :longest)[0] == "Long"
   expect names(Filter {}, :brightest) == ["Distant", "Lagging", "Twin", "Twice", "Long"]

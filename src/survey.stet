@@ -51,4 +51,4 @@ fn entry_for(target: Target, minutes: [Minute]) -> Entry {
 }
 
 // Case and spaces don't count in a search, so ngc253 finds NGC 253.
-pub fn search_key(name: Str) -> Text { unicode.name_key(name).replace(" ", "") }
+pub fn search_key(name: Str) -> Text { unicode.words(unicode.name_key(name)).join("") }
