@@ -1,3 +1,4 @@
+import extra/tui
 import ./fixtures
 import ./made_up { Sky, minute_of }
 
@@ -34,13 +35,29 @@ test "a column with one blocked minute doesn't look like a window" {
   expect drawn(margin + 1, 4, Span { start: 88, end: 248 })[1] == "     ▒"
 }
 
-// Returns the strip of a chart that has `columns` columns for these minutes.
-fn strip_of(skies: [Sky], columns: Int) -> Text {
+// Returns a chart of these minutes, with one row for the curve.
+fn chart_of(skies: [Sky], columns: Int) -> Frame {
   flight = Flight { ..fixtures.survey_of().flight, minutes: skies.map(minute_of) }
   all = Span { start: 0, end: skies.size }
   var frame = Frame.new((margin + columns, 4))
   draw(edit frame, flight, made_up.target, all, all)
-  frame.text().lines()[1].trim()
+  frame
+}
+
+fn strip_of(skies: [Sky], columns: Int) -> Text {
+  chart_of(skies, columns).text().lines()[1].trim()
+}
+
+test "a column has the color of its worst minute, in the curve and in the strip" {
+  (sky, color) = each(
+    (Sky.clear, tui.Color.green),
+    (Sky.low, tui.Color.blue),
+    (Sky.high, tui.Color.magenta),
+    (Sky.sunny, tui.Color.yellow),
+  )
+  var skies = List.filled(4, Sky.clear)
+  skies[each(0..4)] = sky
+  for row in chart_of(skies, 1).runs()[..2] { expect row.last()?.style.color == color }
 }
 
 test "a column shows the Sun first and then the balloon, wherever they come in it" {

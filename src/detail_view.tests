@@ -89,6 +89,38 @@ test "the chart shows the whole flight, until z zooms in on the selected window"
   expect screen.press("z") == whole
 }
 
+// The second window is from 08:08 to 10:47, and the chart adds 79 minutes on each side of it. That
+// makes 317 minutes in 75 columns, so the window starts in the 19th and ends in the 57th.
+test "a zoom late in the flight has the right times, marks and selection" {
+  lines = after("twice\r{down}{down}z")
+  expect lines.has("B".repeat(18) + "▒" + "█".repeat(37) + "▒" + "L".repeat(18))
+  expect lines.has("▔".repeat(39))
+  expect lines.has("└Mar 20 06:49 └Mar 20 08:00 └Mar 20 09:12 └Mar 20 10:24")
+}
+
+test "a row of the timeline is green only if it's a window" {
+  var screen = Screen()
+  _ = screen.press("twice\r")
+  rows = screen.render().runs().flat_map(row => row).filter(run => run.text.starts_with("Mar 20"))
+  expect rows.map(run => run.style.color == :green) == [false, true, false, true, false]
+}
+
+// Returns the chart's strip at a width of 100, where each minute has 9 or 10 of the 95 columns.
+fn strip_of(body: Body, world: World) -> Text {
+  var strip = ""
+  for column in 0..95 {
+    label = world.label(body, column * 10 / 95)
+    strip.add(match label {
+      "window" => "█"
+      "too low" => "L"
+      "behind balloon" => "B"
+      else => "S"
+    })
+  }
+
+  strip
+}
+
 // Returns the rows of the timeline, each with its label.
 fn timeline_of(body: Body, world: World) -> List<(Spell, Text)> {
   var rows = List<(Spell, Text)>(), start = 0
@@ -103,13 +135,13 @@ fn timeline_of(body: Body, world: World) -> List<(Spell, Text)> {
   rows
 }
 
-// Returns the two lines for each star that should be offered for a window of the first body.
-fn star_lines(world: World, window: Spell, radius: Int) -> List<Text> {
+// Returns the two lines for each star that should be offered for a window of the opened body.
+fn star_lines(world: World, opened: Int, window: Spell, radius: Int) -> List<Text> {
   var stars = List<(Body, Int, Spell)>()
-  for star in world.bodies[1..] {
-    tenths = (star.place.tenths - world.bodies[0].place.tenths).abs()
+  for at, star in world.bodies {
+    tenths = (star.place.tenths - world.bodies[opened].place.tenths).abs()
     shared = world.longest(star, window)
-    if star.is_calibrator and tenths < 10 * radius and shared.length > 0 {
+    if at != opened and star.is_calibrator and tenths < 10 * radius and shared.length > 0 {
       stars.push((star, tenths, shared))
     }
   }
@@ -142,15 +174,16 @@ type Steps = List<Step> where it.size <= 12
 
 test "the timeline and the stars agree with a plain model after every key" (
   world: World,
+  opened: model.BodyNumber,
   steps: Steps,
 ) {
-  body = world.bodies[0]
+  body = world.bodies[opened]
   rows = timeline_of(body, world)
   var selected =
     rows.find_where(row => row.0.start == world.longest(body).start) else panic("it's a row")
   var radius = 15, screen = Screen(world.survey(), (100, 40))
   _ = screen.press("\t\t\t0")
-  screen.app.selected = screen.app.listing.listed.value.find(0) else panic("all are listed")
+  screen.app.selected = screen.app.listing.listed.value.find(opened) else panic("all are listed")
   _ = screen.press("\r")
 
   for step in [Step.farther, :nearer] + steps {
@@ -166,10 +199,11 @@ test "the timeline and the stars agree with a plain model after every key" (
     radius = (radius + radius_step).clamp(5, 180)
     lines = screen.press(keys)
     expect lines[0] == body.heading() and shows(lines, "Calibrators within {radius}°")
+    expect lines.has(strip_of(body, world))
     expect panel(lines, 0) == rows.map(((spell, label)) => "{spell.time()} {spell.length}m {label}")
 
     (window, selected_label) = rows[selected]
-    stars = star_lines(world, window, radius)
+    stars = star_lines(world, opened, window, radius)
     if selected_label != "window" {
       expect panel(lines, 1) == ["Select a window to see its calibration stars."]
     } else if stars.is_empty() {

@@ -41,6 +41,7 @@ test "each minute is judged from where the balloon is then" {
   expect flight.minutes.map(minute => minute.elevation(direction(0.0, -90.0)).round())
     == [90.0, 5.0]
   expect time.format(flight.time_at(2)) == "2027-06-20T00:02:00.000Z"
+  expect time.format(flight.time_at(100 * 1440 + 1)) == "2027-09-28T00:01:00.000Z"
 }
 
 type Latitude = Int where -90 <= it <= 90

@@ -29,7 +29,12 @@ fn look(causes: Causes) -> (Str, Style) {
 
 pub fn mark(causes: Causes) -> Str { look(causes).0 }
 
-pub fn style(causes: Causes) -> Style { look(causes).1 }
+pub fn style(causes: Causes) -> Style {
+  // Only what's usable is green.
+  claim (result.color == :green) == causes.is_empty()
+
+  look(causes).1
+}
 
 // The line that explains the marks.
 pub fn key() -> List<Run> {

@@ -46,6 +46,7 @@ pub data Tick { zenith: Zenith, sun: Sun }
 // There's a tick for each minute, from midnight on January 1.
 pub data World { bodies: [Body; 6], ticks: [Tick; 10] }
 
+pub type BodyNumber = Int where 0 <= it < 6
 pub data Spell { start: Int, length: Int }
 
 // Returns what the program is given for this world.
