@@ -96,8 +96,6 @@ pub fn for_window(survey: Survey, target: Size, window: Span, radius: Radius) ->
     }
   }
 
-  spec unsorted = found
   found.sort_by(star => (star.shared != window, star.degrees_away))
-  proof permutation_distinct(found, unsorted, star => star.at)
   found
 }

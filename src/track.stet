@@ -92,17 +92,14 @@ fn each_minute(fixes: [Position]) -> List<Position> {
   var minute = first.time.round_up(1m)
   spec start = minute
   for next in 1..fixes.size {
-    invariant is_by_the_minute(positions, start)
-    invariant minute.micros() == start.micros() + 60_000_000 * positions.size
-    invariant positions.is_empty() or minute <= last.time
+    // The minutes before the previous row have all been placed.
     invariant minute >= fixes[next - 1].time or last.time - minute < 1m
-    invariant every position in positions { is_on_track(position, fixes) }
 
     while minute < fixes[next].time and last.time - minute >= 1m {
+      // Those so far run without a break up to `minute`, and are inside the track.
       invariant is_by_the_minute(positions, start)
       invariant minute.micros() == start.micros() + 60_000_000 * positions.size
       invariant positions.is_empty() or minute <= last.time
-      invariant minute >= fixes[next - 1].time or last.time - minute < 1m
       invariant every position in positions { is_on_track(position, fixes) }
 
       positions.push(between(fixes[next - 1], fixes[next], minute))

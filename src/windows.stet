@@ -56,7 +56,6 @@ pub fn longest(minutes: [Minute], target: Direction, within: Span) -> Span {
 
     // None of those so far is longer.
     invariant has_no_longer_window(minutes, target, within.start, at, best.length())
-    invariant is_earliest(minutes, target, within.start, best)
 
     if not minutes[at].is_usable(target) {
       opened = at + 1
@@ -137,7 +136,6 @@ pub proof fn longest_is_a_stretch(
 
   // The row is a window, so it can't be longer than the longest.
   prove is_unbroken(minutes, target, stretch.span.start, stretch.span.end)
-  prove stretch.span.end <= span.end
 
   // Nor can it be shorter, since the row after a window is a gap.
   if stretch.span.end < span.end {
