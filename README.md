@@ -80,13 +80,34 @@ The limits are a JSON file, in degrees, and all three are required.
 Every target is judged in every minute as the files are loaded. For 120,000 targets and a 100-day flight, that took 22 seconds on four cores, and 70 MB.
 
 ## What's proved
-These hold for any catalog and any flight, given the directions of the target, the zenith and the Sun, and the sines and cosine that stand for the limits in each minute.
-- A minute is usable exactly when all three limits are met.
-- Each target that the search returns passes the other filters, and has one window as long as was asked for. A target that passes them is left out only if it has no such window.
+These hold for any catalog and any flight, given the astronomy and the name matching that are listed below as only tested. They cover the calls that return, so they don't rule out a crash.
+
+**Minutes and windows**
+- A minute is usable exactly when all three limits are met. Each minute is built from the balloon's position in that minute, and each target is judged at its own coordinates.
 - A target's timeline covers every minute of the flight once. Each row's label names the limits that are broken in every one of its minutes, and no others.
-- Each calibration star that's found for a window is marked as one, is within the radius, and is visible throughout its given time, which is inside the window. Such a star is left out only if it shares no minute of the window.
+- The window that's listed for a target is its longest, and the target opens at that very row of its own timeline.
+- The mark for a column of the chart's strip is a window only if all of the column's minutes are usable. If none is, it's the Sun if that blocks any of them, and failing that the balloon. Which minutes go in a column is only tested.
+
+**The list**
+- It's always the search for the filters that the program holds now. One that can't be read lists nothing.
+- Each target in it passes the other filters, has one window as long as was asked for, and is there once. A target that passes them is left out only if it has no such window.
+- The target that's opened is the one in the selected row.
+
+**Calibration stars**
+- Those that are held for an opened target are always for the window that's selected now, and the radius that's set now. A gap has none.
+- Each is marked as one, is within the radius, and is offered once, with its own distance. Its time is its longest spell inside the window, and it's visible throughout that time. Such a star is left out only if it shares no minute of the window.
+- A time is worded as "the whole window" exactly when it starts and ends with the window.
+
+**The files**
+- A CSV file that's accepted gives as many targets, or points of the track, as it has rows. Every target has a name and coordinates that are in range, and the track's times only go forward.
+- The flight has each whole minute of the track once, in order, and each is worked out from the two rows on either side of it.
+
+## What's checked as it runs
+The ranges of the limits are part of their type, so they're checked as the file is read. Indexes and arithmetic that the compiler can't prove safe are checked too, so that a slip panics and doesn't give a wrong answer.
 
 ## What's only tested
-- **The astronomy,** which supplies those directions and limits. It's checked against worked examples in Meeus's *Astronomical Algorithms*, and agrees to 0.02° with a separate calculation for the years 2000 to 2050. It allows for precession, but not for nutation, aberration, refraction or proper motion, so leave some margin in your limits.
-- Reading the files and the typed filters, and placing the balloon between the track's rows.
-- The screens: that they show the current search and window, the order of the lists, and the chart.
+- **The astronomy,** which turns coordinates, positions and limits into the directions, sines and angles that the proofs start from. It's checked against worked examples in Meeus's *Astronomical Algorithms*, and agrees to 0.02° with a separate calculation for the years 2000 to 2050. It allows for precession, but not for nutation, aberration, refraction or proper motion, so leave some margin in your limits.
+- **What a cell means,** that a right file is accepted, and that a wrong one is refused with its place and reason. Generated catalogs and tracks are written in many layouts and read back, and then each column is made wrong in some row. The limits are tried at and beyond each end of their ranges.
+- **The great circle and the climb** between two rows of the track, against a separate calculation.
+- **Reading a typed time,** and that case and spaces don't count in a name.
+- **The screens:** that keys reach the filters and the selection, that what's held is what's drawn, the wording of times, the order of the lists, the tally and the chart. Both screens are compared with a plain model, for small generated flights and keys. The chart's curve and zoom have examples only.
