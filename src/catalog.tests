@@ -68,6 +68,14 @@ test "two stray quotes don't swallow a row" {
     == "line 2: name runs over several lines, so check its quotes"
 }
 
+test "ditto marks in a column that's ignored don't swallow a row" {
+  text = header.replace("\n", ",notes\n")
+    + "M 31,galaxy,10.7,41.3,3.4,,spiral\n"
+    + "M 33,galaxy,23.5,30.7,5.7,,\"\n"
+    + "M 81,galaxy,148.9,69.1,6.9,,\"\n"
+  expect refusal(text) == "line 3: notes runs over several lines, so check its quotes"
+}
+
 // Some of these could be taken for a comment, a header, a number or the end of a cell.
 const names: [Str; 7] = ["Sirius", "NGC 253", "# 1", "name", "47", "Étoile, \"la\"", "M 31"]
 

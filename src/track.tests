@@ -70,6 +70,17 @@ test "a wrong track is refused, with the place and the reason" {
   expect refusal(["2027-12-20T00:00:00Z,0,0,120000"]).starts_with("line 2: altitude_m must be")
 }
 
+// Without its last row, the flight would end a day early.
+test "ditto marks in a column that's ignored don't swallow a row" {
+  text = "time,latitude,longitude,altitude_m,phase\n"
+    + "2027-12-20T00:00:00Z,-78,167,37000,float\n"
+    + "2027-12-21T00:00:00Z,-78,137,37000,\"\n"
+    + "2027-12-22T00:00:00Z,-78,107,37000,\"\n"
+  expect parse(text) fails Invalid {
+    message: "line 3: phase runs over several lines, so check its quotes",
+  }
+}
+
 type Latitude = Int where -90 <= it <= 90
 type Longitude = Int where -180 <= it <= 360
 type Altitude = Int where -500 <= it <= 100_000
