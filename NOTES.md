@@ -3,7 +3,6 @@
 ## Open questions
 - **Does the Sun limit still apply when the Sun has set?** The brief says that every limit has to be met, so it does. On a night flight this gives up some sky near the horizon, but it never offers a minute that isn't safe.
 - **Does a calibration star have to be visible for all of the window?** A neighbor rises and sets a little before or after its target, so few are. A star that shares only part of the window is listed too, with the part that it shares.
-- **May a cell run over several lines?** CSV allows it, but two stray quotes, such as ditto marks, look the same and swallow the rows between them. So it's refused in a name or a kind. It's allowed in a column that's ignored, such as notes, where stray quotes can therefore still hide rows.
 
 ## Rules that must always hold
 1. A minute is offered as usable only if, from where the balloon is in that minute, the target is high enough, clear of the balloon and far enough from the Sun.
@@ -17,6 +16,7 @@
 - The flight's minutes are the UTC minutes that lie wholly within the track. Each is judged at its start.
 - Between two rows of the track, the balloon follows a great circle at a steady speed and climbs at a steady rate.
 - A track is refused if two neighboring rows are a year or more apart, which is taken for a mistyped year, or at opposite points of the Earth. So is an altitude outside -500 to 100,000 m, which is likely to be in feet.
+- A cell in a column that's ignored may run over several lines. But if two of those lines each have enough commas to be a row, they're taken for rows between stray quotes, such as ditto marks, and the file is refused.
 - The lowest elevation has to be under the highest, and the highest has to be under 90°.
 - The Moon, the planets, mountains and daylight block nothing.
 - A gap whose causes change is shown as a row for each set of causes.

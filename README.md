@@ -54,7 +54,7 @@ It's laid out for a terminal of 80 by 24 or more. All times are in UTC, and Ctrl
 | Esc | Go back to the list |
 
 ## The files
-The two CSV files need a header with these columns, in any order. Other columns are ignored.
+The two CSV files need a header of one line with these columns, in any order. Other columns are ignored.
 
 | Catalog | |
 |-|-|

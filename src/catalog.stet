@@ -54,12 +54,7 @@ fn parse_target(row: Row) -> Target {
 fn required_text(row: Row, column: Str) -> Text {
   text = row.cell(column)
   if text.is_empty() { fail row.invalid(column, "filled in") }
-
-  // Two stray quotes, such as ditto marks, make one cell of all the rows between them.
-  if text.has('\n') {
-    fail row.problem("{column} runs over several lines, so check its quotes")
-  }
-
+  if text.has('\n') { fail row.runs_on(column) }
   text
 }
 

@@ -68,6 +68,11 @@ test "two stray quotes don't swallow a row" {
     == "line 2: name runs over several lines, so check its quotes"
 }
 
+test "a name is on one line, even if it's rightly quoted" {
+  expect refusal(header + "\"M 31\nAndromeda\",galaxy,10.7,41.3,3.4,\n")
+    == "line 2: name runs over several lines, so check its quotes"
+}
+
 test "ditto marks in a column that's ignored don't swallow a row" {
   text = header.replace("\n", ",notes\n")
     + "M 31,galaxy,10.7,41.3,3.4,,spiral\n"

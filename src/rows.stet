@@ -24,6 +24,7 @@ pub fn parse_each<T: Owned>(
 
   var reader = csv.named_reader(text, ',') catch e { fail malformed(e) }
   proof csv.table_splits_at_first_record(reader.names, csv.without_bom(text.bytes, true), ',')
+  if reader.names.any(name => name.has('\n')) { fail Row { reader }.runs_on("the header") }
   reader.rename_columns(name => name.trim().lower_ascii()) catch e { fail malformed(e) }
   for column in columns {
     if not reader.names.any(name => name == column) {
@@ -36,10 +37,22 @@ pub fn parse_each<T: Owned>(
     invariant reader.separator_byte() == ',' and not reader.is_exact()
     invariant items.size + csv.table_of(reader.remaining(), ',').size == row_count(text)
 
-    items.push(parse(Row { reader }, items))
+    row = Row { reader }
+    row.check_quotes()
+    items.push(parse(row, items))
   }
 
   items
+}
+
+// Two stray quotes, such as ditto marks, make one cell of all that's between them. That can be told
+// from a real note of several lines, since each of the lines has enough commas to be a row.
+fn Row.check_quotes(self) {
+  (cells, names) = (@reader.row, @reader.names)
+  at = cells.find_where(cell => cell.has('\n')) else return
+  if cells.join(",").lines().count(line => line.count(",") + 1 >= names.size) > 1 {
+    fail @runs_on(if names[at].is_empty() { "column {at + 1}" } else { names[at] })
+  }
 }
 
 fn malformed(problem: csv.ParseError) -> Invalid {
@@ -55,6 +68,10 @@ pub fn Row.invalid(self, column: Str, expected: Str) -> Invalid {
   @problem("{column} must be {expected}, not \"{@cell(column)}\"")
 }
 
-pub fn Row.problem(self, reason: Str) -> Invalid {
+pub fn Row.runs_on(self, what: Str) -> Invalid {
+  @problem("{what} runs over several lines, so check its quotes")
+}
+
+fn Row.problem(self, reason: Str) -> Invalid {
   Invalid { message: "line {@reader.line}: {reason}" }
 }

@@ -48,3 +48,15 @@ test "a real note may run over several lines, in any column" (layout: Layout) {
   )
   expect ids(text) == ["a", "b"]
 }
+
+test "a column with no name is given by its number" {
+  expect ids("id,\na,\"\nb,\"\n") fails Invalid {
+    message: "line 2: column 2 runs over several lines, so check its quotes",
+  }
+}
+
+test "the header doesn't swallow a row" {
+  expect ids(
+    each("id,\"x\na,\"\nb,\n", "id,\",y,z\n\",\",b\",c\nd,e,f,g\n", "id,\",y\na\",b,c\n")
+  ) fails Invalid { message: "line 1: the header runs over several lines, so check its quotes" }
+}
