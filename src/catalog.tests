@@ -223,3 +223,10 @@ test "a header that lacks a column, repeats one or isn't CSV is refused" {
     == "line 1: two columns have the same name"
   expect refusal("\"" + header) == "line 1: a quote isn't closed"
 }
+
+// B is a magnitude, and b is the galactic latitude.
+test "two columns that are ignored may have the same name" {
+  text =
+    header.replace("\n", each(",B,b\n", ",ref,ref\n")) + "M 31,galaxy,10.7,41.3,3.4,,4.4,-21.6\n"
+  expect refusal(text) == "accepted"
+}
