@@ -60,3 +60,21 @@ test "the header doesn't swallow a row" {
     each("id,\"x\na,\"\nb,\n", "id,\",y,z\n\",\",b\",c\nd,e,f,g\n", "id,\",y\na\",b,c\n")
   ) fails Invalid { message: "line 1: the header runs over several lines, so check its quotes" }
 }
+
+table Heading | text: Str {
+  blank       | ""
+  lower       | "b"
+  upper       | "B"
+  padded      | " b"
+  near_miss   | "id2"
+}
+
+type Headings = List<Heading> where it.size <= 6
+
+test "other columns make no difference, whatever they're called" (
+  others: Headings,
+  layout: Layout,
+) {
+  lines = ["id", "a", "b"].map(first => ["{first}"] + others.map(other => "{other.text}"))
+  expect ids(layout.write(lines[0], lines[1..])) == ["a", "b"]
+}
