@@ -4,7 +4,8 @@ import csv
 // Why a file was refused, in words for the person who wrote it.
 pub data Invalid { message: Text }
 
-pub type Row { reader: read csv.Reader }
+// `names` has the header's name for each cell, in lower case.
+pub type Row { reader: read csv.Reader, names: [Text] }
 
 // How many rows a file has below its header, as the csv library defines them. A blank line isn't
 // one.
@@ -12,8 +13,8 @@ pub spec fn row_count(text: Str) -> Int {
   max(csv.table_of(csv.without_bom(text.bytes, true), ',').size - 1, 0)
 }
 
-// Parses each row below the header, which has to name all of `columns`. It may name them in any
-// order and any case, and may name others. `parse` is also given the items from the rows above.
+// Parses each row below the header, which has to name each of `columns` once. It may name them in
+// any order and any case, and may name others. `parse` is also given the items from the rows above.
 pub fn parse_each<T: Owned>(
   text: Str,
   columns: [Str],
@@ -22,36 +23,50 @@ pub fn parse_each<T: Owned>(
   // Every row gives one item, or the whole file is refused.
   claim if succeeds { result.size == row_count(text) }
 
-  var reader = csv.named_reader(text, ',') catch e { fail malformed(e) }
-  proof csv.table_splits_at_first_record(reader.names, csv.without_bom(text.bytes, true), ',')
-  if reader.names.any(name => name.has('\n')) { fail Row { reader }.runs_on("the header") }
-  reader.rename_columns(name => name.trim().lower_ascii()) catch e { fail malformed(e) }
-  for column in columns {
-    if not reader.names.any(name => name == column) {
-      fail Invalid { message: "the header has no column named {column}" }
-    }
-  }
+  // A `named_reader` would refuse a repeated name, even that of a column that's ignored.
+  var reader = csv.reader(text, ',')
+  _ = reader.next() catch e { fail malformed(e) }
+  names = reader.row.map(name => name.trim().lower_ascii())
+  Row { reader, names }.check_header(columns)
 
   var items = List<T>()
   while reader.next() catch e { fail malformed(e) } {
     invariant reader.separator_byte() == ',' and not reader.is_exact()
     invariant items.size + csv.table_of(reader.remaining(), ',').size == row_count(text)
 
-    row = Row { reader }
-    row.check_quotes()
+    row = Row { reader, names }
+    row.check_shape()
     items.push(parse(row, items))
   }
 
   items
 }
 
-// Two stray quotes, such as ditto marks, make one cell of all that's between them. That can be told
-// from a real note of several lines, since each of the lines has enough commas to be a row.
-fn Row.check_quotes(self) {
-  (cells, names) = (@reader.row, @reader.names)
+fn Row.check_header(self, columns: [Str]) {
+  if @reader.row.any(name => name.has('\n')) { fail @runs_on("the header") }
+  for column in columns {
+    count = @names.count(name => name == column)
+    if count == 0 {
+      fail Invalid { message: "the header has no column named {column}" }
+    }
+
+    if count > 1 {
+      fail malformed(csv.ParseError { line: @reader.line, kind: :duplicate_column })
+    }
+  }
+}
+
+fn Row.check_shape(self) {
+  cells = @reader.row
+  if cells.size != @names.size {
+    fail malformed(csv.ParseError { line: @reader.line, kind: :wrong_cell_count })
+  }
+
+  // Two stray quotes, such as ditto marks, make one cell of all that's between them. That can be
+  // told from a real note of several lines, since each of the lines has enough commas to be a row.
   at = cells.find_where(cell => cell.has('\n')) else return
-  if cells.join(",").lines().count(line => line.count(",") + 1 >= names.size) > 1 {
-    fail @runs_on(if names[at].is_empty() { "column {at + 1}" } else { names[at] })
+  if cells.join(",").lines().count(line => line.count(",") + 1 >= @names.size) > 1 {
+    fail @runs_on(if @names[at].is_empty() { "column {at + 1}" } else { @names[at] })
   }
 }
 
@@ -60,7 +75,9 @@ fn malformed(problem: csv.ParseError) -> Invalid {
 }
 
 pub fn Row.cell(self, column: Str) -> Str {
-  (@reader.get(column) else panic("parse_each wasn't asked for this column")).trim()
+  at = @names.find_where(name => name == column)
+    else panic("parse_each wasn't asked for this column")
+  @reader.row[at].trim()
 }
 
 // Returns the failure for a cell that isn't what it should be.

@@ -75,6 +75,9 @@ test "other columns make no difference, whatever they're called" (
   others: Headings,
   layout: Layout,
 ) {
-  lines = ["id", "a", "b"].map(first => ["{first}"] + others.map(other => "{other.text}"))
+  // No file that the program reads has fewer than four columns.
+  lines = ["id", "a", "b"].map(
+    first => ["{first}", "{first}x", "{first}y", "{first}z"] + others.map(other => "{other.text}")
+  )
   expect ids(layout.write(lines[0], lines[1..])) == ["a", "b"]
 }
