@@ -230,3 +230,14 @@ test "two columns that are ignored may have the same name" {
     header.replace("\n", each(",B,b\n", ",ref,ref\n")) + "M 31,galaxy,10.7,41.3,3.4,,4.4,-21.6\n"
   expect refusal(text) == "accepted"
 }
+
+test "a kind is the same however its spaces and accents were written" {
+  space = each(" ", "  ", "\t", "\u{a0}", "\u{2009}")
+  kind = "{each("", space)}{each("É", "é", "e\u{301}")}toile{space}double{each("", space)}"
+  expect parse(header + "a,{kind},1,1,,\n")[0].kind == "étoile double"
+}
+
+test "a name or a kind of only a no-break space is blank" {
+  expect refusal(header + "\u{a0},star,1,1,,\n") == `line 2: name must be filled in, not ""`
+  expect refusal(header + "a,\u{a0},1,1,,\n") == `line 2: kind must be filled in, not ""`
+}

@@ -63,6 +63,13 @@ test "a kind of two words fits in its filter and its column" {
   expect shows(lines, "‹ globular cluster ›") and shows(lines, "Twice globular cluster 9.50")
 }
 
+test "a kind lists all of its targets, whatever spaces it was written with" {
+  catalog =
+    fixtures.catalog_text.replace("galaxy", "dark cloud").replace("Nebula", "dark\u{a0}cloud")
+  var screen = Screen(fixtures.survey_of(catalog))
+  expect names(screen.press("\t{right}")) == ["Long", "Twice"]
+}
+
 table Query | typed: Str | found: [model.Name] {
   nothing   | ""         | [:alpha, :alpha_two, :beta]
   word      | "ALP"      | [:alpha, :alpha_two]
