@@ -40,7 +40,7 @@ fn parse_target(row: Row) -> Target {
 
   Target {
     name: required_text(row, "name"),
-    kind: unicode.lower(required_text(row, "kind")),
+    kind: plain_kind(required_text(row, "kind")),
     right_ascension: parse_right_ascension(row.cell("ra"))
       else fail row.invalid("ra", "degrees from 0 to 360, or hours such as 06:45:09"),
     declination: parse_declination(row.cell("dec"))
@@ -57,6 +57,9 @@ fn required_text(row: Row, column: Str) -> Text {
   if text.has('\n') { fail row.runs_on(column) }
   text
 }
+
+// Kinds that look alike have to be equal, or the filter would find only some of their targets.
+fn plain_kind(text: Str) -> Text { unicode.nfc(unicode.lower(unicode.words(text).join(" "))) }
 
 fn parse_magnitude(row: Row) -> F64? {
   text = row.cell("magnitude")

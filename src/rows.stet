@@ -1,5 +1,6 @@
 // Reads the rows of a CSV file, and says where and why one is wrong.
 import csv
+import unicode
 
 // Why a file was refused, in words for the person who wrote it.
 pub data Invalid { message: Text }
@@ -26,7 +27,7 @@ pub fn parse_each<T: Owned>(
   // A `named_reader` would refuse a repeated name, even that of a column that's ignored.
   var reader = csv.reader(text, ',')
   _ = reader.next() catch e { fail malformed(e) }
-  names = reader.row.map(name => name.trim().lower_ascii())
+  names = reader.row.map(name => unicode.trim(name).lower_ascii())
   Row { reader, names }.check_header(columns)
 
   var items = List<T>()
@@ -77,7 +78,7 @@ fn malformed(problem: csv.ParseError) -> Invalid {
 pub fn Row.cell(self, column: Str) -> Str {
   at = @names.find_where(name => name == column)
     else panic("parse_each wasn't asked for this column")
-  @reader.row[at].trim()
+  unicode.trim(@reader.row[at])
 }
 
 // Returns the failure for a cell that isn't what it should be.
