@@ -15,6 +15,11 @@ test parse_minutes {
   "2:30"   => none
 }
 
+// After 2h30, this looks like a day and a half. Read as minutes, it would list shorter windows.
+test "1d12 isn't taken for a day and 12 minutes" {
+  expect Form { unbroken: "1d12" }.filter() fails :unbroken
+}
+
 test "a time can be typed as it's shown" (minutes: u16) {
   expect parse_minutes(words.duration(minutes)) == Int(minutes)
 }
