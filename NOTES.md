@@ -22,7 +22,7 @@
 - The Moon, the planets, mountains and daylight block nothing.
 - A gap whose causes change is shown as a row for each set of causes.
 - A target opens at its longest window, or the earliest of several that tie.
-- A filter that can't be read lists nothing, and says what to type. A typed time is rounded up to a whole minute.
+- A filter that can't be read lists nothing, and says what to type. A typed time is rounded up to a whole minute. Its last number may leave out the unit only if it's alone or follows hours, so `1d12` can't be read.
 - Targets that tie in the list's order stay in the catalog's order. By brightness, those with no magnitude come last.
 - Calibration stars are looked for within 15° each time that a target is opened, whatever the list's filters are. Those that last for the whole window come first, and then the nearest. One that's visible more than once in the window is given its longest spell. A target is never its own calibrator.
 - A column of the chart's strip is drawn as a window only if all of its minutes are usable. Where it has several causes, it shows the Sun first, and then the balloon.

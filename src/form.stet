@@ -6,7 +6,7 @@ pub data Form { name: Text = "", kind: Text? = none, faintest: Text = "", unbrok
 
 pub table Mistake | message: Str {
   faintest        | "Type a magnitude, such as 6.5, or leave that field empty."
-  unbroken        | "Type a time, such as 90, 45m, 2h30 or 3d, or leave that field empty."
+  unbroken        | "Type a time, such as 90, 45m, 2h30 or 1d12h, or leave that field empty."
 }
 
 pub fn Form.filter(self) -> Filter {
@@ -51,11 +51,17 @@ pub fn Form.filter(self) -> Filter {
   filter
 }
 
-// A last number with no unit is minutes. A part of a minute is rounded up, so that nobody is shown
-// less time than they asked for.
+// A part of a minute is rounded up, so that nobody is shown less time than they asked for.
 fn parse_minutes(text: Str) -> Size? {
-  with_unit = if (try text.bytes.last()).is_digit() { "{text}m" } else { "{text}" }
-  duration = try time.parse_duration(with_unit.lower_ascii())
+  var typed = text.lower_ascii()
+
+  // A last number with no unit is minutes if it's alone or follows hours. In 1d12, it's unclear.
+  is_bare = (try typed.bytes.last()).is_digit()
+  if is_bare and (typed.has('h') or not typed.bytes.any(byte => byte.is_letter())) {
+    typed.push('m')
+  }
+
+  duration = try time.parse_duration(typed)
   if duration < 0s { return none }
   Size.of(duration.micros().ceil_div(60_000_000))
 }
