@@ -1,3 +1,4 @@
+import ./fixtures
 import ./model { Body, Spell, World }
 import ./screen { Screen, after, down, escape, right, shows, up }
 
@@ -212,4 +213,24 @@ test "the timeline and the stars agree with a plain model after every key" (
       expect panel(lines, 1) == stars
     }
   }
+}
+
+// Over the South Pole in summer, this target is 62° up and within 45° of the Sun for 43 days.
+test "a gap of over 1,000 hours names both of its causes" {
+  catalog = "name,kind,ra,dec,magnitude,calibrator\nHigh,star,270,-62,1,"
+  track = "time,latitude,longitude,altitude_m\n"
+    + "2027-12-01T00:00:00Z,-90,0,37000\n2028-01-13T00:00:00Z,-90,0,37000"
+  var screen = Screen(fixtures.survey_of(catalog, track))
+  expect panel(screen.press("\t\t\t0\r"), 0).join(" ")
+    == "Dec 01 00:00 1032h 00m behind balloon + near Sun"
+}
+
+test "two calibration stars with long names can be told apart" {
+  catalog = fixtures.catalog_text
+    .replace("Twin", "Gaia DR3 5853498713190525696")
+    .replace("Lagging", "Gaia DR3 5853498713160606720")
+  var screen = Screen(fixtures.survey_of(catalog))
+  stars = panel(screen.press("twice\r"), 1).join("").replace(" ", "")
+  expect stars.contains("GaiaDR35853498713190525696")
+    and stars.contains("GaiaDR35853498713160606720")
 }
