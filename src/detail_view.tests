@@ -1,6 +1,10 @@
+import ./catalog { Target }
 import ./fixtures
+import ./flight { Flight }
+import ./made_up { Sky, minute_of }
 import ./model { Body, Spell, World }
 import ./screen { Screen, after, down, escape, right, shows, up }
+import ./survey { Survey }
 
 test "Enter opens the selected target, from any filter" {
   lines = after(each("twice\r", "\t{right}\r", "twice\t\t\r", "twice\t\t\t\r"))
@@ -217,20 +221,70 @@ test "the timeline and the stars agree with a plain model after every key" (
 
 // Over the South Pole in summer, this target is 62° up and within 45° of the Sun for 43 days.
 test "a gap of over 1,000 hours names both of its causes" {
-  catalog = "name,kind,ra,dec,magnitude,calibrator\nHigh,star,270,-62,1,"
+  stars = "name,kind,ra,dec,magnitude,calibrator\nHigh,star,270,-62,1,"
   track = "time,latitude,longitude,altitude_m\n"
     + "2027-12-01T00:00:00Z,-90,0,37000\n2028-01-13T00:00:00Z,-90,0,37000"
-  var screen = Screen(fixtures.survey_of(catalog, track))
+  var screen = Screen(fixtures.survey_of(stars, track))
   expect panel(screen.press("\t\t\t0\r"), 0).join(" ")
     == "Dec 01 00:00 1032h 00m behind balloon + near Sun"
 }
 
 test "two calibration stars with long names can be told apart" {
-  catalog = fixtures.catalog_text
+  renamed = fixtures.catalog_text
     .replace("Twin", "Gaia DR3 5853498713190525696")
     .replace("Lagging", "Gaia DR3 5853498713160606720")
-  var screen = Screen(fixtures.survey_of(catalog))
+  var screen = Screen(fixtures.survey_of(renamed))
   stars = panel(screen.press("twice\r"), 1).join("").replace(" ", "")
   expect stars.contains("GaiaDR35853498713190525696")
     and stars.contains("GaiaDR35853498713160606720")
+}
+
+// Opens a target at the smallest size that's supported. It has a calibration star of the same name.
+fn opened_with(name: Str, minutes: [Sky]) -> List<Text> {
+  star = Target {
+    name,
+    kind: "supernova remnant",
+    right_ascension: 0.0,
+    declination: 0.0,
+    magnitude: 10.25,
+    is_calibrator: true,
+  }
+
+  sky = Survey([star, star], Flight {
+    ..fixtures.survey_of().flight,
+    minutes: minutes.map(minute_of),
+  })
+
+  var screen = Screen(sky, (80, 24))
+  screen.press("\t\t\t0\r")
+}
+
+type WordSizes = List<WordSize> where 1 <= it.size <= 4
+type WordSize = Int where 1 <= it <= 20
+
+test "no name is cut short on a target's screen" (sizes: WordSizes) {
+  name = sizes.map(size => "X".repeat(size)).join(" ")
+  lines = opened_with(name, [:clear])
+  expect not shows(lines, "…")
+  expect lines.sum(line => line.count("X")) == 2 * sizes.sum()
+  expect shows(lines, "RA 0.00° Dec 0.00°") and shows(lines, "0.0° mag 10.25")
+}
+
+test "no row of the timeline is cut short, however long it lasts" {
+  (sky, label) = each(
+    (Sky.clear, "window"),
+    (Sky.low_and_sunny, "too low + near Sun"),
+    (Sky.high_and_sunny, "behind balloon + near Sun"),
+  )
+  hours = each(1, 999, 1000)
+
+  // With more rows after it, the list has a scroll bar.
+  later = List.filled_by(each(0, 20), at => if at % 2 == 0 { Sky.low } else { Sky.high })
+  lines = opened_with("X", List.filled(60 * hours, sky) + later)
+  expect not shows(lines, "…")
+  expect panel(lines, 0)
+    .join(" ")
+    .replace(" ┃", "")
+    .replace("┃", "")
+    .starts_with("Mar 20 00:00 {hours}h 00m {label}")
 }
