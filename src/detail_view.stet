@@ -1,5 +1,6 @@
 // The second screen: one target's height, its windows and gaps, and the calibration stars for a
 // window.
+import unicode
 import extra/term_ui as ui
 import extra/tui { Style }
 import ./calibration { Calibrator }
@@ -10,8 +11,10 @@ import ./legend
 import ./windows { Span, Stretch }
 import ./words
 
-// This fits the longest row, in which a gap has two causes.
+// This fits a gap with two causes on one line, if it's under 1,000 hours.
 const timeline_width = 50
+
+const bold = Style { bold: true }
 
 pub fn show(edit detail: Detail) {
   heading(detail)
@@ -35,7 +38,7 @@ pub fn show(edit detail: Detail) {
 fn heading(detail: Detail) {
   target = detail.entry().target
   ui.row(gap: 2, () => {
-    ui.label(target.name, style: Style { bold: true }, width: :fill)
+    ui.text(target.name, style: bold, width: :fill)
     place = "RA {target.right_ascension.to_fixed(2)}°  Dec {target.declination.to_fixed(2)}°"
     ui.label("{target.kind}  mag {words.magnitude(target.magnitude)}  {place}")
   })
@@ -83,7 +86,11 @@ fn timeline(edit detail: Detail) {
 fn stretch_row(stretch: Stretch, flight: Flight) {
   start = words.day_and_time(flight.time_at(stretch.span.start))
   length = words.duration(stretch.span.length()).pad_start(8)
-  ui.label("{start} {length} {legend.label(stretch.causes)}", style: legend.style(stretch.causes))
+  style = legend.style(stretch.causes)
+  ui.row(() => {
+    ui.label("{start} {length} ", style: style)
+    ui.text(legend.label(stretch.causes), style: style, width: :fill)
+  })
 }
 
 fn calibrators(detail: Detail) {
@@ -106,9 +113,19 @@ fn calibrators(detail: Detail) {
 
 fn calibrator_rows(star: Calibrator, detail: Detail) {
   target = detail.survey.entries[star.at].target
-  ui.row(gap: 1, () => {
-    ui.label(target.name, style: Style { bold: true }, width: :fill)
-    ui.label("{star.degrees_away.to_fixed(1)}° mag {words.magnitude(target.magnitude)}")
+  facts = "{star.degrees_away.to_fixed(1)}° mag {words.magnitude(target.magnitude)}"
+
+  // Names such as Gaia's differ only near their ends, so a long one gets lines of its own.
+  ui.with_size(height: :auto, (columns, _) => {
+    if unicode.display_width("{target.name} {facts}") <= columns {
+      ui.row(gap: 1, () => {
+        ui.label(target.name, style: bold, width: :fill)
+        ui.label(facts)
+      })
+    } else {
+      ui.text(target.name, style: bold)
+      ui.label(facts, align: :right)
+    }
   })
 
   (text, style) = shared_time(star.shared, detail.selected_stretch().span, detail.survey.flight)

@@ -167,10 +167,11 @@ fn star_lines(world: World, opened: Int, window: Spell, radius: Int) -> List<Tex
   lines
 }
 
-// Returns the lines of the left panel or the right one, without those that are blank.
+// Returns the lines of the left panel or the right one, without its scroll bar or blank lines.
 fn panel(lines: [Text], side: Int) -> List<Text> {
   lines
-    .filter_map(line => line.split_text("│").get(1 + 2 * side).map(cell => "{cell.trim()}"))
+    .filter_map(line => line.split_text("│").get(1 + 2 * side).map(cell => cell.replace("┃", "")))
+    .map(cell => "{cell.trim()}")
     .filter(cell => not cell.is_empty())
 }
 
@@ -282,9 +283,5 @@ test "no row of the timeline is cut short, however long it lasts" {
   later = List.filled_by(each(0, 20), at => if at % 2 == 0 { Sky.low } else { Sky.high })
   lines = opened_with("X", List.filled(60 * hours, sky) + later)
   expect not shows(lines, "…")
-  expect panel(lines, 0)
-    .join(" ")
-    .replace(" ┃", "")
-    .replace("┃", "")
-    .starts_with("Mar 20 00:00 {hours}h 00m {label}")
+  expect panel(lines, 0).join(" ").starts_with("Mar 20 00:00 {hours}h 00m {label}")
 }
