@@ -24,10 +24,15 @@ with open("track.csv", "w") as file:
         print(f"{at}Z,{-78 + 3 * math.sin(minute / 3000)},{minute / 50 % 360},37000", file=file)
 
 with Terminal("catalog.csv", "track.csv", limits) as terminal:
+    start = time.monotonic()
     terminal.expect("of 120,000 targets", seconds=240)
+
+    # Loading judges every target in every minute, and no run of keys needs to do more than that.
+    patience = 10 + 2 * (time.monotonic() - start)
     for keys, expected in [
         ("\r", "One window, of 720h 00m"),
         ("+", "Calibrators within 20°"),
+        ("+" * 32, "Calibrators within 180°"),
         ("z", "whole flight"),
         ("\x1b", "of 120,000 targets"),
         ("\t\t\t0", "120,000 of 120,000 targets"),
@@ -36,7 +41,7 @@ with Terminal("catalog.csv", "track.csv", limits) as terminal:
         ("\t119999", " 1 of 120,000 targets"),
     ]:
         start = time.monotonic()
-        terminal.press(keys, expected)
+        terminal.press(keys, expected, seconds=patience)
         print(f"{keys!r} took {time.monotonic() - start:.2f} s")
 
     terminal.quit()

@@ -39,12 +39,12 @@ class Terminal:
             assert is_ready, f"it didn't draw {pattern!r}, but {self.drawn()[-4000:]!r}"
             self.output += os.read(self.keyboard, 65536)
 
-    def press(self, keys, expected):
+    def press(self, keys, expected, seconds=20):
         # Only what has changed is drawn, so Ctrl-L asks for the whole screen. It can't follow
         # Escape, since a terminal sends the same two bytes for Alt-Ctrl-L.
         self.output = b""
         os.write(self.keyboard, keys.encode() + (b"" if keys.endswith("\x1b") else b"\x0c"))
-        self.expect(expected)
+        self.expect(expected, seconds)
 
     def quit(self):
         os.write(self.keyboard, b"\x11")
