@@ -9,6 +9,7 @@ from pathlib import Path
 from terminal import Terminal
 
 limits = Path(__file__).resolve().parent.parent / "samples" / "limits.json"
+up, down = "\x1b[A", "\x1b[B"
 random.seed(1)
 
 with open("catalog.csv", "w") as file:
@@ -33,15 +34,22 @@ with Terminal("catalog.csv", "track.csv", limits) as terminal:
         ("\r", "One window, of 720h 00m"),
         ("+", "Calibrators within 20°"),
         ("+" * 32, "Calibrators within 180°"),
-        ("z", "whole flight"),
+        # Each key is held down. The z that follows shows that the program has caught up.
+        ("-" * 18 + "z", "whole flight"),
+        ("+-" * 8 + "z", "z zoom"),
+        ("\t" + down * 30 + "z", "whole flight"),
         ("\x1b", "of 120,000 targets"),
         ("\t\t\t0", "120,000 of 120,000 targets"),
         ("\x0f", "brightest first"),
         ("\x0f", "by name"),
         ("\t119999", " 1 of 120,000 targets"),
+        ("\x7f\x7f83\r", "Star 119983 .* windows"),
+        ("+" * 33, "Calibrators within 180°"),
+        (down * 30 + "z", "whole flight"),
+        (up * 30 + "z", "z zoom"),
     ]:
         start = time.monotonic()
         terminal.press(keys, expected, seconds=patience)
-        print(f"{keys!r} took {time.monotonic() - start:.2f} s")
+        print(f"{keys[:12]!r} took {time.monotonic() - start:.2f} s")
 
     terminal.quit()
