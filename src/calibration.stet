@@ -1,6 +1,7 @@
 // Finds the calibration stars for one window of a target.
+import ./flight { Minute }
 import ./sphere { angle_between }
-import ./survey { Survey }
+import ./survey { Entry, Survey, has_its_longest }
 import ./windows { Span }
 
 // How far from its target a calibration star may be, in degrees.
@@ -66,36 +67,120 @@ pub spec fn is_rightly_left_out(
   }
 }
 
-// Those that last for the whole window come first, and then the nearest.
-pub fn for_window(survey: Survey, target: Size, window: Span, radius: Radius) -> List<Calibrator> {
-  require target < survey.entries.size, window.end <= survey.flight.minutes.size
-
-  claim every star in result { is_rightly_offered(survey, target, window, radius, star) }
-  claim every other in 0..survey.entries.size {
-    result.any(star => star.at == other)
-      or is_rightly_left_out(survey, target, window, radius, other)
-  }
-
-  // No star is offered twice.
-  claim result.all_distinct(star => star.at)
-
-  var found = List<Calibrator>()
-  for at, entry in survey.entries {
-    invariant found.all_distinct(star => star.at) and every star in found { star.at < at }
-    invariant every star in found { is_rightly_offered(survey, target, window, radius, star) }
-    invariant every other in 0..at {
-      found.any(star => star.at == other)
+// These are the stars to offer: each is rightly offered, once, and no other should be.
+pub spec fn are_right(
+  survey: Survey,
+  target: Int,
+  window: Span,
+  radius: Radius,
+  stars: [Calibrator],
+) -> Bool {
+  (every star in stars { is_rightly_offered(survey, target, window, radius, star) })
+    and stars.all_distinct(star => star.at)
+    and every other in 0..survey.entries.size {
+      stars.any(star => star.at == other)
         or is_rightly_left_out(survey, target, window, radius, other)
     }
+}
 
-    if at == target or not entry.target.is_calibrator { continue }
-    degrees_away = angle_between(survey.entries[target].direction, entry.direction)
-    if degrees_away <= F64(radius) {
-      shared = windows.longest(survey.flight.minutes, entry.direction, window)
-      if shared.length() > 0 { found.push(Calibrator { at, degrees_away, shared }) }
-    }
+// The stars that an earlier search of the same window found within `radius`.
+pub data Known { radius: Radius, stars: [Calibrator] }
+
+// Those that last for the whole window come first, and then the nearest. To judge a star takes as
+// many steps as the window has minutes, so those that are `known` aren't judged again.
+pub fn for_window(
+  survey: Survey,
+  target: Size,
+  window: Span,
+  radius: Radius,
+  known: Known? = none,
+) -> List<Calibrator> {
+  require target < survey.entries.size, window.end <= survey.flight.minutes.size
+  proved require if known is some(earlier) {
+    are_right(survey, target, window, earlier.radius, earlier.stars)
+  }
+
+  claim are_right(survey, target, window, radius, result)
+
+  var found = in_ring(survey, target, window, known?.radius, radius)
+  if known is some(earlier) {
+    found += earlier.stars.filter(star => star.degrees_away <= F64(radius))
   }
 
   found.sort_by(star => (star.shared != window, star.degrees_away))
   found
+}
+
+// Returns the stars that are within `outer`, but not within `inner`.
+fn in_ring(
+  survey: Survey,
+  target: Size,
+  window: Span,
+  inner: Radius?,
+  outer: Radius,
+) -> List<Calibrator> {
+  require target < survey.entries.size, window.end <= survey.flight.minutes.size
+
+  claim result.all_distinct(star => star.at)
+  claim every star in result {
+    is_rightly_offered(survey, target, window, outer, star)
+      and not is_inside(survey, target, star.at, inner)
+  }
+
+  claim every other in 0..survey.entries.size {
+    result.any(star => star.at == other)
+      or is_rightly_left_out(survey, target, window, outer, other)
+      or is_inside(survey, target, other, inner)
+  }
+
+  var found = List<Calibrator>()
+  for at, entry in survey.entries {
+    invariant found.all_distinct(star => star.at) and every star in found { star.at < at }
+    invariant every star in found {
+      is_rightly_offered(survey, target, window, outer, star)
+        and not is_inside(survey, target, star.at, inner)
+    }
+
+    invariant every other in 0..at {
+      found.any(star => star.at == other)
+        or is_rightly_left_out(survey, target, window, outer, other)
+        or is_inside(survey, target, other, inner)
+    }
+
+    if at == target or not entry.target.is_calibrator { continue }
+    degrees_away = angle_between(survey.entries[target].direction, entry.direction)
+    if inner is some(searched) and degrees_away <= F64(searched) { continue }
+    if degrees_away <= F64(outer) {
+      shared = longest_spell(survey.flight.minutes, entry, window)
+      if shared.length() > 0 { found.push(Calibrator { at, degrees_away, shared }) }
+    }
+  }
+
+  found
+}
+
+spec fn is_inside(survey: Survey, target: Int, other: Int, inner: Radius?) -> Bool {
+  inner is some(radius) and is_nearby_calibrator(survey, target, other, radius)
+}
+
+// The star's longest window in the whole flight often settles this, with no minute judged.
+fn longest_spell(minutes: [Minute], star: Entry, window: Span) -> Span {
+  require window.end <= minutes.size
+  proved require has_its_longest(star, minutes)
+
+  claim window.start <= result.start and result.end <= window.end
+  claim windows.is_unbroken(minutes, star.direction, result.start, result.end)
+  claim windows.has_no_longer_window(
+    minutes,
+    star.direction,
+    window.start,
+    window.end,
+    result.length(),
+  )
+
+  best = star.longest
+  if best.length() == 0 { return Span { start: window.start, end: window.start } }
+  if window.start <= best.start and best.end <= window.end { return best }
+  if best.start <= window.start and window.end <= best.end { return window }
+  windows.longest(minutes, star.direction, window)
 }

@@ -1,4 +1,5 @@
 import ./fixtures
+import ./model { World }
 
 // The first window of Twice.
 const rising = Span { start: 89, end: 248 }
@@ -44,4 +45,15 @@ test "a star that lasts for the whole window comes before a nearer one that does
 // Long's window runs from minute 115 to 621, and Twin goes behind the balloon in the middle of it.
 test "a star's two spells in one window aren't added together" {
   expect offered("Long", Span { start: 115, end: 600 }, 45).has(("Twin", 115, 248))
+}
+
+test "building on an earlier search gives the same stars, in the same order" (
+  world: World,
+  target: model.BodyNumber,
+) {
+  (sky, window) = (world.survey(), Span { start: 2, end: 5 })
+  (before, after) = (each(5, 15, 30, 180), each(5, 15, 30, 180))
+  stars = for_window(sky, target, window, before)
+  expect for_window(sky, target, window, after, Known { radius: before, stars })
+    == for_window(sky, target, window, after)
 }

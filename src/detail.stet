@@ -1,5 +1,5 @@
 // The target that the user has opened.
-import ./calibration { Calibrator, Radius }
+import ./calibration { Calibrator, Known, Radius }
 import ./survey { Entry, Survey }
 import ./windows { Span, Stretch }
 
@@ -25,9 +25,12 @@ pub type Detail {
     == windows.timeline(@survey.flight.minutes, @survey.entries[@target].direction)
 
   // The stars are those for the stretch that's selected now, and the radius that's set now.
-  claim identical(
+  claim are_right_for(
+    @survey.value,
+    @target,
+    @stretches.value[@selected],
+    @radius,
     @calibrators.value,
-    calibrators_for(@survey.value, @target, @stretches.value[@selected], @radius),
   )
 
 // It opens at the longest window, or at the first gap if there's no window.
@@ -82,9 +85,15 @@ pub fn Detail.select(edit self, row: Size) {
 
 // It stays as it is at either end of its range.
 pub fn Detail.step_radius(edit self, steps: Int) {
-  @radius = Radius.of(@radius + steps * radius_step) else return
-  @calibrators =
-    Frozen.of(calibrators_for(@survey.value, @target, @stretches.value[@selected], @radius))
+  radius = Radius.of(@radius + steps * radius_step) else return
+  stretch = @selected_stretch()
+  if stretch.is_window() {
+    known = Known { radius: @radius, stars: @calibrators.value }
+    @calibrators =
+      Frozen.of(calibration.for_window(@survey.value, @target, stretch.span, radius, known))
+  }
+
+  @radius = radius
 }
 
 fn calibrators_for(
@@ -93,26 +102,22 @@ fn calibrators_for(
   stretch: Stretch,
   radius: Radius,
 ) -> List<Calibrator> {
+  claim are_right_for(survey, target, stretch, radius, result)
+
   if not stretch.is_window() { return [] }
   calibration.for_window(survey, target, stretch.span, radius)
 }
 
-// What the panel holds is right for the selected window and the radius in its title.
-pub proof fn offers_the_right_stars(detail: Detail) {
-  spec stretch = detail.stretches.value[detail.selected]
-  claim every star in detail.calibrators.value {
-    stretch.is_window()
-      and calibration.is_rightly_offered(
-        detail.survey.value, detail.target, stretch.span, detail.radius, star,
-      )
-  }
-
-  claim if stretch.is_window() {
-    every other in 0..detail.survey.entries.size {
-      detail.calibrators.value.any(star => star.at == other)
-        or calibration.is_rightly_left_out(
-          detail.survey.value, detail.target, stretch.span, detail.radius, other,
-        )
-    }
+spec fn are_right_for(
+  survey: Survey,
+  target: Size,
+  stretch: Stretch,
+  radius: Radius,
+  stars: [Calibrator],
+) -> Bool {
+  if stretch.is_window() {
+    calibration.are_right(survey, target, stretch.span, radius, stars)
+  } else {
+    stars.is_empty()
   }
 }

@@ -16,6 +16,8 @@ with open("catalog.csv", "w") as file:
     print("name,kind,ra,dec,magnitude,calibrator", file=file)
     for number in range(120_000):
         ra, dec = random.uniform(0, 360), math.degrees(math.asin(random.uniform(-1, 1)))
+        if number == 119_976:
+            ra, dec = 90, -34  # Its windows last for days, but none for the whole flight.
         print(f"Star {number},star,{ra},{dec},{random.uniform(0, 12)},{number % 2}", file=file)
 
 with open("track.csv", "w") as file:
@@ -47,6 +49,9 @@ with Terminal("catalog.csv", "track.csv", limits) as terminal:
         ("+" * 33, "Calibrators within 180°"),
         (down * 30 + "z", "whole flight"),
         (up * 30 + "z", "z zoom"),
+        ("\x1b", "of 120,000 targets"),
+        ("\x7f\x7f76\r", r"Star 119976 .* The longest is \d{3}h"),
+        ("+" * 33, "Calibrators within 180°"),
     ]:
         start = time.monotonic()
         terminal.press(keys, expected, seconds=patience)
