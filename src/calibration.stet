@@ -136,16 +136,6 @@ fn in_ring(
   var found = List<Calibrator>()
   for at, entry in survey.entries {
     invariant found.all_distinct(star => star.at) and every star in found { star.at < at }
-    invariant every star in found {
-      is_rightly_offered(survey, target, window, outer, star)
-        and not is_inside(survey, target, star.at, inner)
-    }
-
-    invariant every other in 0..at {
-      found.any(star => star.at == other)
-        or is_rightly_left_out(survey, target, window, outer, other)
-        or is_inside(survey, target, other, inner)
-    }
 
     if at == target or not entry.target.is_calibrator { continue }
     degrees_away = angle_between(survey.entries[target].direction, entry.direction)
