@@ -3,6 +3,9 @@
 ## Open questions
 - **Does the Sun limit still apply when the Sun has set?** The brief says that every limit has to be met, so it does. On a night flight this gives up some sky near the horizon, but it never offers a minute that isn't safe.
 - **Does a calibration star have to be visible for all of the window?** A neighbor rises and sets a little before or after its target, so few are. A star that shares only part of the window is listed too, with the part that it shares.
+- **Are two rows with the same name and position one star?** They're kept as two, as happens when a list of targets is joined to a list of calibrators. So the star is listed twice, and its second row is offered as its calibrator, 0.0° away. They could be refused or merged instead.
+- **Might a catalog give `ra` in decimal hours?** A plain number is always degrees, so such a catalog is accepted, and its targets are put in the wrong places. One whose `ra` never passes 24 could be refused, but so would a real field near 0h.
+- **Should the limits be kept with a margin?** None is added. A minute is judged at its start, so a target can drift about 0.25° past an elevation limit during a window's last minute.
 
 ## Rules that must always hold
 1. A minute is offered as usable only if, from where the balloon is in that minute, the target is high enough, clear of the balloon and far enough from the Sun.
@@ -21,9 +24,10 @@
 - The lowest elevation has to be under the highest, and the highest has to be under 90°.
 - The Moon, the planets, mountains and daylight block nothing.
 - A gap whose causes change is shown as a row for each set of causes.
+- The list cuts a long name short, and the target's own screen shows all of it.
 - A target opens at its longest window, or the earliest of several that tie.
 - A filter that can't be read lists nothing, and says what to type. A typed time is rounded up to a whole minute. Its last number may leave out the unit only if it's alone or follows hours, so `1d12` can't be read.
 - Targets that tie in the list's order stay in the catalog's order. By brightness, those with no magnitude come last.
-- Calibration stars are looked for within 15° each time that a target is opened, whatever the list's filters are. Those that last for the whole window come first, and then the nearest. One that's visible more than once in the window is given its longest spell. A target is never its own calibrator.
+- Calibration stars are looked for within 15° each time that a target is opened, whatever the list's filters are. Those that last for the whole window come first, and then the nearest. One that's visible more than once in the window is given its longest spell. A row of the catalog is never its own calibrator.
 - A column of the chart's strip is drawn as a window only if all of its minutes are usable. Where it has several causes, it shows the Sun first, and then the balloon.
 - It exits with 0 after Ctrl-Q, 130 after Ctrl-C, 1 for a wrong file or no terminal, and 2 for a wrong command line.

@@ -40,7 +40,7 @@ It's laid out for a terminal of 80 by 24 or more. All times are in UTC, and Ctrl
 | Name | Every word that you type has to be in the name. Case and spaces don't count |
 | Kind | Left and Right go through the catalog's kinds |
 | Faintest mag | Such as `6.5`. This leaves out targets that have no magnitude |
-| Unbroken time | Such as `90` (minutes), `2h30` or `3d`. With `0`, targets that are never visible are listed too, so you can see why |
+| Unbroken time | Such as `90` (minutes), `2h30`, `3d` or `1d12h`. With `0`, targets that are never visible are listed too, so you can see why |
 | Up, Down, Page Up, Page Down, Enter | Choose a target and open it |
 | Ctrl-O | Order by longest window, brightness or name |
 | Esc | Clear the filters |
@@ -77,7 +77,7 @@ The limits are a JSON file, in degrees, and all three are required.
 | `max_elevation_deg` | `behind balloon` |
 | `min_sun_angle_deg` | `near Sun` |
 
-Every target is judged in every minute as the files are loaded. For 120,000 targets and a 100-day flight, that took 22 seconds on four cores, and 70 MB.
+Every target is judged in every minute as the files are loaded. For 120,000 targets and a 100-day flight, that took 22 seconds on four cores, and 70 MB. Calibration stars are judged as you ask for them. With 60,000 of them and a window of 1,500 hours, widening the search to the whole sky took 8 seconds in all.
 
 ## What's proved
 These hold for any catalog and any flight, given the astronomy and the name matching that are listed below as only tested. They cover the calls that return, so they don't rule out a crash.
@@ -99,7 +99,7 @@ These hold for any catalog and any flight, given the astronomy and the name matc
 - A time is worded as "the whole window" exactly when it starts and ends with the window.
 
 **The files**
-- A CSV file that's accepted gives as many targets, or points of the track, as it has rows. Every target has a name and coordinates that are in range, and the track's times only go forward.
+- A CSV file that's accepted gives as many targets, or points of the track, as it has rows. A quoted cell of several lines counts as part of one row, so that stray quotes can't hide a row is only tested. Every target has a name and coordinates that are in range, and the track's times only go forward.
 - The flight has each whole minute of the track once, in order, and each is worked out from the two rows on either side of it.
 
 ## What's checked as it runs
@@ -107,7 +107,7 @@ The ranges of the limits are part of their type, so they're checked as the file 
 
 ## What's only tested
 - **The astronomy,** which turns coordinates, positions and limits into the directions, sines and angles that the proofs start from. It's checked against worked examples in Meeus's *Astronomical Algorithms*, and agrees to 0.02° with a separate calculation for the years 2000 to 2050. It allows for precession, but not for nutation, aberration, refraction or proper motion, so leave some margin in your limits.
-- **What a cell means,** that a right file is accepted, and that a wrong one is refused with its place and reason. Generated catalogs and tracks are written in many layouts and read back, and then each column is made wrong in some row. The limits are tried at and beyond each end of their ranges.
+- **What a cell means,** that a right file is accepted, and that a wrong one is refused with its place and reason. Generated catalogs and tracks are written in many layouts and read back, and then each column is made wrong in some row. Stray quotes are tried in any cell, and ignored columns are given repeated names. The limits are tried at and beyond each end of their ranges.
 - **The great circle and the climb** between two rows of the track, against a separate calculation.
 - **Reading a typed time,** and that case and spaces don't count in a name.
-- **The screens:** that keys reach the filters and the selection, that what's held is what's drawn, the wording of times, the order of the lists, the tally and the chart. Both screens are compared with a plain model, for small generated flights and keys. The chart's curve and zoom have examples only.
+- **The screens:** that keys reach the filters and the selection, that what's held is what's drawn, the wording of times, the order of the lists, the tally and the chart. Both screens are compared with a plain model, for small generated flights and keys. The chart's curve and zoom have examples only. Long names and gaps are tried at 80 by 24, to see that a target's screen cuts none short.
