@@ -3,6 +3,7 @@ import ./fixtures
 import ./flight { Flight }
 import ./made_up { Sky, minute_of }
 import ./model { Body, Spell, World }
+import ./samples
 import ./screen { Screen, after, down, escape, right, shows, up }
 import ./survey { Survey }
 
@@ -36,6 +37,22 @@ test "a target that's never visible says why" {
   expect lines[1] == "Never visible on this flight."
   expect shows(lines, "too low + near Sun") and shows(lines, "behind balloon + near Sun")
   expect not shows(lines, "m window")
+}
+
+test "a catalog in decimal hours puts Antares by the Sun for the whole sample flight" {
+  catalog = samples.catalog_of(
+    ["Antares,star,16.49,-26.432,0.96,", "Sirius,star,6.7525,-16.7161,-1.46,yes"],
+    ra: "ra_hours",
+  )
+  var screen = Screen(samples.survey_of(catalog), (80, 100))
+  listed = screen.press("")
+  expect listed[5] == "Sirius star -1.46 10h 44m Dec 21 11:25"
+  expect listed.has("1 of 2 targets, longest first · 1 more never visible")
+
+  opened = screen.press("antares\t\t\t0\r")
+  expect opened[0] == "Antares star mag 0.96 RA 247.35° Dec -26.43°"
+  gaps = panel(opened, 0)
+  expect gaps.size > 0 and gaps.all(gap => gap.ends_with("near Sun"))
 }
 
 test "it opens at the longest window" {

@@ -3,6 +3,7 @@ import sockets { FakeSignals }
 import system { FakeDisk, FakeEnv, FakeLog, FakeStdin, FakeStdout }
 import unix { FakeTerminal }
 import ./fixtures { catalog_text, limits_text, track_text }
+import ./samples
 
 const quit = "\x11"
 
@@ -54,6 +55,21 @@ test "a wrong file is named, with its line" {
   expect main() == 1
   expect Log.lines
     == [`balloon-targets: catalog.csv: line 5: calibrator must be yes, no or empty, not "maybe"`]
+}
+
+test "a catalog whose right ascensions could be hours is refused until it gives their unit" {
+  rows: [Str; 3] = [
+    "Antares,star,16.49,-26.432,0.96,",
+    "Sirius,star,6.7525,-16.7161,-1.46,yes",
+    "Canopus,star,06:23:57,-52:41:44,-0.74,yes",
+  ]
+  Fs.files["catalog.csv"] = samples.catalog_of(rows[..each(2, 3)]).into_bytes()
+  Stdin.after(1s, quit)
+  expect main() == 1
+  expect Log.lines == [
+    "balloon-targets: catalog.csv: the numbers in ra could be hours or degrees, "
+      + "so rename that column ra_hours or ra_deg",
+  ]
 }
 
 test "a file that isn't UTF-8 is refused with its line" {
