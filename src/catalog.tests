@@ -1,4 +1,6 @@
+import ./fixtures
 import ./sheet { Layout }
+import ./windows
 
 const header = "name,kind,ra,dec,magnitude,calibrator\n"
 
@@ -101,7 +103,13 @@ const flags: [(Str, Bool); 8] = [
   ("", false),
 ]
 
-type Notation = degrees | colons | spaces | decimal_minutes
+// What a catalog's author means by a plain right ascension, and the column that says so.
+table Unit | column: Str | seconds: F64 {
+  degrees  | "ra_deg"    | 240.0
+  hours    | "ra_hours"  | 3600.0
+}
+
+type Notation = plain | colons | spaces | decimal_minutes
 type Sixtieths = Int where 0 <= it < 60
 type Hours = Int where 0 <= it < 24
 type Degrees = Int where 0 <= it < 90
@@ -133,22 +141,24 @@ fn Sample.target(self) -> Target {
   }
 }
 
-fn Notation.write(self, whole: Int, minutes: Int, seconds: Int, degrees: F64) -> Text {
+fn Notation.write(self, whole: Int, minutes: Int, seconds: Int, plain: F64) -> Text {
   match self {
-    :degrees => degrees.abs().to_fixed(12)
+    :plain => plain.abs().to_fixed(12)
     :colons => "{whole.zero_pad(2)}:{minutes.zero_pad(2)}:{seconds.zero_pad(2)}"
     :spaces => "{whole} {minutes} {seconds}.0"
     :decimal_minutes => "{whole}:{(F64(minutes) + F64(seconds) / 60.0).to_fixed(12)}"
   }
 }
 
-fn Sample.cells(self) -> List<Text> {
+fn Sample.ra_in(self, unit: Unit) -> F64 { seconds_of((@ra.0, @ra.1, @ra.2)) / unit.seconds }
+
+fn Sample.cells(self, unit: Unit = :degrees) -> List<Text> {
   target = @target()
   sign = if @is_south { "-" } else if @notation is :colons { "+" } else { "" }
   [
     target.name,
     kinds[@kind % 3].0,
-    @notation.write(@ra.0, @ra.1, @ra.2, target.right_ascension),
+    @notation.write(@ra.0, @ra.1, @ra.2, @ra_in(unit)),
     sign + @notation.write(@dec.0, @dec.1, @dec.2, target.declination),
     target.magnitude.map(value => "{value}") else "",
     flags[@flag % 8].0,
@@ -157,8 +167,11 @@ fn Sample.cells(self) -> List<Text> {
 
 const column_names: List<Text> = ["name", "kind", "ra", "dec", "magnitude", "calibrator"]
 
-test "every row is read as it was written, in any layout" (samples: Samples, layout: Layout) {
-  targets = parse(layout.write(column_names, samples.map(sample => sample.cells())))
+fn columns_with(ra: Str) -> List<Text> {
+  column_names.map(name => if name == "ra" { "{ra}" } else { name })
+}
+
+fn expect_as_written(targets: [Target], samples: [Sample]) {
   expect targets.size == samples.size
   for at, target in targets {
     written = samples[at].target()
@@ -170,6 +183,37 @@ test "every row is read as it was written, in any layout" (samples: Samples, lay
       declination: target.declination,
     }
   }
+}
+
+test "every row is read as it was written, in any layout" (samples: Samples, layout: Layout) {
+  unit = each(Unit.all)
+  text = layout.write(columns_with(unit.column), samples.map(sample => sample.cells(unit)))
+  expect_as_written(parse(text), samples)
+}
+
+test "if the header gives no unit, every target is where it was meant, or the file is refused" (
+  samples: Samples,
+  layout: Layout,
+) {
+  unit = each(Unit.all)
+  text = layout.write(column_names, samples.map(sample => sample.cells(unit)))
+  plain = samples.filter(sample => sample.notation is :plain)
+  if plain.is_empty() or plain.any(sample => sample.ra_in(unit) > 24.0) {
+    expect_as_written(parse(text), samples)
+  } else {
+    expect refusal(text).contains("could be hours or degrees")
+  }
+}
+
+test "a target has the same windows in hours as in degrees" (sample: Sample) {
+  timelines = [(Notation.colons, Unit.degrees), (:plain, :degrees), (:plain, :hours)].map(
+    ((notation, unit)) => {
+      cells = Sample { ..sample, name: 0, notation }.cells(unit)
+      sky = fixtures.survey_of(columns_with(unit.column).join(",") + "\n" + cells.join(","))
+      windows.timeline(sky.flight.minutes, sky.entries[0].direction)
+    }
+  )
+  expect timelines[0] == timelines[1] and timelines[1] == timelines[2]
 }
 
 // For each column, what it must never accept.
