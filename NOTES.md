@@ -4,7 +4,6 @@
 - **Does the Sun limit still apply when the Sun has set?** The brief says that every limit has to be met, so it does. On a night flight this gives up some sky near the horizon, but it never offers a minute that isn't safe.
 - **Does a calibration star have to be visible for all of the window?** A neighbor rises and sets a little before or after its target, so few are. A star that shares only part of the window is listed too, with the part that it shares.
 - **Are two rows with the same name and position one star?** They're kept as two, as happens when a list of targets is joined to a list of calibrators. So the star is listed twice, and its second row is offered as its calibrator, 0.0° away. They could be refused or merged instead.
-- **Might a catalog give `ra` in decimal hours?** A plain number is always degrees, so such a catalog is accepted, and its targets are put in the wrong places. One whose `ra` never passes 24 could be refused, but so would a real field near 0h.
 - **Should the limits be kept with a margin?** None is added. A minute is judged at its start, so a target can drift about 0.25° past an elevation limit during a window's last minute.
 
 ## Rules that must always hold
@@ -14,6 +13,8 @@
 4. Every minute of the flight is in a window or a gap, and every gap names each limit that's broken in it, and no other.
 5. A calibration star that's offered for a window is near the target, and can be seen for all of the time that's shown, which is inside that window.
 6. A file that's wrong is refused, with the place and the reason. Nothing in it is skipped or guessed.
+7. The unit of a right ascension is never guessed: a catalog whose plain numbers could all be hours loads only if its header gives the unit.
+8. A target has the same windows whether its position is written in hours or in degrees.
 
 ## Other rules
 - The flight's minutes are the UTC minutes that lie wholly within the track. Each is judged at its start.

@@ -59,9 +59,12 @@ The two CSV files need a header of one line with these columns, in any order. Ot
 | Catalog | |
 |-|-|
 | `name`, `kind` | Any text on one line |
-| `ra`, `dec` | J2000. Either degrees, or hours and degrees as `06:45:09` and `-16:42:58`, with colons or spaces |
+| `ra`, `ra_deg` or `ra_hours` | J2000. A plain number, in the unit that's given below, or hours as `06:45:09`, with colons or spaces |
+| `dec` | J2000, in degrees. A plain number, or as `-16:42:58`, with colons or spaces |
 | `magnitude` | A number, or empty |
 | `calibrator` | `yes` for a calibration star, and otherwise `no` or empty |
+
+The right ascension is read from the first of `ra`, `ra_deg` and `ra_hours`, in that order, that the header has, and the others are ignored. A plain number is degrees under `ra_deg`, and hours from 0 to 24 under `ra_hours`. Under `ra` it's degrees, but if that column has plain numbers and none is above 24, they could be hours, so the file is refused until you rename the column. That goes for a real field near 0h too. **Hours that are mixed with larger numbers in degrees can't be noticed,** and are read as degrees.
 
 | Track | |
 |-|-|
@@ -108,6 +111,7 @@ The ranges of the limits are part of their type, so they're checked as the file 
 ## What's only tested
 - **The astronomy,** which turns coordinates, positions and limits into the directions, sines and angles that the proofs start from. It's checked against worked examples in Meeus's *Astronomical Algorithms*, and agrees to 0.02° with a separate calculation for the years 2000 to 2050. It allows for precession, but not for nutation, aberration, refraction or proper motion, so leave some margin in your limits.
 - **What a cell means,** that a right file is accepted, and that a wrong one is refused with its place and reason. Generated catalogs and tracks are written in many layouts and read back, and then each column is made wrong in some row. Stray quotes are tried in any cell, and ignored columns are given repeated names. The limits are tried at and beyond each end of their ranges.
+- **The unit of a right ascension.** Generated catalogs are written in hours and in degrees, with and without the unit in the header. Each has to be read as it was meant, or refused if its numbers could be either, and a target has to have the same windows in both units.
 - **The great circle and the climb** between two rows of the track, against a separate calculation.
 - **Reading a typed time,** and that case and spaces don't count in a name.
 - **The screens:** that keys reach the filters and the selection, that what's held is what's drawn, the wording of times, the order of the lists, the tally and the chart. Both screens are compared with a plain model, for small generated flights and keys. The chart's curve and zoom have examples only. Long names and gaps are tried at 80 by 24, to see that a target's screen cuts none short.

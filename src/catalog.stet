@@ -14,7 +14,13 @@ pub data Target {
   is_calibrator: Bool = false,
 }
 
-const columns: [Str; 6] = ["name", "kind", "ra", "dec", "magnitude", "calibrator"]
+// What the right ascension's column may be called, with the unit of a plain number in it. The first
+// of these that a header has is used.
+table RaColumn | unit_degrees: F64 | expected: Str {
+  ra           | 1.0               | "degrees from 0 to 360, or hours such as 06:45:09"
+  ra_deg       | 1.0               | "degrees from 0 to 360, or hours such as 06:45:09"
+  ra_hours     | 15.0              | "hours from 0 to 24, such as 6.7525 or 06:45:09"
+}
 
 pub fn parse(text: Str) -> List<Target> {
   // No row is skipped or repeated.
@@ -24,9 +30,37 @@ pub fn parse(text: Str) -> List<Target> {
     every target in result { is_complete(target) }
   }
 
-  targets = rows.parse_each<Target>(text, columns, (row, _) => parse_target(row))
+  ra_column = find_ra_column(text)
+  columns = ["name", "kind", ra_column.name, "dec", "magnitude", "calibrator"]
+  var largest_plain: F64? = none
+  targets = rows.parse_each<Target>(text, columns, (row, _) => {
+    if row.cell(ra_column.name).to_float() is some(plain) {
+      largest_plain = max(plain, largest_plain else plain)
+    }
+
+    parse_target(row, ra_column)
+  })
+
   if targets.is_empty() { fail Invalid { message: "it has no targets" } }
+
+  // Where the header gives no unit, only a number that's too large for hours settles it.
+  if ra_column is :ra and largest_plain is some(largest) and largest <= 24.0 {
+    fail Invalid {
+      message: "the numbers in ra could be hours or degrees, "
+        + "so rename that column ra_hours or ra_deg",
+    }
+  }
+
   targets
+}
+
+// A header that has none of them is refused for its lack of `ra`.
+fn find_ra_column(text: Str) -> RaColumn {
+  for column in RaColumn.all {
+    if rows.has_column(text, column.name) { return column }
+  }
+
+  :ra
 }
 
 spec fn is_complete(target: Target) -> Bool {
@@ -35,14 +69,14 @@ spec fn is_complete(target: Target) -> Bool {
     and -90.0 <= target.declination <= 90.0
 }
 
-fn parse_target(row: Row) -> Target {
+fn parse_target(row: Row, ra_column: RaColumn) -> Target {
   claim if succeeds { is_complete(result) }
 
   Target {
     name: required_text(row, "name"),
     kind: plain_kind(required_text(row, "kind")),
-    right_ascension: parse_right_ascension(row.cell("ra"))
-      else fail row.invalid("ra", "degrees from 0 to 360, or hours such as 06:45:09"),
+    right_ascension: parse_right_ascension(row.cell(ra_column.name), ra_column)
+      else fail row.invalid(ra_column.name, ra_column.expected),
     declination: parse_declination(row.cell("dec"))
       else fail row.invalid("dec", "degrees from -90 to 90, such as -16.7 or -16:42:58"),
     magnitude: parse_magnitude(row),
@@ -73,9 +107,14 @@ table parse_flag(text: Str) -> Bool? {
   else                         => none
 }
 
-// By custom, a plain number is in degrees, but one with minutes is in hours.
-fn parse_right_ascension(text: Str) -> F64? {
-  degrees = text.to_float() else (15.0 * try parse_sexagesimal(text))
+// A plain number is in its column's unit. By custom, one with minutes is always in hours.
+fn parse_right_ascension(text: Str, column: RaColumn) -> F64? {
+  degrees = if text.to_float() is some(plain) {
+    column.unit_degrees * plain
+  } else {
+    15.0 * try parse_sexagesimal(text)
+  }
+
   if 0.0 <= degrees <= 360.0 { degrees } else { none }
 }
 

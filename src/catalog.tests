@@ -28,12 +28,49 @@ test "a target needn't have a magnitude" {
     == [Target { name: "Coalsack", kind: "cloud", right_ascension: 192.5, declination: -62.5 }]
 }
 
-test "a right ascension is in degrees, or in hours if it has minutes" {
-  expect parse_right_ascension("12.5") == 12.5
-  expect parse_right_ascension("12:30") == 187.5
-  expect parse_right_ascension("12 30 00.0") == 187.5
-  expect parse_right_ascension("00:07:30") == 1.875
-  expect parse_right_ascension(each("24:00:01", "-1", "-01:00:00", "nan", "")) is none
+test "a plain right ascension is in its column's unit" {
+  expect parse_right_ascension("12.5", each(:ra, :ra_deg)) == 12.5
+  expect parse_right_ascension("12.5", :ra_hours) == 187.5
+  expect parse_right_ascension("0", :ra_hours) == 0.0
+  expect parse_right_ascension("24", :ra_hours) == 360.0
+  expect parse_right_ascension("24.01", :ra_hours) is none
+}
+
+test "a right ascension with minutes is in hours, in any column" {
+  column = each(RaColumn.all)
+  expect parse_right_ascension("12:30", column) == 187.5
+  expect parse_right_ascension("12 30 00.0", column) == 187.5
+  expect parse_right_ascension("00:07:30", column) == 1.875
+  expect parse_right_ascension(each("24:00:01", "-1", "-01:00:00", "nan", ""), column) is none
+}
+
+test "under ra, it takes a number above 24 to show that the numbers are degrees" {
+  text = header + "NGC 253,galaxy,11.888,-25.288,7.1,\n"
+  expect refusal(text + each("", "B,star,24,-60,5,")).contains("could be hours or degrees")
+  expect parse(text + "B,star,24.01,-60,5,").map(target => target.right_ascension)
+    == [11.888, 24.01]
+}
+
+test "a number above 24 is refused under ra_hours" {
+  expect refusal(header.replace(",ra,", ",ra_hours,") + "a,star,1,1,1,\nb,star,24.5,1,1,\n")
+    == `line 3: ra_hours must be hours from 0 to 24, such as 6.7525 or 06:45:09, not "24.5"`
+}
+
+test "ra is used before ra_deg, and that before ra_hours, and the others are ignored" {
+  (names_given, cells) = each(
+    ("ra_hours,ra", "junk,06:45:09"),
+    ("ra,ra_deg", "06:45:09,1"),
+    ("ra_hours,ra_deg", "1,101.2875"),
+    ("ra_deg,ra_hours", "101.2875,junk"),
+    ("ra_hours,ra_deg,ra_deg,ra", "1,2,3,101.2875"),
+  )
+  text = "name,kind,{names_given},dec,magnitude,calibrator\nSirius,star,{cells},-16:42:58,-1.46,yes"
+  expect parse(text)[0].right_ascension.is_near(101.2875, 1e-9)
+}
+
+test "a column that's ignored doesn't give the unit of ra" {
+  text = header.replace("\n", each(",ra_deg\n", ",ra_hours\n")) + "a,star,16.49,1,1,,247.35"
+  expect refusal(text).contains("could be hours or degrees")
 }
 
 test "a declination is in degrees, and may have minutes and seconds" {
@@ -238,11 +275,12 @@ test "one wrong cell in any row refuses the file, and is named" (
   choice: u8,
 ) {
   row = Int(choice) % samples.size
-  for column, name in column_names {
+  (ra, unit) = each(("ra", Unit.degrees), ("ra_deg", Unit.degrees), ("ra_hours", Unit.hours))
+  for column, name in columns_with(ra) {
     for wrong in wrong_cells[column] {
-      var cells = samples.map(sample => sample.cells())
+      var cells = samples.map(sample => sample.cells(unit))
       cells[row][column] = wrong
-      message = refusal(layout.write(column_names, cells))
+      message = refusal(layout.write(columns_with(ra), cells))
       expect message.starts_with("line {layout.line_of(row)}: {name} must be ")
       expect message.ends_with(", not \"{wrong}\"")
     }
@@ -271,14 +309,14 @@ test "a header that lacks a column, repeats one or isn't CSV is refused" {
 // B is a magnitude, and b is the galactic latitude.
 test "two columns that are ignored may have the same name" {
   text =
-    header.replace("\n", each(",B,b\n", ",ref,ref\n")) + "M 31,galaxy,10.7,41.3,3.4,,4.4,-21.6\n"
+    header.replace("\n", each(",B,b\n", ",ref,ref\n")) + "M 31,galaxy,00:43,41.3,3.4,,4.4,-21.6\n"
   expect refusal(text) == "accepted"
 }
 
 test "a kind is the same however its spaces and accents were written" {
   space = each(" ", "  ", "\t", "\u{a0}", "\u{2009}")
   kind = "{each("", space)}{each("É", "é", "e\u{301}")}toile{space}double{each("", space)}"
-  expect parse(header + "a,{kind},1,1,,\n")[0].kind == "étoile double"
+  expect parse(header + "a,{kind},100,1,,\n")[0].kind == "étoile double"
 }
 
 test "a name or a kind of only a no-break space is blank" {

@@ -55,6 +55,15 @@ test "a catalog in decimal hours puts Antares by the Sun for the whole sample fl
   expect gaps.size > 0 and gaps.all(gap => gap.ends_with("near Sun"))
 }
 
+test "a field near 0h loads under ra_deg" {
+  catalog = samples.catalog_of(["NGC 253,galaxy,11.888,-25.288,7.1,"], ra: "ra_deg")
+  var screen = Screen(samples.survey_of(catalog))
+  expect screen.press("")[5] == "NGC 253 galaxy 7.10 18h 08m Dec 25 09:43"
+  opened = screen.press("\r")
+  expect opened[0] == "NGC 253 galaxy mag 7.10 RA 11.89° Dec -25.29°"
+  expect opened[1] == "12 windows. The longest is 18h 08m."
+}
+
 test "it opens at the longest window" {
   var screen = Screen()
   expect screen.press("long\r")[1] == "One window, of 8h 26m."

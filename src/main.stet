@@ -18,7 +18,7 @@ const program = "balloon-targets"
 
 // Narrows a sky catalog to what a drifting balloon telescope can see.
 data Options {
-  catalog: cli.File,  // CSV with name, kind, ra, dec, magnitude and calibrator
+  catalog: cli.File,  // CSV with name, kind, ra (or ra_deg or ra_hours), dec, magnitude, calibrator
   track: cli.File,    // CSV with time, latitude, longitude and altitude_m
   limits: cli.File,   // JSON with min_elevation_deg, max_elevation_deg and min_sun_angle_deg
 }

@@ -14,6 +14,12 @@ pub spec fn row_count(text: Str) -> Int {
   max(csv.table_of(csv.without_bom(text.bytes, true), ',').size - 1, 0)
 }
 
+// Returns whether the header names this column, in any case.
+pub fn has_column(text: Str, column: Str) -> Bool {
+  var reader = csv.reader(text, ',')
+  read_header(edit reader).any(name => name == column)
+}
+
 // Parses each row below the header, which has to name each of `columns` once. It may name them in
 // any order and any case, and may name others. `parse` is also given the items from the rows above.
 pub fn parse_each<T: Owned>(
@@ -26,8 +32,7 @@ pub fn parse_each<T: Owned>(
 
   // A `named_reader` would refuse a repeated name, even that of a column that's ignored.
   var reader = csv.reader(text, ',')
-  _ = reader.next() catch e { fail malformed(e) }
-  names = reader.row.map(name => unicode.trim(name).lower_ascii())
+  names = read_header(edit reader)
   Row { reader, names }.check_header(columns)
 
   var items = List<T>()
@@ -41,6 +46,11 @@ pub fn parse_each<T: Owned>(
   }
 
   items
+}
+
+fn read_header(edit reader: csv.Reader) -> List<Text> {
+  _ = reader.next() catch e { fail malformed(e) }
+  reader.row.map(name => unicode.trim(name).lower_ascii())
 }
 
 fn Row.check_header(self, columns: [Str]) {
