@@ -30,7 +30,7 @@ pub fn parse(text: Str) -> List<Target> {
     every target in result { is_complete(target) }
   }
 
-  ra_column = find_ra_column(text)
+  (ra_column, ra_name) = find_ra_column(text)
   columns = ["name", "kind", ra_column.name, "dec", "magnitude", "calibrator"]
   var largest_plain: F64? = none
   targets = rows.parse_each<Target>(text, columns, (row, _) => {
@@ -46,7 +46,7 @@ pub fn parse(text: Str) -> List<Target> {
   // Where the header gives no unit, only a number that's too large for hours settles it.
   if ra_column is :ra and largest_plain is some(largest) and largest <= 24.0 {
     fail Invalid {
-      message: "the numbers in ra could be hours or degrees, "
+      message: "the numbers in {ra_name} could be hours or degrees, "
         + "so rename that column ra_hours or ra_deg",
     }
   }
@@ -54,13 +54,13 @@ pub fn parse(text: Str) -> List<Target> {
   targets
 }
 
-// A header that has none of them is refused for its lack of `ra`.
-fn find_ra_column(text: Str) -> RaColumn {
+// Returns the column, and what the file calls it. A header with none is refused for lack of `ra`.
+fn find_ra_column(text: Str) -> (RaColumn, Text) {
   for column in RaColumn.all {
-    if rows.has_column(text, column.name) { return column }
+    if rows.spelling_of(text, column.name) is some(name) { return (column, name) }
   }
 
-  :ra
+  (:ra, "ra")
 }
 
 spec fn is_complete(target: Target) -> Bool {
@@ -88,7 +88,7 @@ fn parse_target(row: Row, ra_column: RaColumn) -> Target {
 fn required_text(row: Row, column: Str) -> Text {
   text = row.cell(column)
   if text.is_empty() { fail row.invalid(column, "filled in") }
-  if text.has('\n') { fail row.runs_on(column) }
+  if text.has('\n') { fail row.runs_on(row.name_of(column)) }
   text
 }
 

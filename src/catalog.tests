@@ -97,6 +97,15 @@ test "a wrong file is refused, with the place and the reason" {
   expect refusal(header + "a,star,1,1\n").starts_with("line 2: ")
 }
 
+test "a message spells a column as the file does" {
+  text = "Name,Kind, RA ,Dec,Magnitude,Calibrator,Notes\n"
+  expect refusal(text + "a,star,1,1,,,").starts_with("the numbers in RA could be")
+  expect refusal(text.replace("RA", "RA_Hours") + "a,star,25,1,,,")
+    .starts_with("line 2: RA_Hours must be")
+  expect refusal(text + "\"a\nb\",star,100,1,,,").starts_with("line 2: Name runs over")
+  expect refusal(text + "a,star,100,1,,,\"\n".repeat(2)).starts_with("line 2: Notes runs over")
+}
+
 // To CSV, each pair of rows is one row, which would give M 31 the position of M 33.
 test "two stray quotes don't swallow a row" {
   ditto_marks = "M 31,\",10.7,41.3,3.4,\nM 33,\",23.5,30.7,5.7,\n"
@@ -281,7 +290,7 @@ test "one wrong cell in any row refuses the file, and is named" (
       var cells = samples.map(sample => sample.cells(unit))
       cells[row][column] = wrong
       message = refusal(layout.write(columns_with(ra), cells))
-      expect message.starts_with("line {layout.line_of(row)}: {name} must be ")
+      expect message.starts_with("line {layout.line_of(row)}: {layout.spelling_of(name)} must be ")
       expect message.ends_with(", not \"{wrong}\"")
     }
   }

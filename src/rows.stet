@@ -5,7 +5,7 @@ import unicode
 // Why a file was refused, in words for the person who wrote it.
 pub data Invalid { message: Text }
 
-// `names` has the header's name for each cell, in lower case.
+// `names` has the header's name for each cell, as the file spells it.
 pub type Row { reader: read csv.Reader, names: [Text] }
 
 // How many rows a file has below its header, as the csv library defines them. A blank line isn't
@@ -14,10 +14,10 @@ pub spec fn row_count(text: Str) -> Int {
   max(csv.table_of(csv.without_bom(text.bytes, true), ',').size - 1, 0)
 }
 
-// Returns whether the header names this column, in any case.
-pub fn has_column(text: Str, column: Str) -> Bool {
+// Returns how the header spells this column's name, if it has the column.
+pub fn spelling_of(text: Str, column: Str) -> Text? {
   var reader = csv.reader(text, ',')
-  read_header(edit reader).any(name => name == column)
+  read_header(edit reader).first_where(name => name.equals_no_case_ascii(column))
 }
 
 // Parses each row below the header, which has to name each of `columns` once. It may name them in
@@ -50,13 +50,13 @@ pub fn parse_each<T: Owned>(
 
 fn read_header(edit reader: csv.Reader) -> List<Text> {
   _ = reader.next() catch e { fail malformed(e) }
-  reader.row.map(name => unicode.trim(name).lower_ascii())
+  reader.row.map(name => "{unicode.trim(name)}")
 }
 
 fn Row.check_header(self, columns: [Str]) {
   if @reader.row.any(name => name.has('\n')) { fail @runs_on("the header") }
   for column in columns {
-    count = @names.count(name => name == column)
+    count = @names.count(name => name.equals_no_case_ascii(column))
     if count == 0 {
       fail Invalid { message: "the header has no column named {column}" }
     }
@@ -85,15 +85,19 @@ fn malformed(problem: csv.ParseError) -> Invalid {
   Invalid { message: "line {problem.line}: {problem.kind.message()}" }
 }
 
-pub fn Row.cell(self, column: Str) -> Str {
-  at = @names.find_where(name => name == column)
+fn Row.position_of(self, column: Str) -> Size {
+  @names.find_where(name => name.equals_no_case_ascii(column))
     else panic("parse_each wasn't asked for this column")
-  unicode.trim(@reader.row[at])
 }
+
+pub fn Row.cell(self, column: Str) -> Str { unicode.trim(@reader.row[@position_of(column)]) }
+
+// Returns what the file calls this column.
+pub fn Row.name_of(self, column: Str) -> Str { @names[@position_of(column)] }
 
 // Returns the failure for a cell that isn't what it should be.
 pub fn Row.invalid(self, column: Str, expected: Str) -> Invalid {
-  @problem("{column} must be {expected}, not \"{@cell(column)}\"")
+  @problem("{@name_of(column)} must be {expected}, not \"{@cell(column)}\"")
 }
 
 pub fn Row.runs_on(self, what: Str) -> Invalid {

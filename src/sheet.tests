@@ -16,11 +16,15 @@ pub data Layout {
 // The notes column is one that the program ignores. Each of its cells takes two lines.
 pub fn Layout.write(self, header: [Text], rows: [List<Text>]) -> Text {
   line_end = if @uses_cr_lf { "\r\n" } else { "\n" }
-  names = header.map(name => if @has_capitals { name.upper_ascii() } else { name })
+  names = header.map(name => @spelling_of(name))
   lines = [@record(names, "notes")] + rows.map(row => @record(row, "# first,{line_end}second"))
   start = if @has_byte_order_mark { "\u{feff}" } else { "" }
   end = if @has_last_line_end { line_end } else { "" }
   start + lines.join(line_end.repeat(1 + Int(@has_blank_lines))) + end
+}
+
+pub fn Layout.spelling_of(self, column: Str) -> Text {
+  if @has_capitals { column.upper_ascii() } else { column }
 }
 
 // Returns the number of the line on which this row starts.

@@ -142,7 +142,7 @@ fn refusal_of(layout: Layout, cells: [List<Text>]) -> Text {
 test "every minute is where its two rows put it, in any layout" (samples: Samples, layout: Layout) {
   if first_opposite(samples) is some(row) {
     expect refusal_of(layout, cells_of(samples))
-      .starts_with("line {layout.line_of(row)}: longitude")
+      .starts_with("line {layout.line_of(row)}: {layout.spelling_of("longitude")}")
     return
   }
 
@@ -203,7 +203,7 @@ test "one wrong cell in any row refuses the track, and is named" (
       var cells = copy right
       cells[row][column] = wrong
       message = refusal_of(layout, cells)
-      expect message.starts_with("line {layout.line_of(row)}: {name} must be ")
+      expect message.starts_with("line {layout.line_of(row)}: {layout.spelling_of(name)} must be ")
       expect message.ends_with(", not \"{wrong}\"")
     }
   }
