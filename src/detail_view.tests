@@ -88,6 +88,46 @@ test "the calibration stars are those of the selected window" {
   expect shows(screen.press(down), "Mar 20 08:28 for 2h 19m")
 }
 
+const sirius_twice: [Str; 3] = [
+  "Sirius,star,06:45:09,-16:42:58,-1.46,",
+  "SIRIUS,star,101.29,-16.72,-1.46,yes",
+  "Mirzam,star,06:22:42,-17:57:21,1.98,yes",
+]
+
+// Opens this row of a catalog on the sample flight.
+fn opened_row(catalog: Str, row: Size) -> Screen {
+  var screen = Screen(samples.survey_of(catalog))
+  screen.app.selected = screen.app.listing.listed.value.find(row) else panic("it's listed")
+  _ = screen.press("\r")
+  screen
+}
+
+// Returns the name, distance and magnitude of each calibration star on the screen.
+fn stars_on(lines: [Text]) -> List<Text> { panel(lines, 1).filter(line => line.contains("° mag")) }
+
+test "a star that's in the catalog twice isn't offered as its own calibrator" {
+  var screen = opened_row(samples.catalog_of(sirius_twice), 0)
+  for keys in ["", "+", "-", "-"] {
+    expect stars_on(screen.press(keys)) == ["Mirzam 5.5° mag 1.98"]
+  }
+
+  expect screen.press(escape).has("3 of 3 targets, longest first")
+}
+
+test "its second row is still offered for other targets, and under another name" {
+  catalog = samples.catalog_of(sirius_twice)
+  var mirzam = opened_row(catalog, 2)
+  var sirius = opened_row(catalog.replace("SIRIUS", "HIP 32349"), 0)
+  expect stars_on(mirzam.press("")) == ["SIRIUS 5.5° mag -1.46"]
+  expect stars_on(sirius.press("")).has("HIP 32349 0.0° mag -1.46")
+}
+
+test "a namesake that's a degree away is offered" {
+  catalog = samples.catalog_of(["Field star,star,100,-40,4,yes", "Field star,star,100,-41,5,yes"])
+  var screen = opened_row(catalog, 0)
+  expect panel(screen.press(""), 1) == ["Field star 1.0° mag 5.00", "the whole window"]
+}
+
 test "+ and - change how far away a calibration star may be" {
   expect shows(after("long\r"), "None is visible")
   wider = after("long\r++++++")
