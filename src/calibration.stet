@@ -1,7 +1,7 @@
 // Finds the calibration stars for one window of a target.
 import ./flight { Minute }
 import ./sphere { angle_between }
-import ./survey { Entry, Survey, has_its_longest }
+import ./survey { Entry, Survey, has_its_longest, search_key }
 import ./windows { Span }
 
 // How far from its target a calibration star may be, in degrees.
@@ -15,11 +15,19 @@ pub data Calibrator {
   shared: Span,
 }
 
+// Two rows are one star if a search can't tell their names apart, and they're within 0.1°. The last
+// digit is for rounding, which can put rows that were written just 0.1° apart a little beyond that.
+spec fn are_one_star(a: Entry, b: Entry) -> Bool {
+  search_key(a.target.name) == search_key(b.target.name)
+    and angle_between(a.direction, b.direction) <= 0.100_000_001
+}
+
 // `target` and `other` are positions in the survey.
 spec fn is_nearby_calibrator(survey: Survey, target: Int, other: Int, radius: Radius) -> Bool {
   0 <= target < survey.entries.size
     and 0 <= other < survey.entries.size
     and other != target
+    and not are_one_star(survey.entries[target], survey.entries[other])
     and survey.entries[other].target.is_calibrator
     and angle_between(survey.entries[target].direction, survey.entries[other].direction)
       <= F64(radius)

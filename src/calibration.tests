@@ -57,3 +57,47 @@ test "building on an earlier search gives the same stars, in the same order" (
   expect for_window(sky, target, window, after, Known { radius: before, stars })
     == for_window(sky, target, window, after)
 }
+
+// Those with the same number are ways to write one name.
+table Spelling | text: Str               | name: Int {
+  plain        | "Étoile 1"              | 0
+  capitals     | "ÉTOILE 1"              | 0
+  joined       | "étoile1"               | 0
+  pasted       | "E\u{301}toile\u{a0} 1" | 0
+  longer       | "Étoile 12"             | 1
+  no_accent    | "Etoile 1"              | 2
+}
+
+// How far north of the others' starting point a row is, in thousandths of a degree.
+table Offset | thousandths: Int {
+  zero       | 0
+  half       | 50
+  edge       | 100
+  beyond     | 101
+  far        | 1000
+}
+
+data Listed { spelling: Spelling, offset: Offset, is_calibrator: Bool }
+type TenthsSouth = Int where 0 <= it <= 400
+
+test "every marked row is offered but the target's own, however the radius got there" (
+  rows: [Listed; 6],
+  south: TenthsSouth,
+) {
+  lines = rows.map(row => {
+    dec = F64(row.offset.thousandths - 100 * south) / 1000.0
+    "{row.spelling.text},star,270,{dec.to_fixed(3)},1,{row.is_calibrator}"
+  })
+
+  sky = fixtures.survey_of("name,kind,ra,dec,magnitude,calibrator\n" + lines.join("\n"))
+  (day, radius) = (Span { start: 0, end: 1440 }, each(10, 20))
+  for target, own in rows {
+    stars = for_window(sky, target, day, 15)
+    expect for_window(sky, target, day, radius, Known { radius: 15, stars }) == stars
+    for at, row in rows {
+      is_itself = row.spelling.name == own.spelling.name
+        and (row.offset.thousandths - own.offset.thousandths).abs() <= 100
+      expect stars.any(star => star.at == at) == (row.is_calibrator and not is_itself)
+    }
+  }
+}

@@ -209,10 +209,11 @@ fn timeline_of(body: Body, world: World) -> List<(Spell, Text)> {
 // Returns the two lines for each star that should be offered for a window of the opened body.
 fn star_lines(world: World, opened: Int, window: Spell, radius: Int) -> List<Text> {
   var stars = List<(Body, Int, Spell)>()
-  for at, star in world.bodies {
+  for star in world.bodies {
     tenths = (star.place.tenths - world.bodies[opened].place.tenths).abs()
+    is_itself = star.name == world.bodies[opened].name and tenths <= 1
     shared = world.longest(star, window)
-    if at != opened and star.is_calibrator and tenths < 10 * radius and shared.length > 0 {
+    if not is_itself and star.is_calibrator and tenths < 10 * radius and shared.length > 0 {
       stars.push((star, tenths, shared))
     }
   }
@@ -306,7 +307,7 @@ test "two calibration stars with long names can be told apart" {
     and stars.contains("GaiaDR35853498713160606720")
 }
 
-// Opens a target at the smallest size that's supported. It has a calibration star of the same name.
+// Opens a target at the smallest size that's supported. It has a namesake 1° away to calibrate it.
 fn opened_with(name: Str, minutes: [Sky]) -> List<Text> {
   star = Target {
     name,
@@ -317,7 +318,7 @@ fn opened_with(name: Str, minutes: [Sky]) -> List<Text> {
     is_calibrator: true,
   }
 
-  sky = Survey([star, star], Flight {
+  sky = Survey([star, Target { ..star, declination: 1.0 }], Flight {
     ..fixtures.survey_of().flight,
     minutes: minutes.map(minute_of),
   })
@@ -334,7 +335,7 @@ test "no name is cut short on a target's screen" (sizes: WordSizes) {
   lines = opened_with(name, [:clear])
   expect not shows(lines, "…")
   expect lines.sum(line => line.count("X")) == 2 * sizes.sum()
-  expect shows(lines, "RA 0.00° Dec 0.00°") and shows(lines, "0.0° mag 10.25")
+  expect shows(lines, "RA 0.00° Dec 0.00°") and shows(lines, "1.0° mag 10.25")
 }
 
 test "no row of the timeline is cut short, however long it lasts" {
