@@ -3,7 +3,6 @@
 ## Open questions
 - **Does the Sun limit still apply when the Sun has set?** The brief says that every limit has to be met, so it does. On a night flight this gives up some sky near the horizon, but it never offers a minute that isn't safe.
 - **Does a calibration star have to be visible for all of the window?** A neighbor rises and sets a little before or after its target, so few are. A star that shares only part of the window is listed too, with the part that it shares.
-- **Are two rows with the same name and position one star?** They're kept as two, as happens when a list of targets is joined to a list of calibrators. So the star is listed twice, and its second row is offered as its calibrator, 0.0° away. They could be refused or merged instead.
 - **Should the limits be kept with a margin?** None is added. A minute is judged at its start, so a target can drift about 0.25° past an elevation limit during a window's last minute.
 
 ## Rules that must always hold
@@ -15,6 +14,7 @@
 6. A file that's wrong is refused, with the place and the reason. Nothing in it is skipped or guessed.
 7. The unit of a right ascension is never guessed: a catalog whose plain numbers could all be hours loads only if its header gives the unit.
 8. A target has the same windows whether its position is written in hours or in degrees.
+9. No star is offered as its own calibrator, and no other star is lost by that.
 
 ## Other rules
 - The flight's minutes are the UTC minutes that lie wholly within the track. Each is judged at its start.
@@ -30,6 +30,7 @@
 - A target opens at its longest window, or the earliest of several that tie.
 - A filter that can't be read lists nothing, and says what to type. A typed time is rounded up to a whole minute. Its last number may leave out the unit only if it's alone or follows hours, so `1d12` can't be read.
 - Targets that tie in the list's order stay in the catalog's order. By brightness, those with no magnitude come last.
-- Calibration stars are looked for within 15° each time that a target is opened, whatever the list's filters are. Those that last for the whole window come first, and then the nearest. One that's visible more than once in the window is given its longest spell. A row of the catalog is never its own calibrator.
+- Calibration stars are looked for within 15° each time that a target is opened, whatever the list's filters are. Those that last for the whole window come first, and then the nearest. One that's visible more than once in the window is given its longest spell.
+- A row isn't offered for a target if it has the target's name and lies within 0.1° of it, or exactly that far. Names are the same if they differ only in case, in spaces or in how an accent is encoded. Both rows stay in the list, and each that's marked as a calibrator is offered for other targets.
 - A column of the chart's strip is drawn as a window only if all of its minutes are usable. Where it has several causes, it shows the Sun first, and then the balloon.
 - It exits with 0 after Ctrl-Q, 130 after Ctrl-C, 1 for a wrong file or no terminal, and 2 for a wrong command line.

@@ -98,7 +98,8 @@ These hold for any catalog and any flight, given the astronomy and the name matc
 
 **Calibration stars**
 - Those that are held for an opened target are always for the window that's selected now, and the radius that's set now. A gap has none.
-- Each is marked as one, is within the radius, and is offered once, with its own distance. Its time is its longest spell inside the window, and it's visible throughout that time. Such a star is left out only if it shares no minute of the window.
+- Each is marked as one, is within the radius, and is offered once, with its own distance. Its time is its longest spell inside the window, and it's visible throughout that time. Such a star is left out only if it shares no minute of the window, or is the target itself.
+- The target itself is never offered. That means its own row, and any other that has its name, apart from case and spaces, and is within 0.1° of it. Under another name, a star is taken for another star.
 - A time is worded as "the whole window" exactly when it starts and ends with the window.
 
 **The files**

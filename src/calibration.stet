@@ -7,6 +7,10 @@ import ./windows { Span }
 // How far from its target a calibration star may be, in degrees.
 pub type Radius = Int where 0 < it <= 180
 
+// A row with the target's name is the target itself if it's within 0.1°. The last digit is for
+// rounding, which can put rows that were written just 0.1° apart a little beyond that.
+const same_star_degrees = 0.100_000_001
+
 pub data Calibrator {
   // Its position in the survey.
   at: Size,
@@ -15,9 +19,9 @@ pub data Calibrator {
   shared: Span,
 }
 
-// Two rows are one star if a search can't tell their names apart, and they're within 0.1°. The last
-// digit is for rounding, which can put rows that were written just 0.1° apart a little beyond that.
+// Two rows are one star if a search can't tell their names apart, and they're within 0.1°.
 spec fn are_one_star(a: Entry, b: Entry) -> Bool {
+  opaque
   search_key(a.target.name) == search_key(b.target.name)
     and angle_between(a.direction, b.direction) <= 0.100_000_001
 }
@@ -112,8 +116,16 @@ pub fn for_window(
 
   var found = in_ring(survey, target, window, known?.radius, radius)
   if known is some(earlier) {
-    found += earlier.stars.filter(star => star.degrees_away <= F64(radius))
+    kept = earlier.stars.filter(star => star.degrees_away <= F64(radius))
+    prove every star in kept { is_rightly_offered(survey, target, window, radius, star) }
+    prove every star in kept { is_inside(survey, target, star.at, earlier.radius) }
+    prove kept.all_distinct(star => star.at)
+    found += kept
   }
+
+  prove every star in found { is_rightly_offered(survey, target, window, radius, star) }
+  prove found.all_distinct(star => star.at)
+  prove are_right(survey, target, window, radius, found)
 
   found.sort_by(star => (star.shared != window, star.degrees_away))
   found
@@ -147,6 +159,8 @@ fn in_ring(
 
     if at == target or not entry.target.is_calibrator { continue }
     degrees_away = angle_between(survey.entries[target].direction, entry.direction)
+    is_namesake = entry.search_key == survey.entries[target].search_key
+    if is_namesake and degrees_away <= same_star_degrees { continue }
     if inner is some(searched) and degrees_away <= F64(searched) { continue }
     if degrees_away <= F64(outer) {
       shared = longest_spell(survey.flight.minutes, entry, window)
