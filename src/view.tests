@@ -1,5 +1,7 @@
+import extra/term_ui as ui
 import ./fixtures
-import ./screen { Screen }
+import ./samples
+import ./screen { Screen, down, escape, right, shows }
 
 type Choices = List<u8> where it.size <= 40
 
@@ -33,4 +35,21 @@ test "a flight of one minute can be shown" {
   sky = fixtures.survey_of(track_file: fixtures.track_text.replace("21T00:00", "20T00:01"))
   var screen = Screen(sky)
   expect screen.press("twice\t\t\t0\rz").any(line => line.contains("Mar 20 00:00 1m too low"))
+}
+
+test "typing carries on in the same filter after a look at a target" {
+  var screen = Screen(samples.survey_of())
+  before = screen.press("\t\t\t2h{down}")
+  expect shows(screen.press("\r"), "Windows and gaps")
+  expect screen.press(escape) == before
+  expect before[6].starts_with("Naos") and ui.highlighted_text(screen.render()).starts_with("Naos")
+  expect screen.press("30")[2] == "│any ││‹ any › ││any ││2h30 │"
+}
+
+test "Right goes on to the next kind after a look at a target" {
+  var screen = Screen(samples.survey_of())
+  _ = screen.press("\t{right}")
+  expect shows(screen.press("\r"), "Windows and gaps")
+  _ = screen.press(escape)
+  expect shows(screen.press(right), "‹ {screen.app.kinds.value[1]} ›")
 }
