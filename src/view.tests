@@ -1,7 +1,7 @@
 import extra/term_ui as ui
 import ./fixtures
 import ./samples
-import ./screen { Screen, down, escape, right, shows }
+import ./screen { Screen, down, escape, right, shows, up }
 
 type Choices = List<u8> where it.size <= 40
 
@@ -52,4 +52,29 @@ test "Right goes on to the next kind after a look at a target" {
   expect shows(screen.press("\r"), "Windows and gaps")
   _ = screen.press(escape)
   expect shows(screen.press(right), "‹ {screen.app.kinds.value[1]} ›")
+}
+
+const list_keys: [Str; 10] = ["\t", "\x1b[Z", "1", "n", "\x7f", right, down, up, "\x0f", escape]
+const target_keys: [Str; 6] = ["\t", down, up, "+", "-", "z"]
+
+// A key in the list, and then perhaps a look at the selected target, with some keys pressed there.
+data Turn { key: u8, look: [u8; 3]? }
+type Turns = List<Turn> where it.size <= 12
+
+test "looking at targets makes no difference to what the list's keys do" (turns: Turns) {
+  var looking = Screen(), staying = Screen()
+  for turn in turns {
+    key = list_keys[turn.key % 10]
+    expect looking.press(key) == staying.press(key)
+    if turn.look is some(choices) and not looking.app.listing.listed.value.is_empty() {
+      _ = looking.press("\r")
+      expect looking.session.focused_name() == "timeline"
+      for choice in choices { _ = looking.press(target_keys[choice % 6]) }
+      _ = looking.press(escape)
+    }
+
+    expect looking.session.focused_name() == staying.session.focused_name()
+    expect looking.app.selected == staying.app.selected
+    expect looking.press("") == staying.press("")
+  }
 }
