@@ -28,6 +28,7 @@
 - A gap whose causes change is shown as a row for each set of causes.
 - The list cuts a long name short, and the target's own screen shows all of it.
 - A target opens at its longest window, or the earliest of several that tie.
+- After Esc from a target, the focus is on the filter that had it, and the filters, the order and the selected row are as they were. The cursor is at the end of that filter's text.
 - A filter that can't be read lists nothing, and says what to type. A typed time is rounded up to a whole minute. Its last number may leave out the unit only if it's alone or follows hours, so `1d12` can't be read.
 - Targets that tie in the list's order stay in the catalog's order. By brightness, those with no magnitude come last.
 - Calibration stars are looked for within 15° each time that a target is opened, whatever the list's filters are. Those that last for the whole window come first, and then the nearest. One that's visible more than once in the window is given its longest spell.

@@ -51,7 +51,7 @@ It's laid out for a terminal of 80 by 24 or more. All times are in UTC, and Ctrl
 | `z` | Zoom the chart to that one, and back |
 | `+`, `-` | Look farther or nearer for calibration stars |
 | Tab | Move to the calibration stars to scroll them, and back |
-| Esc | Go back to the list |
+| Esc | Go back to the list, in the filter and at the row where you left it |
 
 ## The files
 The two CSV files need a header of one line with these columns, in any order. Other columns are ignored.
@@ -115,4 +115,4 @@ The ranges of the limits are part of their type, so they're checked as the file 
 - **The unit of a right ascension.** Generated catalogs are written in hours and in degrees, with and without the unit in the header. Each has to be read as it was meant, or refused if its numbers could be either, and a target has to have the same windows in both units.
 - **The great circle and the climb** between two rows of the track, against a separate calculation.
 - **Reading a typed time,** and that case and spaces don't count in a name.
-- **The screens:** that keys reach the filters and the selection, that what's held is what's drawn, the wording of times, the order of the lists, the tally and the chart. Both screens are compared with a plain model, for small generated flights and keys. The chart's curve and zoom have examples only. Long names and gaps are tried at 80 by 24, to see that a target's screen cuts none short.
+- **The screens:** that keys reach the filters and the selection, that a look at a target leaves those and the focus as they were, that what's held is what's drawn, the wording of times, the order of the lists, the tally and the chart. Both screens are compared with a plain model, for small generated flights and keys. The chart's curve and zoom have examples only. Long names and gaps are tried at 80 by 24, to see that a target's screen cuts none short.

@@ -23,6 +23,8 @@ pub type App {
   // A row of the list.
   pub selected: Size = 0,
   pub opened: Detail? = none,
+  // The filter that had the focus when a target was last opened.
+  pub opened_from: Text? = none,
 }
   // The list is the search for what's typed now, in the order that's chosen now.
   claim @listing == listing_for(@survey.value, @form, @order)

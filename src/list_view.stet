@@ -18,7 +18,12 @@ const columns = [
   ui.TableColumn { title: "From (UTC)", width: :fixed(13), align: :right },
 ]
 
+const filter_names: [Str; 4] = ["name", "kind", "faintest", "unbroken"]
+
 pub fn show(edit app: App) {
+  // The widgets forget the focus while a target's screen is drawn in their place.
+  if app.opened_from is some(filter) { ui.autofocus(filter) }
+
   heading(app.survey.flight)
   is_submitted = filters(edit app)
   if app.listing.listed.value.is_empty() { nothing_listed(app) } else { targets(edit app) }
@@ -28,7 +33,11 @@ pub fn show(edit app: App) {
     "Type to narrow the list. Tab goes to the next filter, and Enter opens a target.",
     style: muted,
   )
-  if ui.is_pressed(:enter) or is_submitted { app.open_selected() }
+  if ui.is_pressed(:enter) or is_submitted {
+    app.opened_from = filter_names.first_where(filter => ui.has_focus(filter))
+    app.open_selected()
+  }
+
   if ui.is_pressed(:escape, help: "clear") { app.set_form(Form {}) }
   if ui.is_pressed(:char('o'), mods: :ctrl, help: "order") { app.next_order() }
 }

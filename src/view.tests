@@ -1,5 +1,6 @@
 import extra/term_ui as ui
 import ./fixtures
+import ./form { Form }
 import ./samples
 import ./screen { Screen, down, escape, right, shows, up }
 
@@ -52,6 +53,17 @@ test "Right goes on to the next kind after a look at a target" {
   expect shows(screen.press("\r"), "Windows and gaps")
   _ = screen.press(escape)
   expect shows(screen.press(right), "‹ {screen.app.kinds.value[1]} ›")
+}
+
+test "keys that come faster than the screen is drawn reach the same filters" {
+  var screen = Screen()
+  screen.session.send_keys("\t\t\t2h\r{escape}30", uses_alt: false)
+  _ = screen.render()
+  expect screen.app.form == Form { unbroken: "2h30" }
+
+  // Nothing is listed here, so Enter opens nothing.
+  _ = screen.press("0h\r\tz\r\t\t1")
+  expect screen.app.form == Form { name: "z", faintest: "1", unbroken: "2h300h" }
 }
 
 const list_keys: [Str; 10] = ["\t", "\x1b[Z", "1", "n", "\x7f", right, down, up, "\x0f", escape]

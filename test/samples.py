@@ -9,5 +9,7 @@ samples = Path(__file__).resolve().parent.parent / "samples"
 with Terminal(samples / "catalog.csv", samples / "track.csv", samples / "limits.json") as terminal:
     terminal.expect("of 70 targets")
     terminal.press("ngc253", "Sculptor Galaxy")
-    terminal.press("\r", "Calibrators within 15°")
+    terminal.press("\t\t\t2h\r", "Calibrators within 15°")
+    terminal.press("\x1b", "of 70 targets")
+    terminal.press("30", "2h30.*Sculptor Galaxy")
     terminal.quit()
