@@ -1,9 +1,7 @@
 # Notes
 
 ## Open questions
-- **Does the Sun limit still apply when the Sun has set?** The brief says that every limit has to be met, so it does. On a night flight this gives up some sky near the horizon, but it never offers a minute that isn't safe.
-- **Does a calibration star have to be visible for all of the window?** A neighbor rises and sets a little before or after its target, so few are. A star that shares only part of the window is listed too, with the part that it shares.
-- **Should the limits be kept with a margin?** None is added. A minute is judged at its start, so a target can drift about 0.25° past an elevation limit during a window's last minute.
+None.
 
 ## Rules that must always hold
 1. A minute is offered as usable only if, from where the balloon is in that minute, the target is high enough, clear of the balloon and far enough from the Sun.
@@ -17,13 +15,14 @@
 9. No star is offered as its own calibrator, and no other star is lost by that.
 
 ## Other rules
-- The flight's minutes are the UTC minutes that lie wholly within the track. Each is judged at its start.
+- The flight's minutes are the UTC minutes that lie wholly within the track. Each is judged at its start, and no margin is added to the limits.
 - Between two rows of the track, the balloon follows a great circle at a steady speed and climbs at a steady rate.
 - A track is refused if two neighboring rows are a year or more apart, which is taken for a mistyped year, or at opposite points of the Earth. So is an altitude outside -500 to 100,000 m, which is likely to be in feet.
 - A cell in a column that's ignored may run over several lines. But if two of those lines each have enough commas to be a row, they're taken for rows between stray quotes, such as ditto marks, and the file is refused.
 - A column's name may be in any case. A message about a cell, in either file, spells it as the header does.
 - Two kinds are one if they differ only in case, in the sort or number of spaces between their words, or in how an accent is encoded.
 - The lowest elevation has to be under the highest, and the highest has to be under 90°.
+- The Sun limit still applies when the Sun has set.
 - The Moon, the planets, mountains and daylight block nothing.
 - A gap whose causes change is shown as a row for each set of causes.
 - The list cuts a long name short, and the target's own screen shows all of it.
@@ -31,7 +30,7 @@
 - After Esc from a target, the focus is on the filter that had it, and the filters, the order and the selected row are as they were. The cursor is at the end of that filter's text.
 - A filter that can't be read lists nothing, and says what to type. A typed time is rounded up to a whole minute. Its last number may leave out the unit only if it's alone or follows hours, so `1d12` can't be read.
 - Targets that tie in the list's order stay in the catalog's order. By brightness, those with no magnitude come last.
-- Calibration stars are looked for within 15° each time that a target is opened, whatever the list's filters are. Those that last for the whole window come first, and then the nearest. One that's visible more than once in the window is given its longest spell.
+- Calibration stars are looked for within 15° each time that a target is opened, whatever the list's filters are. Those that last for the whole window come first, and then the nearest. One that shares only part of the window is listed with that part. One that's visible more than once in the window is given its longest spell.
 - A row isn't offered for a target if it has the target's name and lies within 0.1° of it, or exactly that far. Names are the same if they differ only in case, in spaces or in how an accent is encoded. Both rows stay in the list, and each that's marked as a calibrator is offered for other targets.
 - A column of the chart's strip is drawn as a window only if all of its minutes are usable. Where it has several causes, it shows the Sun first, and then the balloon.
 - It exits with 0 after Ctrl-Q, 130 after Ctrl-C, 1 for a wrong file or no terminal, and 2 for a wrong command line.

@@ -80,6 +80,8 @@ The limits are a JSON file, in degrees, and all three are required.
 | `max_elevation_deg` | `behind balloon` |
 | `min_sun_angle_deg` | `near Sun` |
 
+No margin is added to the limits, and a minute is judged at its start. So a target can drift about 0.25° past a limit in a window's last minute.
+
 Every target is judged in every minute as the files are loaded. For 120,000 targets and a 100-day flight, that took 22 seconds on four cores, and 70 MB. Calibration stars are judged as you ask for them. With 60,000 of them and a window of 1,500 hours, widening the search to the whole sky took 8 seconds in all.
 
 ## What's proved

@@ -27,6 +27,14 @@ test "two limits can be broken at once" {
   expect minute.causes(direction(270.0, -60.0)) == Causes { behind_balloon: true, near_sun: true }
 }
 
+// At the North Pole, a star's elevation is its declination, and the Sun is 23.4° below the horizon.
+test "the Sun limit still applies when the Sun has set" {
+  at = time.parse("2000-12-21T13:37:00Z") else panic("that's a time")
+  night = Minute(Position { time: at, place: direction(0.0, 90.0), altitude_m: 37_000.0 }, usual)
+  expect night.causes(direction(270.0, 21.0)) == Causes { near_sun: true }
+  expect night.is_usable(direction(270.0, 22.0))
+}
+
 test "the Earth is in the way, however low the telescope can point" {
   low = Limits { ..usual, min_elevation_deg: -30.0 }
   expect over_the_pole(37_000.0, low).is_usable(direction(90.0, 6.0))
