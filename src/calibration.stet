@@ -117,13 +117,14 @@ pub fn for_window(
   var found = in_ring(survey, target, window, known?.radius, radius)
   if known is some(earlier) {
     kept = earlier.stars.filter(star => star.degrees_away <= F64(radius))
+
+    // They're still right at this radius, and none of them is in the ring.
     prove every star in kept { is_rightly_offered(survey, target, window, radius, star) }
     prove every star in kept { is_inside(survey, target, star.at, earlier.radius) }
     prove kept.all_distinct(star => star.at)
     found += kept
   }
 
-  prove every star in found { is_rightly_offered(survey, target, window, radius, star) }
   prove found.all_distinct(star => star.at)
   prove are_right(survey, target, window, radius, found)
 

@@ -37,7 +37,6 @@ pub fn parse_each<T: Owned>(
 
   var items = List<T>()
   while reader.next() catch e { fail malformed(e) } {
-    invariant reader.separator_byte() == ',' and not reader.is_exact()
     invariant items.size + csv.table_of(reader.remaining(), ',').size == row_count(text)
 
     row = Row { reader, names }
