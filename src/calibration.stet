@@ -19,7 +19,8 @@ pub data Calibrator {
   shared: Span,
 }
 
-// Two rows are one star if a search can't tell their names apart, and they're within 0.1°.
+// Two rows are one star if a search can't tell their names apart, and they're within 0.1°. The
+// limit is written out again, so that a slip in `same_star_degrees` can't change the claims too.
 spec fn are_one_star(a: Entry, b: Entry) -> Bool {
   opaque
   search_key(a.target.name) == search_key(b.target.name)
