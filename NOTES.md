@@ -4,7 +4,7 @@
 None.
 
 ## Rules that must always hold
-1. A minute is offered as usable only if, from where the balloon is in that minute, the target is high enough, clear of the balloon and far enough from the Sun.
+1. A minute is offered as usable only if, from where the balloon is in that minute, the target is high enough, clear of the balloon and far enough from the Sun, and the limits on daylight, float, the Sun shield and the Moon are met, if they're set.
 2. When I ask for unbroken time, every target that I'm shown has one window that long. Separate windows are never added together.
 3. No target that passes my filters is kept from me.
 4. Every minute of the flight is in a window or a gap, and every gap names each limit that's broken in it, and no other.
@@ -13,6 +13,8 @@ None.
 7. The unit of a right ascension is never guessed: a catalog whose plain numbers could all be hours loads only if its header gives the unit.
 8. A target has the same windows whether its position is written in hours or in degrees.
 9. No star is offered as its own calibrator, and no other star is lost by that.
+10. Setting or tightening a limit never makes a minute usable. A limit that's left out blocks nothing.
+11. The time that daylight, float, the shield or the Moon alone blocks is exactly the usable time that the target gains if that limit is left out.
 
 ## Other rules
 - The flight's minutes are the UTC minutes that lie wholly within the track. Each is judged at its start, and no margin is added to the limits.
@@ -23,8 +25,11 @@ None.
 - Two kinds are one if they differ only in case, in the sort or number of spaces between their words, or in how an accent is encoded.
 - The lowest elevation has to be under the highest, and the highest has to be under 90°.
 - The Sun limit still applies when the Sun has set.
-- The Moon, the planets, mountains and daylight block nothing.
-- A gap whose causes change is shown as a row for each set of causes.
+- The shield's range applies only while the Sun's center is above the Earth's edge, and the Moon's limit only while the Moon's is. The Moon is placed as seen from the balloon, to 0.1°, and its phase doesn't matter.
+- Azimuth from the Sun runs clockwise, seen from above. 0 and 360 are one direction, so a target that's straight toward the Sun meets a range that has either. With the Sun or the target straight overhead, or the target straight below, there's no azimuth, and the limit is broken.
+- A value that's exactly at a limit meets it. An altitude may be a billionth of a meter short, since one between two rows of the track is rounded.
+- The planets and mountains block nothing.
+- A gap whose causes change is shown as a row for each set of causes. They come in this order: too low, behind balloon, near Sun, daylight, below float, unshaded, near Moon. A row or the chart's key that's too long for one line is broken between causes.
 - The list cuts a long name short, and the target's own screen shows all of it.
 - A target opens at its longest window, or the earliest of several that tie.
 - After Esc from a target, the focus is on the filter that had it, and the filters, the order and the selected row are as they were. The cursor is at the end of that filter's text.
@@ -32,5 +37,6 @@ None.
 - Targets that tie in the list's order stay in the catalog's order. By brightness, those with no magnitude come last.
 - Calibration stars are looked for within 15° each time that a target is opened, whatever the list's filters are. Those that last for the whole window come first, and then the nearest. One that shares only part of the window is listed with that part. One that's visible more than once in the window is given its longest spell.
 - A row isn't offered for a target if it has the target's name and lies within 0.1° of it, or exactly that far. Names are the same if they differ only in case, in spaces or in how an accent is encoded. Both rows stay in the list, and each that's marked as a calibrator is offered for other targets.
-- A column of the chart's strip is drawn as a window only if all of its minutes are usable. Where it has several causes, it shows the Sun first, and then the balloon.
+- A column of the chart's strip is drawn as a window only if all of its minutes are usable. Where it has several causes, it shows the first of S, D, F, U, M, B and L. The key has the marks of the limits that are set, and no others.
+- While Ctrl-T shows the limits, no key reaches the screen that was left, and it comes back with its cursor and its scrolling as they were. The totals are for the whole flight, whichever row is chosen or zoomed. Those for `too low` include the time behind the Earth's edge.
 - It exits with 0 after Ctrl-Q, 130 after Ctrl-C, 1 for a wrong file or no terminal, and 2 for a wrong command line.
