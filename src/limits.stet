@@ -17,5 +17,18 @@ pub data Limits {
 Limits is Json
 
 pub fn parse(text: Str) -> Limits {
-  json.decode_strict<Limits>(text) catch e { fail Invalid { message: "{e}" } }
+  json.decode_strict<Limits>(text) catch e {
+    name = name_at_fault(text, e) else fail Invalid { message: "{e}" }
+    fail Invalid { message: "\"{name}\": {e.reason}" }
+  }
+}
+
+fn name_at_fault(text: Str, problem: json.Error) -> Text? {
+  if not problem.path.is_empty() { return problem.path }
+
+  // A value such as NaN or 45° isn't JSON at all, so the library gives only its place.
+  if problem.cause is not :not_json { return none }
+  [.., name, value] = text.first_bytes(try problem.offset).split('"').list() else return none
+  if not value.trim_start().starts_with(":") or value.has(',') or value.has('}') { return none }
+  "{name}"
 }

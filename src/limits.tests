@@ -12,8 +12,8 @@ test "the three limits are read" {
 
 test "a limit that's missing, unknown or out of range is refused" {
   expect refusal(valid.replace(`, "min_sun_angle_deg": 45`, "")).contains("min_sun_angle_deg")
-  expect refusal(valid.replace("}", `, "min_moon_angle_deg": 5}`))
-    == "line 1: the name at column 79 isn't allowed here"
+  expect refusal(valid.replace("}", `, "min_mars_angle_deg": 5}`))
+    == `"min_mars_angle_deg": line 1: the name at column 79 isn't allowed here`
   expect refusal(valid.replace("45", each("-1", "181", `"NaN"`))).contains("min_sun_angle_deg")
   expect refusal(valid.replace("55.5", "90")).contains("must be above 0 and under 90")
   expect refusal(valid.replace("20", "60")).contains("must be under max_elevation_deg")
@@ -41,4 +41,20 @@ test "no limit is guessed" {
   expect refusal(valid.replace("}", `, "min_sun_angle_deg": 5}`))
     == `"min_sun_angle_deg": appears twice`
   expect refusal(valid + valid).starts_with("must be JSON")
+}
+
+test "an unknown name is given as the file spells it" {
+  name = each("max_sun_elevation", "Min_Sun_Angle_Deg", "min sun.angle", "élévation", "line")
+  expect refusal(valid.replace("}", ", \"{name}\": 5}")).starts_with("\"{name}\": ")
+}
+
+test "a limit is named even if its value isn't JSON" {
+  value = each("NaN", "-Infinity", "None", "45°", "+45", "'45'", "")
+  expect refusal(valid.replace("45", value)).starts_with(`"min_sun_angle_deg": must be JSON`)
+  expect refusal(valid.replace("20", value)).starts_with(`"min_elevation_deg": must be JSON`)
+}
+
+test "no limit is blamed for a mistake that's outside its value" {
+  expect refusal(each("", valid.replace("}", ",}"), valid.replace(`"max`, "max")))
+    .starts_with("must be JSON")
 }
