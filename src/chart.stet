@@ -133,30 +133,46 @@ fn draw_curve(
 fn strip_mark(minutes: [Minute], target: Direction) -> (Str, Style) {
   spec has_usable = minutes.any(minute => minute.is_usable(target))
   spec has_blocked = minutes.any(minute => not minute.is_usable(target))
-  spec has_sun = minutes.any(minute => minute.causes(target).near_sun)
-  spec has_balloon = minutes.any(minute => minute.causes(target).behind_balloon)
+  spec all = causes_in(minutes, target)
   claim (result.0 == "█") == not has_blocked
   claim (result.0 == "▒") == (has_usable and has_blocked)
 
-  // No other cause hides the Sun, and only the Sun hides the balloon.
-  claim (result.0 == "S") == (not has_usable and has_sun)
-  claim (result.0 == "B") == (not has_usable and has_balloon and not has_sun)
-  claim (result.0 == "L") == (not has_usable and has_blocked and not has_balloon and not has_sun)
+  // With no usable minute, it's the first of these that blocks any.
+  claim if has_blocked and not has_usable {
+    result.0
+      == if all.near_sun {
+        "S"
+      } else if all.daylight {
+        "D"
+      } else if all.behind_balloon {
+        "B"
+      } else {
+        "L"
+      }
+  }
 
   // A column that's partly usable shows the Sun by its color.
-  claim (result.1 == legend.style(Causes { near_sun: true })) == has_sun
+  claim (result.1 == legend.style(Causes { near_sun: true })) == all.near_sun
 
   var causes = Causes {}
   for at, minute in minutes {
-    invariant causes.too_low == minutes[..at].any(done => done.causes(target).too_low)
-    invariant causes.behind_balloon == minutes[..at].any(done => done.causes(target).behind_balloon)
-    invariant causes.near_sun == minutes[..at].any(done => done.causes(target).near_sun)
+    invariant causes == causes_in(minutes[..at], target)
 
     causes = causes.union(minute.causes(target))
   }
 
   is_mixed = not causes.is_empty() and minutes.any(minute => minute.is_usable(target))
   (if is_mixed { legend.mixed_mark } else { legend.mark(causes) }, legend.style(causes))
+}
+
+// The limits that are broken in any of these minutes.
+spec fn causes_in(minutes: [Minute], target: Direction) -> Causes {
+  Causes {
+    too_low: minutes.any(minute => minute.causes(target).too_low),
+    behind_balloon: minutes.any(minute => minute.causes(target).behind_balloon),
+    near_sun: minutes.any(minute => minute.causes(target).near_sun),
+    daylight: minutes.any(minute => minute.causes(target).daylight),
+  }
 }
 
 fn draw_times(edit frame: Frame, plot: Plot, flight: Flight, shown: Span) {

@@ -69,7 +69,7 @@ fn height_chart(detail: Detail) {
     )
   })
 
-  ui.styled_text(legend.key(), wraps: false, align: :center)
+  ui.styled_text(legend.key(detail.survey.flight.limits), wraps: false, align: :center)
 }
 
 fn timeline(edit detail: Detail) {

@@ -4,7 +4,7 @@ import ./flight { Flight }
 import ./made_up { Sky, minute_of }
 import ./model { Body, Spell, World }
 import ./samples
-import ./screen { Screen, after, down, escape, right, shows, up }
+import ./screen { Screen, after, down, escape, panel, right, shows, up }
 import ./survey { Survey }
 
 test "Enter opens the selected target, from any filter" {
@@ -232,14 +232,6 @@ fn star_lines(world: World, opened: Int, window: Spell, radius: Int) -> List<Tex
   }
 
   lines
-}
-
-// Returns the lines of the left panel or the right one, without its scroll bar or blank lines.
-fn panel(lines: [Text], side: Int) -> List<Text> {
-  lines
-    .filter_map(line => line.split_text("│").get(1 + 2 * side).map(cell => cell.replace("┃", "")))
-    .map(cell => "{cell.trim()}")
-    .filter(cell => not cell.is_empty())
 }
 
 type Step = earlier | later | farther | much_farther | nearer

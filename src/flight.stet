@@ -1,19 +1,34 @@
 // The sky from the balloon in each minute of the flight, and which limits a target breaks in it.
 import ./astronomy
-import ./limits { Limits }
+import ./limits { Cause, Limits }
 import ./sphere { Direction, angle_between, cos, sin }
 import ./track { Position }
 
 // The limits that a target breaks in one minute.
-pub data Causes { too_low: Bool = false, behind_balloon: Bool = false, near_sun: Bool = false }
+pub data Causes {
+  too_low: Bool = false,
+  behind_balloon: Bool = false,
+  near_sun: Bool = false,
+  daylight: Bool = false,
+}
 
-pub fn Causes.is_empty(self) -> Bool { not (@too_low or @behind_balloon or @near_sun) }
+pub fn Causes.only(cause: Cause) -> Causes {
+  match cause {
+    :too_low => Causes { too_low: true }
+    :behind_balloon => Causes { behind_balloon: true }
+    :near_sun => Causes { near_sun: true }
+    :daylight => Causes { daylight: true }
+  }
+}
+
+pub fn Causes.is_empty(self) -> Bool { not (@too_low or @behind_balloon or @near_sun or @daylight) }
 
 pub fn Causes.union(self, other: Causes) -> Causes {
   Causes {
     too_low: @too_low or other.too_low,
     behind_balloon: @behind_balloon or other.behind_balloon,
     near_sun: @near_sun or other.near_sun,
+    daylight: @daylight or other.daylight,
   }
 }
 
@@ -24,16 +39,20 @@ pub data Minute {
   lowest_sine: F64,
   highest_sine: F64,
   sun_cosine: F64,
+  is_daylight: Bool = false,
 }
 
 pub fn Minute.new(position: Position, limits: Limits) -> Minute {
   horizon = astronomy.horizon_elevation(position.altitude_m)
+  (zenith, sun) = (astronomy.zenith(position.place, position.time), astronomy.sun(position.time))
+  sun_elevation = elevation_of(sun, zenith)
   Minute {
-    zenith: astronomy.zenith(position.place, position.time),
-    sun: astronomy.sun(position.time),
+    zenith,
+    sun,
     lowest_sine: sin(max(limits.min_elevation_deg, horizon)),
     highest_sine: sin(limits.max_elevation_deg),
     sun_cosine: cos(limits.min_sun_angle_deg),
+    is_daylight: limits.max_sun_elevation_deg is some(highest) and not (sun_elevation <= highest),
   }
 }
 
@@ -42,25 +61,31 @@ pub fn Minute.causes(self, target: Direction) -> Causes {
   claim result.too_low != (target.dot(@zenith) >= @lowest_sine)
   claim result.behind_balloon != (target.dot(@zenith) <= @highest_sine)
   claim result.near_sun != (target.dot(@sun) <= @sun_cosine)
+  claim result.daylight == @is_daylight
 
   height = target.dot(@zenith)
   Causes {
     too_low: not (height >= @lowest_sine),
     behind_balloon: not (height <= @highest_sine),
     near_sun: not (target.dot(@sun) <= @sun_cosine),
+    daylight: @is_daylight,
   }
 }
 
 pub fn Minute.is_usable(self, target: Direction) -> Bool {
   // A minute is usable if every limit is met, and only then.
   claim result
-    == (@lowest_sine <= target.dot(@zenith) <= @highest_sine and target.dot(@sun) <= @sun_cosine)
+    == (@lowest_sine <= target.dot(@zenith) <= @highest_sine
+      and target.dot(@sun) <= @sun_cosine
+      and not @is_daylight)
 
   @causes(target).is_empty()
 }
 
 // In degrees above the horizontal.
-pub fn Minute.elevation(self, target: Direction) -> F64 { 90.0 - angle_between(target, @zenith) }
+fn elevation_of(body: Direction, zenith: Direction) -> F64 { 90.0 - angle_between(body, zenith) }
+
+pub fn Minute.elevation(self, target: Direction) -> F64 { elevation_of(target, @zenith) }
 
 // The telescope's lowest limit or the Earth's edge, whichever is higher.
 pub fn Minute.lowest_elevation(self) -> F64 { @lowest_sine.asin().to_degrees() }

@@ -35,6 +35,16 @@ test "the Sun limit still applies when the Sun has set" {
   expect night.is_usable(direction(270.0, 22.0))
 }
 
+test "it's daylight only if the Sun is higher than the limit" {
+  summer = over_the_pole(37_000.0, usual)
+  height = summer.elevation(summer.sun)
+  expect height.is_near(23.44, 0.01)
+
+  (limit, daylight) = each((-90.0, true), (height - 0.001, true), (height, false), (90.0, false))
+  minute = over_the_pole(37_000.0, Limits { ..usual, max_sun_elevation_deg: limit })
+  expect minute.causes(direction(90.0, -40.0)) == Causes { daylight }
+}
+
 test "the Earth is in the way, however low the telescope can point" {
   low = Limits { ..usual, min_elevation_deg: -30.0 }
   expect over_the_pole(37_000.0, low).is_usable(direction(90.0, 6.0))

@@ -1,6 +1,7 @@
 // The words, marks and colors that stand for a window, and for each cause of a gap.
 import extra/tui { Run, Style }
 import ./flight { Causes }
+import ./limits { Cause, Limits }
 
 // For a column of the chart that has both usable and blocked minutes.
 pub const mixed_mark = "▒"
@@ -10,18 +11,21 @@ pub fn label(causes: Causes) -> Text {
   claim result.contains("too low") == causes.too_low
   claim result.contains("behind balloon") == causes.behind_balloon
   claim result.contains("near Sun") == causes.near_sun
+  claim result.contains("daylight") == causes.daylight
   claim result.contains("window") == causes.is_empty()
 
   var names = List<Str>()
   if causes.too_low { names.push("too low") }
   if causes.behind_balloon { names.push("behind balloon") }
   if causes.near_sun { names.push("near Sun") }
+  if causes.daylight { names.push("daylight") }
   if names.is_empty() { "window" } else { names.join(" + ") }
 }
 
 // Where there's room for only one cause, the Sun comes first, since it can do damage.
 fn look(causes: Causes) -> (Str, Style) {
   if causes.near_sun { return ("S", Style { color: :yellow }) }
+  if causes.daylight { return ("D", Style { color: :cyan }) }
   if causes.behind_balloon { return ("B", Style { color: :magenta }) }
   if causes.too_low { return ("L", Style { color: :blue }) }
   ("█", Style { color: :green })
@@ -36,15 +40,10 @@ pub fn style(causes: Causes) -> Style {
   look(causes).1
 }
 
-// The line that explains the marks.
-pub fn key() -> List<Run> {
+// Explains the marks that these limits can give.
+pub fn key(limits: Limits) -> List<Run> {
   var runs = List<Run>()
-  for causes in [
-    Causes {},
-    Causes { too_low: true },
-    Causes { behind_balloon: true },
-    Causes { near_sun: true },
-  ] {
+  for causes in [Causes {}] + Cause.all.filter(cause => limits.is_set(cause)).map(Causes.only) {
     runs.push(Run { text: "{mark(causes)} {label(causes)}  ", style: style(causes) })
   }
 

@@ -6,15 +6,28 @@ import ./rows { Invalid }
 pub type LowestElevation = F64 where -90.0 <= it < 90.0, "must be from -90 to under 90"
 pub type HighestElevation = F64 where 0.0 < it < 90.0, "must be above 0 and under 90"
 pub type SunAngle = F64 where 0.0 <= it <= 180.0, "must be from 0 to 180"
+pub type SunElevation = F64 where -90.0 <= it <= 90.0, "must be from -90 to 90"
 
-// None of these has a default, since a forgotten limit could damage the telescope.
 pub data Limits {
+  // These three have no default, since a forgotten one could damage the telescope.
   min_elevation_deg: LowestElevation,
   max_elevation_deg: HighestElevation,
   min_sun_angle_deg: SunAngle,
+  // One of these that's left out isn't applied.
+  max_sun_elevation_deg: SunElevation? = none,
 } where min_elevation_deg < max_elevation_deg, "min_elevation_deg must be under max_elevation_deg"
 
-Limits is Json
+Limits is Json { null_is_none = false }
+
+// Each limit, named for what a minute that breaks it is called.
+pub type Cause = too_low | behind_balloon | near_sun | daylight
+
+pub fn Limits.is_set(self, cause: Cause) -> Bool {
+  match cause {
+    :too_low | :behind_balloon | :near_sun => true
+    :daylight => @max_sun_elevation_deg is not none
+  }
+}
 
 pub fn parse(text: Str) -> Limits {
   json.decode_strict<Limits>(text) catch e {

@@ -58,3 +58,33 @@ test "no limit is blamed for a mistake that's outside its value" {
   expect refusal(each("", valid.replace("}", ",}"), valid.replace(`"max`, "max")))
     .starts_with("must be JSON")
 }
+
+fn with_added(members: Str) -> Text { valid.replace("}", ", {members}}") }
+
+// Each optional limit that can be set by itself, with its range.
+table Optional | name_in_file: Str       | low: F64 | high: F64 {
+  daylight     | "max_sun_elevation_deg" | -90.0    | 90.0
+}
+
+fn Optional.value_in(self, limits: Limits) -> F64? {
+  match self {
+    :daylight => limits.max_sun_elevation_deg
+  }
+}
+
+test "an optional limit is read at each end of its range, and sets no other" {
+  limit = each(Optional.all)
+  value = each(limit.low, limit.high)
+  limits = parse(with_added("\"{limit.name_in_file}\": {value}"))
+  for other in Optional.all {
+    expect other.value_in(limits) == if other == limit { value } else { none }
+  }
+}
+
+test "an optional limit that's out of range or isn't a number is refused by name" {
+  limit = each(Optional.all)
+  value =
+    each("{limit.low - 0.001}", "{limit.high + 0.001}", "null", `"5"`, `"NaN"`, "true", "1e999")
+  expect refusal(with_added("\"{limit.name_in_file}\": {value}"))
+    .starts_with("\"{limit.name_in_file}\": ")
+}

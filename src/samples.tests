@@ -7,6 +7,7 @@ import ./track
 
 pub const catalog_text: Str = embed "../samples/catalog.csv"
 const track_text: Str = embed "../samples/track.csv"
+pub const night_track_text: Str = embed "../samples/night-track.csv"
 const limits_text: Str = embed "../samples/limits.json"
 
 // Returns a catalog of these rows, with `ra` as the name of the right ascension's column.
@@ -14,6 +15,20 @@ pub fn catalog_of(rows: [Str], ra: Str = "ra") -> Text {
   "name,kind,{ra},dec,magnitude,calibrator\n" + rows.join("\n")
 }
 
-pub fn survey_of(catalog_file: Str = catalog_text) -> Survey {
-  Survey(catalog.parse(catalog_file), Flight(track.parse(track_text), limits.parse(limits_text)))
+// Returns the sample limits, with these members added to them.
+pub fn limits_with(added: Str) -> Text {
+  if added.is_empty() { limits_text } else { limits_text.replace("}", ", {added}}") }
+}
+
+pub fn survey_of(
+  catalog_file: Str = catalog_text,
+  added: Str = "",
+  track_file: Str = track_text,
+) -> Survey {
+  flight = Flight(track.parse(track_file), limits.parse(limits_with(added)))
+  Survey(catalog.parse(catalog_file), flight)
+}
+
+pub fn night_survey(added: Str = "", catalog_file: Str = catalog_text) -> Survey {
+  survey_of(catalog_file, added, night_track_text)
 }

@@ -38,3 +38,11 @@ pub fn after(keys: Str) -> List<Text> {
 }
 
 pub fn shows(lines: [Text], text: Str) -> Bool { lines.any(line => line.contains(text)) }
+
+// Returns the lines of the left panel or the right one, without its scroll bar or blank lines.
+pub fn panel(lines: [Text], side: Int) -> List<Text> {
+  lines
+    .filter_map(line => line.split_text("│").get(1 + 2 * side).map(cell => cell.replace("┃", "")))
+    .map(cell => "{cell.trim()}")
+    .filter(cell => not cell.is_empty())
+}

@@ -1,0 +1,42 @@
+// The optional limits, as the team sees them on the sample flights.
+import ./samples { night_survey }
+import ./screen { Screen, panel, shows }
+import ./survey { Survey }
+
+const dark = `"max_sun_elevation_deg": -12`
+
+// Opens the first target with this name, on a screen that's tall enough for all of its rows.
+fn opened(take survey: Survey, name: Str) -> List<Text> {
+  var screen = Screen(survey, (80, 100))
+  screen.press("{name}\t\t\t0\r")
+}
+
+// Returns the windows and gaps, each with its lines joined.
+fn rows_of(lines: [Text]) -> List<Text> {
+  panel(lines, 0).join("\n").replace("\n+", " +").lines().map(row => "{row}")
+}
+
+test "daylight leaves 14 of the night flight's 30 targets with four unbroken hours" {
+  var before = Screen(night_survey(), (80, 50)), after = Screen(night_survey(dark), (80, 50))
+  (lit, unlit) = (before.press("\t\t\t4h"), after.press("\t\t\t4h"))
+  expect shows(lit, "30 of 70 targets") and shows(lit, "Achernar star 0.46 5h 05m")
+  expect shows(unlit, "14 of 70 targets") and not shows(unlit, "Achernar")
+}
+
+test "daylight is named in a target's gaps and in its key" {
+  lines = opened(night_survey(dark), "achernar")
+  expect lines[1] == "4 windows. The longest is 2h 41m."
+  expect rows_of(lines).has("Apr 17 04:57 2h 41m window")
+  expect rows_of(lines)[..3] == [
+    "Apr 16 00:00 4h 09m behind balloon + daylight",
+    "Apr 16 04:09 2h 38m daylight",
+    "Apr 16 06:47 2h 20m window",
+  ]
+  expect lines.has("█ window L too low B behind balloon S near Sun D daylight ▒ partly usable")
+}
+
+test "with no optional limit, Sirius has the windows that it always had" {
+  lines = opened(samples.survey_of(), "sirius")
+  expect lines[1] == "11 windows. The longest is 10h 44m."
+  expect rows_of(lines).has("Dec 21 11:25 10h 44m window")
+}
