@@ -11,7 +11,7 @@ import ./legend
 import ./windows { Span, Stretch }
 import ./words
 
-// This fits a gap with two causes on one line, if it's under 1,000 hours.
+// This fits "behind balloon + near Sun" on one line, if the gap is under 1,000 hours.
 const timeline_width = 50
 
 const bold = Style { bold: true }
@@ -69,7 +69,11 @@ fn height_chart(detail: Detail) {
     )
   })
 
-  ui.styled_text(legend.key(detail.survey.flight.limits), wraps: false, align: :center)
+  ui.with_size(height: :auto, (columns, _) => {
+    for line in legend.key(detail.survey.flight.limits, columns) {
+      ui.styled_text(line, wraps: false, align: :center)
+    }
+  })
 }
 
 fn timeline(edit detail: Detail) {
@@ -89,7 +93,9 @@ fn stretch_row(stretch: Stretch, flight: Flight) {
   style = legend.style(stretch.causes)
   ui.row(() => {
     ui.label("{start} {length} ", style: style)
-    ui.text(legend.label(stretch.causes), style: style, width: :fill)
+    ui.with_size(height: :auto, (columns, _) => {
+      for line in legend.label_lines(stretch.causes, columns) { ui.styled_text(line) }
+    })
   })
 }
 

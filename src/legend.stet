@@ -1,4 +1,5 @@
 // The words, marks and colors that stand for a window, and for each cause of a gap.
+import unicode
 import extra/tui { Run, Style }
 import ./flight { Causes }
 import ./limits { Cause, Limits }
@@ -40,12 +41,42 @@ pub fn style(causes: Causes) -> Style {
   look(causes).1
 }
 
-// Explains the marks that these limits can give.
-pub fn key(limits: Limits) -> List<Run> {
+// Returns the label in lines of this width, which are broken between its causes.
+pub fn label_lines(causes: Causes, columns: Size) -> List<List<Run>> {
   var runs = List<Run>()
-  for causes in [Causes {}] + Cause.all.filter(cause => limits.is_set(cause)).map(Causes.only) {
-    runs.push(Run { text: "{mark(causes)} {label(causes)}  ", style: style(causes) })
+  for name in label(causes).split_text(" + ") {
+    runs.push(Run {
+      text: if runs.is_empty() { "{name}" } else { "+ {name}" },
+      style: style(causes),
+    })
   }
 
-  runs + [Run { text: "{mixed_mark} partly usable" }]
+  in_lines(runs, " ", columns)
+}
+
+// Returns the lines that explain the marks that these limits can give.
+pub fn key(limits: Limits, columns: Size) -> List<List<Run>> {
+  var runs = List<Run>()
+  for causes in [Causes {}] + Cause.all.filter(cause => limits.is_set(cause)).map(Causes.only) {
+    runs.push(Run { text: "{mark(causes)} {label(causes)}", style: style(causes) })
+  }
+
+  in_lines(runs + [Run { text: "{mixed_mark} partly usable" }], "  ", columns)
+}
+
+// Puts as many whole runs on each line as will fit, with `gap` between them.
+fn in_lines(runs: [Run], gap: Str, columns: Size) -> List<List<Run>> {
+  var lines = List<List<Run>>(), used = 0
+  for run in runs {
+    width = unicode.display_width(run.text)
+    if edit lines.last() is some(line) and used + gap.size + width <= columns {
+      line.push(Run { ..run, text: gap + run.text })
+      used += gap.size + width
+    } else {
+      lines.push([run])
+      used = width
+    }
+  }
+
+  lines
 }
