@@ -144,6 +144,8 @@ fn strip_mark(minutes: [Minute], target: Direction) -> (Str, Style) {
         "S"
       } else if all.daylight {
         "D"
+      } else if all.below_float {
+        "F"
       } else if all.behind_balloon {
         "B"
       } else {
@@ -172,6 +174,7 @@ spec fn causes_in(minutes: [Minute], target: Direction) -> Causes {
     behind_balloon: minutes.any(minute => minute.causes(target).behind_balloon),
     near_sun: minutes.any(minute => minute.causes(target).near_sun),
     daylight: minutes.any(minute => minute.causes(target).daylight),
+    below_float: minutes.any(minute => minute.causes(target).below_float),
   }
 }
 

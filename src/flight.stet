@@ -4,12 +4,17 @@ import ./limits { Cause, Limits }
 import ./sphere { Direction, angle_between, cos, sin }
 import ./track { Position }
 
+// An altitude between two rows of the track is rounded, which can put one that's exactly at the
+// limit a little under it.
+const rounding_m = 1e-9
+
 // The limits that a target breaks in one minute.
 pub data Causes {
   too_low: Bool = false,
   behind_balloon: Bool = false,
   near_sun: Bool = false,
   daylight: Bool = false,
+  below_float: Bool = false,
 }
 
 pub fn Causes.only(cause: Cause) -> Causes {
@@ -18,10 +23,13 @@ pub fn Causes.only(cause: Cause) -> Causes {
     :behind_balloon => Causes { behind_balloon: true }
     :near_sun => Causes { near_sun: true }
     :daylight => Causes { daylight: true }
+    :below_float => Causes { below_float: true }
   }
 }
 
-pub fn Causes.is_empty(self) -> Bool { not (@too_low or @behind_balloon or @near_sun or @daylight) }
+pub fn Causes.is_empty(self) -> Bool {
+  not (@too_low or @behind_balloon or @near_sun or @daylight or @below_float)
+}
 
 pub fn Causes.union(self, other: Causes) -> Causes {
   Causes {
@@ -29,6 +37,7 @@ pub fn Causes.union(self, other: Causes) -> Causes {
     behind_balloon: @behind_balloon or other.behind_balloon,
     near_sun: @near_sun or other.near_sun,
     daylight: @daylight or other.daylight,
+    below_float: @below_float or other.below_float,
   }
 }
 
@@ -40,6 +49,7 @@ pub data Minute {
   highest_sine: F64,
   sun_cosine: F64,
   is_daylight: Bool = false,
+  is_below_float: Bool = false,
 }
 
 pub fn Minute.new(position: Position, limits: Limits) -> Minute {
@@ -53,6 +63,8 @@ pub fn Minute.new(position: Position, limits: Limits) -> Minute {
     highest_sine: sin(limits.max_elevation_deg),
     sun_cosine: cos(limits.min_sun_angle_deg),
     is_daylight: limits.max_sun_elevation_deg is some(highest) and not (sun_elevation <= highest),
+    is_below_float: limits.min_altitude_m is some(lowest)
+      and not (position.altitude_m + rounding_m >= lowest),
   }
 }
 
@@ -62,6 +74,7 @@ pub fn Minute.causes(self, target: Direction) -> Causes {
   claim result.behind_balloon != (target.dot(@zenith) <= @highest_sine)
   claim result.near_sun != (target.dot(@sun) <= @sun_cosine)
   claim result.daylight == @is_daylight
+  claim result.below_float == @is_below_float
 
   height = target.dot(@zenith)
   Causes {
@@ -69,6 +82,7 @@ pub fn Minute.causes(self, target: Direction) -> Causes {
     behind_balloon: not (height <= @highest_sine),
     near_sun: not (target.dot(@sun) <= @sun_cosine),
     daylight: @is_daylight,
+    below_float: @is_below_float,
   }
 }
 
@@ -77,7 +91,8 @@ pub fn Minute.is_usable(self, target: Direction) -> Bool {
   claim result
     == (@lowest_sine <= target.dot(@zenith) <= @highest_sine
       and target.dot(@sun) <= @sun_cosine
-      and not @is_daylight)
+      and not @is_daylight
+      and not @is_below_float)
 
   @causes(target).is_empty()
 }

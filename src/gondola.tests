@@ -35,6 +35,24 @@ test "daylight is named in a target's gaps and in its key" {
   expect lines.has("█ window L too low B behind balloon S near Sun D daylight ▒ partly usable")
 }
 
+test "the climb to float is a gap" {
+  expect opened(night_survey(), "canopus")[1].starts_with("5 windows.")
+
+  lines = opened(night_survey(`"min_altitude_m": 30000`), "canopus")
+  expect lines[1].starts_with("4 windows.")
+  expect rows_of(lines)[..2]
+    == ["Apr 16 00:00 1h 56m below float", "Apr 16 01:56 45m behind balloon + below float"]
+  expect rows_of(lines)[2].starts_with("Apr 16 02:41")
+    and rows_of(lines)[2].ends_with("m behind balloon")
+}
+
+test "a balloon that floats exactly at the limit meets it" {
+  lines = opened(night_survey(`"min_altitude_m": 33500`), "canopus")
+  expect lines[1].starts_with("4 windows.")
+  expect rows_of(lines)[2].starts_with("Apr 16 03:00")
+    and rows_of(lines)[2].ends_with("m behind balloon")
+}
+
 test "with no optional limit, Sirius has the windows that it always had" {
   lines = opened(samples.survey_of(), "sirius")
   expect lines[1] == "11 windows. The longest is 10h 44m."

@@ -13,6 +13,7 @@ pub fn label(causes: Causes) -> Text {
   claim result.contains("behind balloon") == causes.behind_balloon
   claim result.contains("near Sun") == causes.near_sun
   claim result.contains("daylight") == causes.daylight
+  claim result.contains("below float") == causes.below_float
   claim result.contains("window") == causes.is_empty()
 
   var names = List<Str>()
@@ -20,6 +21,7 @@ pub fn label(causes: Causes) -> Text {
   if causes.behind_balloon { names.push("behind balloon") }
   if causes.near_sun { names.push("near Sun") }
   if causes.daylight { names.push("daylight") }
+  if causes.below_float { names.push("below float") }
   if names.is_empty() { "window" } else { names.join(" + ") }
 }
 
@@ -27,6 +29,7 @@ pub fn label(causes: Causes) -> Text {
 fn look(causes: Causes) -> (Str, Style) {
   if causes.near_sun { return ("S", Style { color: :yellow }) }
   if causes.daylight { return ("D", Style { color: :cyan }) }
+  if causes.below_float { return ("F", Style { color: :red }) }
   if causes.behind_balloon { return ("B", Style { color: :magenta }) }
   if causes.too_low { return ("L", Style { color: :blue }) }
   ("█", Style { color: :green })
