@@ -146,6 +146,8 @@ fn strip_mark(minutes: [Minute], target: Direction) -> (Str, Style) {
         "D"
       } else if all.below_float {
         "F"
+      } else if all.unshaded {
+        "U"
       } else if all.behind_balloon {
         "B"
       } else {
@@ -175,6 +177,7 @@ spec fn causes_in(minutes: [Minute], target: Direction) -> Causes {
     near_sun: minutes.any(minute => minute.causes(target).near_sun),
     daylight: minutes.any(minute => minute.causes(target).daylight),
     below_float: minutes.any(minute => minute.causes(target).below_float),
+    unshaded: minutes.any(minute => minute.causes(target).unshaded),
   }
 }
 

@@ -1,7 +1,7 @@
 // The sky from the balloon in each minute of the flight, and which limits a target breaks in it.
 import ./astronomy
 import ./limits { Cause, Limits }
-import ./sphere { Direction, angle_between, cos, sin }
+import ./sphere { Direction, angle_between, bearing, cos, sin }
 import ./track { Position }
 
 // An altitude between two rows of the track is rounded, which can put one that's exactly at the
@@ -15,6 +15,7 @@ pub data Causes {
   near_sun: Bool = false,
   daylight: Bool = false,
   below_float: Bool = false,
+  unshaded: Bool = false,
 }
 
 pub fn Causes.only(cause: Cause) -> Causes {
@@ -24,11 +25,12 @@ pub fn Causes.only(cause: Cause) -> Causes {
     :near_sun => Causes { near_sun: true }
     :daylight => Causes { daylight: true }
     :below_float => Causes { below_float: true }
+    :unshaded => Causes { unshaded: true }
   }
 }
 
 pub fn Causes.is_empty(self) -> Bool {
-  not (@too_low or @behind_balloon or @near_sun or @daylight or @below_float)
+  not (@too_low or @behind_balloon or @near_sun or @daylight or @below_float or @unshaded)
 }
 
 pub fn Causes.union(self, other: Causes) -> Causes {
@@ -38,8 +40,12 @@ pub fn Causes.union(self, other: Causes) -> Causes {
     near_sun: @near_sun or other.near_sun,
     daylight: @daylight or other.daylight,
     below_float: @below_float or other.below_float,
+    unshaded: @unshaded or other.unshaded,
   }
 }
+
+// The azimuths from the Sun, in degrees, at which the Sun shield gives shade.
+pub data Shade { from: F64, to: F64 }
 
 // The limits are kept as sines and a cosine, so that two dot products can judge a target.
 pub data Minute {
@@ -50,6 +56,8 @@ pub data Minute {
   sun_cosine: F64,
   is_daylight: Bool = false,
   is_below_float: Bool = false,
+  // This is none while its limit doesn't apply.
+  shade: Shade? = none,
 }
 
 pub fn Minute.new(position: Position, limits: Limits) -> Minute {
@@ -65,7 +73,20 @@ pub fn Minute.new(position: Position, limits: Limits) -> Minute {
     is_daylight: limits.max_sun_elevation_deg is some(highest) and not (sun_elevation <= highest),
     is_below_float: limits.min_altitude_m is some(lowest)
       and not (position.altitude_m + rounding_m >= lowest),
+    shade: if sun_elevation > horizon { shade_of(limits) } else { none },
   }
+}
+
+fn shade_of(limits: Limits) -> Shade? {
+  Shade { from: try limits.min_sun_azimuth_deg, to: try limits.max_sun_azimuth_deg }
+}
+
+fn Minute.is_unshaded(self, target: Direction) -> Bool {
+  shade = @shade else return false
+  azimuth = bearing(target, @sun, @zenith) else return true
+
+  // A bearing to the left is negative, and straight toward the Sun is both 0° and 360°.
+  not (shade.from <= azimuth <= shade.to or shade.from <= azimuth + 360.0 <= shade.to)
 }
 
 pub fn Minute.causes(self, target: Direction) -> Causes {
@@ -75,6 +96,7 @@ pub fn Minute.causes(self, target: Direction) -> Causes {
   claim result.near_sun != (target.dot(@sun) <= @sun_cosine)
   claim result.daylight == @is_daylight
   claim result.below_float == @is_below_float
+  claim result.unshaded == @is_unshaded(target)
 
   height = target.dot(@zenith)
   Causes {
@@ -83,6 +105,7 @@ pub fn Minute.causes(self, target: Direction) -> Causes {
     near_sun: not (target.dot(@sun) <= @sun_cosine),
     daylight: @is_daylight,
     below_float: @is_below_float,
+    unshaded: @is_unshaded(target),
   }
 }
 
@@ -92,7 +115,8 @@ pub fn Minute.is_usable(self, target: Direction) -> Bool {
     == (@lowest_sine <= target.dot(@zenith) <= @highest_sine
       and target.dot(@sun) <= @sun_cosine
       and not @is_daylight
-      and not @is_below_float)
+      and not @is_below_float
+      and not @is_unshaded(target))
 
   @causes(target).is_empty()
 }

@@ -1,4 +1,6 @@
 import time
+import vectors { vec3 }
+import ./limits { Azimuth }
 import ./sphere { direction }
 
 const usual = Limits { min_elevation_deg: 20.0, max_elevation_deg: 55.0, min_sun_angle_deg: 45.0 }
@@ -56,6 +58,54 @@ test "the balloon is at float from the very minute that it reaches the limit" {
   for at, minute in flight.minutes {
     expect minute.causes(direction(270.0, -40.0)) == Causes { below_float: at < reached }
   }
+}
+
+fn shielded(from: Azimuth, to: Azimuth) -> Limits {
+  Limits { ..usual, min_sun_azimuth_deg: from, max_sun_azimuth_deg: to }
+}
+
+// Over the South Pole, right ascension grows to the right.
+test "a lopsided shield shades only its own side" {
+  minute = over_the_pole(37_000.0, shielded(60.0, 200.0))
+  expect minute.is_usable(direction(270.0 + each(60.2, 90.0, 199.8), -40.0))
+  expect minute.causes(direction(270.0 + each(59.8, 200.2, 270.0), -40.0))
+    == Causes { unshaded: true }
+}
+
+// The Sun is due north on the horizontal, so these azimuths have no rounding.
+fn facing_north(from: F64, to: F64) -> Minute {
+  Minute {
+    ..over_the_pole(0.0, usual),
+    zenith: vec3(0.0, 0.0, 1.0),
+    sun: vec3(0.0, 1.0, 0.0),
+    shade: Shade { from, to },
+  }
+}
+
+test "an azimuth that's exactly at an end of the range is shaded" {
+  (north, east, south, west) =
+    (vec3(0.0, 1.0, 0.0), vec3(1.0, 0.0, 0.0), vec3(0.0, -1.0, 0.0), vec3(-1.0, 0.0, 0.0))
+  for at, (start, end) in [(north, east), (east, south), (south, west), (west, north)] {
+    minute = facing_north(90.0 * F64(at), 90.0 * F64(at + 1))
+    expect not minute.causes(start).unshaded and not minute.causes(end).unshaded
+    expect minute.causes(-start).unshaded and minute.causes(-end).unshaded
+  }
+}
+
+test "with the Sun or the target straight overhead, even the widest shield gives no shade" {
+  minute = over_the_pole(37_000.0, shielded(0.0, 360.0))
+  star = direction(90.0, -40.0)
+  expect minute.is_usable(star) and minute.causes(minute.zenith).unshaded
+  expect Minute { ..minute, sun: minute.zenith }.causes(star).unshaded
+}
+
+// At this latitude, the Sun is 3° below the horizontal at midnight.
+test "the shield matters while the Sun is above the Earth's edge, and only then" {
+  at = time.parse("2000-12-21T00:00:00Z") else panic("that's a time")
+  (altitude_m, is_sun_up) = each((37_000.0, true), (1000.0, false))
+  minute =
+    Minute(Position { time: at, place: direction(0.0, -63.56), altitude_m }, shielded(90.0, 270.0))
+  expect minute.causes(minute.sun).unshaded == is_sun_up and minute.causes(minute.sun).near_sun
 }
 
 test "the Earth is in the way, however low the telescope can point" {

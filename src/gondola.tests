@@ -53,6 +53,24 @@ test "a balloon that floats exactly at the limit meets it" {
     and rows_of(lines)[2].ends_with("m behind balloon")
 }
 
+fn shield(from: Int, to: Int) -> Text {
+  "\"min_sun_azimuth_deg\": {from}, \"max_sun_azimuth_deg\": {to}"
+}
+
+test "a shield's left and right differ" {
+  (added, shaded, unshaded) =
+    each((shield(180, 240), "naos", "ngc1365"), (shield(120, 180), "ngc1365", "naos"))
+  survey = samples.survey_of(added: added)
+  expect opened(survey, shaded)[1] == "One window, of 288h 00m."
+  expect opened(survey, unshaded)[1] == "Never visible on this flight."
+  expect rows_of(opened(survey, unshaded)) == ["Dec 20 03:00 288h 00m unshaded"]
+}
+
+test "a window starts as the Sun sinks behind the Earth's edge" {
+  expect rows_of(opened(night_survey(shield(90, 270)), "rigel"))[..2]
+    == ["Apr 16 00:00 6h 15m unshaded", "Apr 16 06:15 2h 14m window"]
+}
+
 test "with no optional limit, Sirius has the windows that it always had" {
   lines = opened(samples.survey_of(), "sirius")
   expect lines[1] == "11 windows. The longest is 10h 44m."

@@ -1,11 +1,13 @@
 // The words, marks and colors that stand for a window, and for each cause of a gap.
 import unicode
-import extra/tui { Run, Style }
+import extra/tui { Color, Run, Style }
 import ./flight { Causes }
 import ./limits { Cause, Limits }
 
 // For a column of the chart that has both usable and blocked minutes.
 pub const mixed_mark = "▒"
+
+const orange = Color.numbered(208)
 
 pub fn label(causes: Causes) -> Text {
   // A gap's row names each of its causes and no other, and never calls it a window.
@@ -14,6 +16,7 @@ pub fn label(causes: Causes) -> Text {
   claim result.contains("near Sun") == causes.near_sun
   claim result.contains("daylight") == causes.daylight
   claim result.contains("below float") == causes.below_float
+  claim result.contains("unshaded") == causes.unshaded
   claim result.contains("window") == causes.is_empty()
 
   var names = List<Str>()
@@ -22,6 +25,7 @@ pub fn label(causes: Causes) -> Text {
   if causes.near_sun { names.push("near Sun") }
   if causes.daylight { names.push("daylight") }
   if causes.below_float { names.push("below float") }
+  if causes.unshaded { names.push("unshaded") }
   if names.is_empty() { "window" } else { names.join(" + ") }
 }
 
@@ -30,6 +34,7 @@ fn look(causes: Causes) -> (Str, Style) {
   if causes.near_sun { return ("S", Style { color: :yellow }) }
   if causes.daylight { return ("D", Style { color: :cyan }) }
   if causes.below_float { return ("F", Style { color: :red }) }
+  if causes.unshaded { return ("U", Style { color: orange }) }
   if causes.behind_balloon { return ("B", Style { color: :magenta }) }
   if causes.too_low { return ("L", Style { color: :blue }) }
   ("█", Style { color: :green })

@@ -8,6 +8,7 @@ pub type HighestElevation = F64 where 0.0 < it < 90.0, "must be above 0 and unde
 pub type SunAngle = F64 where 0.0 <= it <= 180.0, "must be from 0 to 180"
 pub type SunElevation = F64 where -90.0 <= it <= 90.0, "must be from -90 to 90"
 pub type Altitude = F64 where -500.0 <= it <= 100_000.0, "must be from -500 to 100,000"
+pub type Azimuth = F64 where 0.0 <= it <= 360.0, "must be from 0 to 360"
 
 pub data Limits {
   // These three have no default, since a forgotten one could damage the telescope.
@@ -17,18 +18,28 @@ pub data Limits {
   // One of these that's left out isn't applied.
   max_sun_elevation_deg: SunElevation? = none,
   min_altitude_m: Altitude? = none,
-} where min_elevation_deg < max_elevation_deg, "min_elevation_deg must be under max_elevation_deg"
+  min_sun_azimuth_deg: Azimuth? = none,
+  max_sun_azimuth_deg: Azimuth? = none,
+}
+  where min_elevation_deg < max_elevation_deg, "min_elevation_deg must be under max_elevation_deg",
+    min_sun_azimuth_deg is none or max_sun_azimuth_deg is not none,
+    "min_sun_azimuth_deg needs max_sun_azimuth_deg too",
+    max_sun_azimuth_deg is none or min_sun_azimuth_deg is not none,
+    "max_sun_azimuth_deg needs min_sun_azimuth_deg too",
+    not (min_sun_azimuth_deg is some(from) and max_sun_azimuth_deg is some(to) and from >= to),
+    "min_sun_azimuth_deg must be under max_sun_azimuth_deg"
 
 Limits is Json { null_is_none = false }
 
 // Each limit, named for what a minute that breaks it is called.
-pub type Cause = too_low | behind_balloon | near_sun | daylight | below_float
+pub type Cause = too_low | behind_balloon | near_sun | daylight | below_float | unshaded
 
 pub fn Limits.is_set(self, cause: Cause) -> Bool {
   match cause {
     :too_low | :behind_balloon | :near_sun => true
     :daylight => @max_sun_elevation_deg is not none
     :below_float => @min_altitude_m is not none
+    :unshaded => @min_sun_azimuth_deg is not none
   }
 }
 

@@ -90,3 +90,27 @@ test "an optional limit that's out of range or isn't a number is refused by name
   expect refusal(with_added("\"{limit.name_in_file}\": {value}"))
     .starts_with("\"{limit.name_in_file}\": ")
 }
+
+test "the azimuths are read as written if they make a range, and are otherwise refused" {
+  (from, to) = (each(-0.5, 0.0, 200.0, 359.5, 360.0), each(0.0, 0.5, 200.0, 360.0, 360.5))
+  text = with_added("\"min_sun_azimuth_deg\": {from}, \"max_sun_azimuth_deg\": {to}")
+  if from < 0.0 {
+    expect refusal(text) == `"min_sun_azimuth_deg": must be from 0 to 360`
+  } else if to > 360.0 {
+    expect refusal(text) == `"max_sun_azimuth_deg": must be from 0 to 360`
+  } else if from >= to {
+    expect refusal(text) == "min_sun_azimuth_deg must be under max_sun_azimuth_deg"
+  } else {
+    expect parse(text)
+      == Limits { ..parse(valid), min_sun_azimuth_deg: from, max_sun_azimuth_deg: to }
+  }
+}
+
+test "one azimuth is refused without the other" {
+  (given, missing) = each(
+    ("min_sun_azimuth_deg", "max_sun_azimuth_deg"),
+    ("max_sun_azimuth_deg", "min_sun_azimuth_deg"),
+  )
+  expect refusal(with_added("\"{given}\": 90")) == "{given} needs {missing} too"
+  expect refusal(with_added("\"{given}\": 90, \"{missing}\": null")) == "\"{missing}\": is null"
+}

@@ -19,6 +19,15 @@ pub fn angle_between(a: Direction, b: Direction) -> F64 {
   a.cross(b).length().atan2(a.dot(b)).to_degrees()
 }
 
+// Returns how far `target` is to the right of `ahead`, from -180° to 180°, for someone whose head
+// points to `up`. There's no such angle if either is straight up or down, to within rounding.
+pub fn bearing(target: Direction, ahead: Direction, up: Direction) -> F64? {
+  right = ahead.cross(up)
+  (across, along) = (target.dot(right), target.dot(up.cross(right)))
+  if across.abs() + along.abs() < 1e-12 { return none }
+  across.atan2(along).to_degrees()
+}
+
 // A positive turn adds to the longitude.
 pub fn turned_about_z(v: Direction, degrees: F64) -> Direction {
   (sine, cosine) = (sin(degrees), cos(degrees))
@@ -36,4 +45,18 @@ test "angles are measured the short way round" {
   expect angle_between(direction(0.0, 89.0), direction(180.0, 89.0)).is_near(2.0, 1e-9)
   expect angle_between(direction(10.0, 20.0), direction(190.0, -20.0)).is_near(180.0, 1e-9)
   expect angle_between(direction(10.0, 20.0), direction(10.0, 20.0)) == 0.0
+}
+
+// From latitude 0 and longitude 0, the north pole is due north, and longitude 90 is due east.
+test "a bearing is clockwise from above, whatever the heights" {
+  (up, north) = (direction(0.0, 0.0), direction(each(0.0, 180.0), each(10.0, 89.0)))
+  expect bearing(direction(each(5.0, 170.0), 0.0), north, up) is some(east)
+    and east.is_near(90.0, 1e-9)
+  expect bearing(direction(-90.0, 30.0), north, up) is some(west) and west.is_near(-60.0, 1e-9)
+}
+
+test "there's no bearing to or from what's straight up or down" {
+  (up, aside) = (direction(37.0, -51.0), direction(10.0, 20.0))
+  vertical = each(up, direction(217.0, 51.0))
+  expect bearing(vertical, aside, up) is none and bearing(aside, vertical, up) is none
 }
