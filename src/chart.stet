@@ -148,6 +148,8 @@ fn strip_mark(minutes: [Minute], target: Direction) -> (Str, Style) {
         "F"
       } else if all.unshaded {
         "U"
+      } else if all.near_moon {
+        "M"
       } else if all.behind_balloon {
         "B"
       } else {
@@ -178,6 +180,7 @@ spec fn causes_in(minutes: [Minute], target: Direction) -> Causes {
     daylight: minutes.any(minute => minute.causes(target).daylight),
     below_float: minutes.any(minute => minute.causes(target).below_float),
     unshaded: minutes.any(minute => minute.causes(target).unshaded),
+    near_moon: minutes.any(minute => minute.causes(target).near_moon),
   }
 }
 

@@ -16,6 +16,7 @@ pub data Causes {
   daylight: Bool = false,
   below_float: Bool = false,
   unshaded: Bool = false,
+  near_moon: Bool = false,
 }
 
 pub fn Causes.only(cause: Cause) -> Causes {
@@ -26,11 +27,18 @@ pub fn Causes.only(cause: Cause) -> Causes {
     :daylight => Causes { daylight: true }
     :below_float => Causes { below_float: true }
     :unshaded => Causes { unshaded: true }
+    :near_moon => Causes { near_moon: true }
   }
 }
 
 pub fn Causes.is_empty(self) -> Bool {
-  not (@too_low or @behind_balloon or @near_sun or @daylight or @below_float or @unshaded)
+  not (@too_low
+    or @behind_balloon
+    or @near_sun
+    or @daylight
+    or @below_float
+    or @unshaded
+    or @near_moon)
 }
 
 pub fn Causes.union(self, other: Causes) -> Causes {
@@ -41,11 +49,15 @@ pub fn Causes.union(self, other: Causes) -> Causes {
     daylight: @daylight or other.daylight,
     below_float: @below_float or other.below_float,
     unshaded: @unshaded or other.unshaded,
+    near_moon: @near_moon or other.near_moon,
   }
 }
 
 // The azimuths from the Sun, in degrees, at which the Sun shield gives shade.
 pub data Shade { from: F64, to: F64 }
+
+// Where the Moon is seen, and the cosine of the least angle from it.
+pub data Moon { center: Direction, cosine: F64 }
 
 // The limits are kept as sines and a cosine, so that two dot products can judge a target.
 pub data Minute {
@@ -56,8 +68,9 @@ pub data Minute {
   sun_cosine: F64,
   is_daylight: Bool = false,
   is_below_float: Bool = false,
-  // This is none while its limit doesn't apply.
+  // Each of these is none while its limit doesn't apply.
   shade: Shade? = none,
+  moon: Moon? = none,
 }
 
 pub fn Minute.new(position: Position, limits: Limits) -> Minute {
@@ -74,11 +87,22 @@ pub fn Minute.new(position: Position, limits: Limits) -> Minute {
     is_below_float: limits.min_altitude_m is some(lowest)
       and not (position.altitude_m + rounding_m >= lowest),
     shade: if sun_elevation > horizon { shade_of(limits) } else { none },
+    moon: moon_above(horizon, zenith, position, limits),
   }
 }
 
 fn shade_of(limits: Limits) -> Shade? {
   Shade { from: try limits.min_sun_azimuth_deg, to: try limits.max_sun_azimuth_deg }
+}
+
+fn moon_above(horizon: F64, zenith: Direction, position: Position, limits: Limits) -> Moon? {
+  cosine = cos(try limits.min_moon_angle_deg)
+  center = astronomy.moon_from(position.place, position.altitude_m, position.time)
+  if elevation_of(center, zenith) > horizon { Moon { center, cosine } } else { none }
+}
+
+fn Minute.is_near_moon(self, target: Direction) -> Bool {
+  @moon is some(moon) and not (target.dot(moon.center) <= moon.cosine)
 }
 
 fn Minute.is_unshaded(self, target: Direction) -> Bool {
@@ -97,6 +121,7 @@ pub fn Minute.causes(self, target: Direction) -> Causes {
   claim result.daylight == @is_daylight
   claim result.below_float == @is_below_float
   claim result.unshaded == @is_unshaded(target)
+  claim result.near_moon == @is_near_moon(target)
 
   height = target.dot(@zenith)
   Causes {
@@ -106,6 +131,7 @@ pub fn Minute.causes(self, target: Direction) -> Causes {
     daylight: @is_daylight,
     below_float: @is_below_float,
     unshaded: @is_unshaded(target),
+    near_moon: @is_near_moon(target),
   }
 }
 
@@ -116,7 +142,8 @@ pub fn Minute.is_usable(self, target: Direction) -> Bool {
       and target.dot(@sun) <= @sun_cosine
       and not @is_daylight
       and not @is_below_float
-      and not @is_unshaded(target))
+      and not @is_unshaded(target)
+      and not @is_near_moon(target))
 
   @causes(target).is_empty()
 }

@@ -108,6 +108,28 @@ test "the shield matters while the Sun is above the Earth's edge, and only then"
   expect minute.causes(minute.sun).unshaded == is_sun_up and minute.causes(minute.sun).near_sun
 }
 
+// On this day the Moon is about 3° north of the equator, so from the South Pole it's under the
+// horizontal.
+test "the Moon matters while it's above the Earth's edge, and only then" {
+  (at, place) =
+    (time.parse("2027-04-18T00:00:00Z") else panic("that's a time"), direction(0.0, -90.0))
+  (altitude_m, is_moon_up) = each((37_000.0, true), (1000.0, false))
+  minute =
+    Minute(Position { time: at, place, altitude_m }, Limits { ..usual, min_moon_angle_deg: 30.0 })
+  center = astronomy.moon_from(place, altitude_m, at)
+  expect minute.causes(center).near_moon == is_moon_up
+}
+
+test "a target that's exactly as far from the Moon as the limit meets it" {
+  minute = Minute {
+    ..facing_north(0.0, 360.0),
+    moon: Moon { center: direction(0.0, 0.0), cosine: cos(30.0) },
+  }
+
+  expect not minute.causes(direction(each(-30.0, 30.0), 0.0)).near_moon
+  expect minute.causes(direction(each(-29.99, 29.99), 0.0)).near_moon
+}
+
 test "the Earth is in the way, however low the telescope can point" {
   low = Limits { ..usual, min_elevation_deg: -30.0 }
   expect over_the_pole(37_000.0, low).is_usable(direction(90.0, 6.0))

@@ -1,6 +1,7 @@
 // The optional limits, as the team sees them on the sample flights.
+import ./flight { Causes }
 import ./samples { night_survey }
-import ./screen { Screen, panel, shows }
+import ./screen { Screen, panel, shows, up }
 import ./survey { Survey }
 
 const dark = `"max_sun_elevation_deg": -12`
@@ -69,6 +70,50 @@ test "a shield's left and right differ" {
 test "a window starts as the Sun sinks behind the Earth's edge" {
   expect rows_of(opened(night_survey(shield(90, 270)), "rigel"))[..2]
     == ["Apr 16 00:00 6h 15m unshaded", "Apr 16 06:15 2h 14m window"]
+}
+
+const away_from_moon = `"min_moon_angle_deg": 30`
+
+test "the Moon blocks a target from when it rises" {
+  lines = opened(night_survey(away_from_moon), "alphard")
+  expect lines[1] == "Never visible on this flight."
+  expect rows_of(lines)[..3] == [
+    "Apr 16 00:00 3h 09m too low",
+    "Apr 16 03:09 35m too low + near Moon",
+    "Apr 16 03:44 8h 41m near Moon",
+  ]
+}
+
+test "the Moon hides a star that it would miss from the Earth's center" {
+  survey =
+    night_survey(`"min_moon_angle_deg": 0.3`, samples.catalog_text + "Hidden,star,148.93,12.64,6,")
+  (minutes, hidden) = (survey.flight.minutes, survey.entries[70].direction)
+  expect minutes[8 * 60].causes(hidden) == Causes { near_moon: true }
+  expect minutes[each(6, 9) * 60 + 30].is_usable(hidden)
+}
+
+test "a calibration star that's near the Moon isn't offered" {
+  catalog = samples.catalog_of(["Far,galaxy,140,-18,9,", "Close,star,142,-9,3,yes"])
+  before = opened(night_survey("", catalog), "far")
+  after = opened(night_survey(away_from_moon, catalog), "far")
+  expect before[1] == "5 windows. The longest is 3h 32m." and after[1] == before[1]
+  expect rows_of(before).has("Apr 17 01:12 3h 32m window")
+  expect rows_of(after).filter(row => row.ends_with("window"))
+    == rows_of(before).filter(row => row.ends_with("window"))
+  expect panel(before, 1)[0] == "Close 9.2° mag 3.00"
+    and panel(before, 1)[1].ends_with("for 2h 48m")
+  expect panel(after, 1)[0].starts_with("None is visible")
+}
+
+test "five causes and the whole key can be read at 80 by 24" {
+  all = [dark, `"min_altitude_m": 30000`, shield(90, 270), away_from_moon].join(", ")
+  var screen = Screen(night_survey(all), (80, 24))
+  lines = screen.press("diphda\t\t\t0\r" + up.repeat(30))
+  expect rows_of(lines)[0]
+    == "Apr 16 00:00 1h 37m behind balloon + near Sun + daylight + below float + unshaded"
+  expect lines.any(line => line.starts_with("SS")) and not shows(lines, "…")
+  expect lines.has("█ window L too low B behind balloon S near Sun D daylight F below float")
+  expect lines.has("U unshaded M near Moon ▒ partly usable")
 }
 
 test "with no optional limit, Sirius has the windows that it always had" {

@@ -8,6 +8,7 @@ import ./limits { Cause, Limits }
 pub const mixed_mark = "▒"
 
 const orange = Color.numbered(208)
+const gray = Color.numbered(245)
 
 pub fn label(causes: Causes) -> Text {
   // A gap's row names each of its causes and no other, and never calls it a window.
@@ -17,6 +18,7 @@ pub fn label(causes: Causes) -> Text {
   claim result.contains("daylight") == causes.daylight
   claim result.contains("below float") == causes.below_float
   claim result.contains("unshaded") == causes.unshaded
+  claim result.contains("near Moon") == causes.near_moon
   claim result.contains("window") == causes.is_empty()
 
   var names = List<Str>()
@@ -26,6 +28,7 @@ pub fn label(causes: Causes) -> Text {
   if causes.daylight { names.push("daylight") }
   if causes.below_float { names.push("below float") }
   if causes.unshaded { names.push("unshaded") }
+  if causes.near_moon { names.push("near Moon") }
   if names.is_empty() { "window" } else { names.join(" + ") }
 }
 
@@ -35,6 +38,7 @@ fn look(causes: Causes) -> (Str, Style) {
   if causes.daylight { return ("D", Style { color: :cyan }) }
   if causes.below_float { return ("F", Style { color: :red }) }
   if causes.unshaded { return ("U", Style { color: orange }) }
+  if causes.near_moon { return ("M", Style { color: gray }) }
   if causes.behind_balloon { return ("B", Style { color: :magenta }) }
   if causes.too_low { return ("L", Style { color: :blue }) }
   ("█", Style { color: :green })

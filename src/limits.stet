@@ -5,7 +5,7 @@ import ./rows { Invalid }
 // The lowest elevation may be negative, since a balloon can see below the horizontal.
 pub type LowestElevation = F64 where -90.0 <= it < 90.0, "must be from -90 to under 90"
 pub type HighestElevation = F64 where 0.0 < it < 90.0, "must be above 0 and under 90"
-pub type SunAngle = F64 where 0.0 <= it <= 180.0, "must be from 0 to 180"
+pub type Separation = F64 where 0.0 <= it <= 180.0, "must be from 0 to 180"
 pub type SunElevation = F64 where -90.0 <= it <= 90.0, "must be from -90 to 90"
 pub type Altitude = F64 where -500.0 <= it <= 100_000.0, "must be from -500 to 100,000"
 pub type Azimuth = F64 where 0.0 <= it <= 360.0, "must be from 0 to 360"
@@ -14,12 +14,13 @@ pub data Limits {
   // These three have no default, since a forgotten one could damage the telescope.
   min_elevation_deg: LowestElevation,
   max_elevation_deg: HighestElevation,
-  min_sun_angle_deg: SunAngle,
+  min_sun_angle_deg: Separation,
   // One of these that's left out isn't applied.
   max_sun_elevation_deg: SunElevation? = none,
   min_altitude_m: Altitude? = none,
   min_sun_azimuth_deg: Azimuth? = none,
   max_sun_azimuth_deg: Azimuth? = none,
+  min_moon_angle_deg: Separation? = none,
 }
   where min_elevation_deg < max_elevation_deg, "min_elevation_deg must be under max_elevation_deg",
     min_sun_azimuth_deg is none or max_sun_azimuth_deg is not none,
@@ -32,7 +33,7 @@ pub data Limits {
 Limits is Json { null_is_none = false }
 
 // Each limit, named for what a minute that breaks it is called.
-pub type Cause = too_low | behind_balloon | near_sun | daylight | below_float | unshaded
+pub type Cause = too_low | behind_balloon | near_sun | daylight | below_float | unshaded | near_moon
 
 pub fn Limits.is_set(self, cause: Cause) -> Bool {
   match cause {
@@ -40,6 +41,7 @@ pub fn Limits.is_set(self, cause: Cause) -> Bool {
     :daylight => @max_sun_elevation_deg is not none
     :below_float => @min_altitude_m is not none
     :unshaded => @min_sun_azimuth_deg is not none
+    :near_moon => @min_moon_angle_deg is not none
   }
 }
 

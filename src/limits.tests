@@ -65,12 +65,14 @@ fn with_added(members: Str) -> Text { valid.replace("}", ", {members}}") }
 table Optional | name_in_file: Str       | low: F64 | high: F64 {
   daylight     | "max_sun_elevation_deg" | -90.0    | 90.0
   float        | "min_altitude_m"        | -500.0   | 100_000.0
+  moon         | "min_moon_angle_deg"    | 0.0      | 180.0
 }
 
 fn Optional.value_in(self, limits: Limits) -> F64? {
   match self {
     :daylight => limits.max_sun_elevation_deg
     :float => limits.min_altitude_m
+    :moon => limits.min_moon_angle_deg
   }
 }
 
