@@ -59,13 +59,8 @@ pub data Shade { from: F64, to: F64 }
 // Where the Moon is seen, and the cosine of the least angle from it.
 pub data Moon { center: Direction, cosine: F64 }
 
-// The limits are kept as sines and a cosine, so that two dot products can judge a target.
-pub data Minute {
-  zenith: Direction,
-  sun: Direction,
-  lowest_sine: F64,
-  highest_sine: F64,
-  sun_cosine: F64,
+// What the optional limits ask in one minute.
+pub data Extras {
   is_daylight: Bool = false,
   is_below_float: Bool = false,
   // Each of these is none while its limit doesn't apply.
@@ -73,21 +68,37 @@ pub data Minute {
   moon: Moon? = none,
 }
 
+// The limits are kept as sines and a cosine, so that two dot products can judge a target. Loading
+// reads every minute for every target, and its time grows with this record's size, so the rest is
+// behind a pointer.
+pub data Minute {
+  zenith: Direction,
+  sun: Direction,
+  lowest_sine: F64,
+  highest_sine: F64,
+  sun_cosine: F64,
+  extras: Frozen<Extras>? = none,
+}
+
 pub fn Minute.new(position: Position, limits: Limits) -> Minute {
   horizon = astronomy.horizon_elevation(position.altitude_m)
   (zenith, sun) = (astronomy.zenith(position.place, position.time), astronomy.sun(position.time))
   sun_elevation = elevation_of(sun, zenith)
+  extras = Extras {
+    is_daylight: limits.max_sun_elevation_deg is some(highest) and not (sun_elevation <= highest),
+    is_below_float: limits.min_altitude_m is some(lowest)
+      and not (position.altitude_m + rounding_m >= lowest),
+    shade: if sun_elevation > horizon { shade_of(limits) } else { none },
+    moon: moon_above(horizon, zenith, position, limits),
+  }
+
   Minute {
     zenith,
     sun,
     lowest_sine: sin(max(limits.min_elevation_deg, horizon)),
     highest_sine: sin(limits.max_elevation_deg),
     sun_cosine: cos(limits.min_sun_angle_deg),
-    is_daylight: limits.max_sun_elevation_deg is some(highest) and not (sun_elevation <= highest),
-    is_below_float: limits.min_altitude_m is some(lowest)
-      and not (position.altitude_m + rounding_m >= lowest),
-    shade: if sun_elevation > horizon { shade_of(limits) } else { none },
-    moon: moon_above(horizon, zenith, position, limits),
+    extras: if extras == Extras {} { none } else { Frozen.of(extras) },
   }
 }
 
@@ -101,12 +112,16 @@ fn moon_above(horizon: F64, zenith: Direction, position: Position, limits: Limit
   if elevation_of(center, zenith) > horizon { Moon { center, cosine } } else { none }
 }
 
+fn Minute.is_daylight(self) -> Bool { @extras is some(extras) and extras.is_daylight }
+
+fn Minute.is_below_float(self) -> Bool { @extras is some(extras) and extras.is_below_float }
+
 fn Minute.is_near_moon(self, target: Direction) -> Bool {
-  @moon is some(moon) and not (target.dot(moon.center) <= moon.cosine)
+  @extras?.moon is some(moon) and not (target.dot(moon.center) <= moon.cosine)
 }
 
 fn Minute.is_unshaded(self, target: Direction) -> Bool {
-  shade = @shade else return false
+  shade = @extras?.shade else return false
   azimuth = bearing(target, @sun, @zenith) else return true
 
   // A bearing to the left is negative, and straight toward the Sun is both 0° and 360°.
@@ -118,8 +133,8 @@ pub fn Minute.causes(self, target: Direction) -> Causes {
   claim result.too_low != (target.dot(@zenith) >= @lowest_sine)
   claim result.behind_balloon != (target.dot(@zenith) <= @highest_sine)
   claim result.near_sun != (target.dot(@sun) <= @sun_cosine)
-  claim result.daylight == @is_daylight
-  claim result.below_float == @is_below_float
+  claim result.daylight == @is_daylight()
+  claim result.below_float == @is_below_float()
   claim result.unshaded == @is_unshaded(target)
   claim result.near_moon == @is_near_moon(target)
 
@@ -128,8 +143,8 @@ pub fn Minute.causes(self, target: Direction) -> Causes {
     too_low: not (height >= @lowest_sine),
     behind_balloon: not (height <= @highest_sine),
     near_sun: not (target.dot(@sun) <= @sun_cosine),
-    daylight: @is_daylight,
-    below_float: @is_below_float,
+    daylight: @is_daylight(),
+    below_float: @is_below_float(),
     unshaded: @is_unshaded(target),
     near_moon: @is_near_moon(target),
   }
@@ -137,15 +152,15 @@ pub fn Minute.causes(self, target: Direction) -> Causes {
 
 pub fn Minute.is_usable(self, target: Direction) -> Bool {
   // A minute is usable if every limit is met, and only then.
-  claim result
-    == (@lowest_sine <= target.dot(@zenith) <= @highest_sine
-      and target.dot(@sun) <= @sun_cosine
-      and not @is_daylight
-      and not @is_below_float
-      and not @is_unshaded(target)
-      and not @is_near_moon(target))
+  claim result == @causes(target).is_empty()
 
-  @causes(target).is_empty()
+  // Loading spends its time here, so this stops at the first limit that's broken.
+  @lowest_sine <= target.dot(@zenith) <= @highest_sine
+    and target.dot(@sun) <= @sun_cosine
+    and not @is_daylight()
+    and not @is_below_float()
+    and not @is_near_moon(target)
+    and not @is_unshaded(target)
 }
 
 // In degrees above the horizontal.

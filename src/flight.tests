@@ -78,7 +78,7 @@ fn facing_north(from: F64, to: F64) -> Minute {
     ..over_the_pole(0.0, usual),
     zenith: vec3(0.0, 0.0, 1.0),
     sun: vec3(0.0, 1.0, 0.0),
-    shade: Shade { from, to },
+    extras: Frozen.of(Extras { shade: Shade { from, to } }),
   }
 }
 
@@ -122,8 +122,8 @@ test "the Moon matters while it's above the Earth's edge, and only then" {
 
 test "a target that's exactly as far from the Moon as the limit meets it" {
   minute = Minute {
-    ..facing_north(0.0, 360.0),
-    moon: Moon { center: direction(0.0, 0.0), cosine: cos(30.0) },
+    ..over_the_pole(0.0, usual),
+    extras: Frozen.of(Extras { moon: Moon { center: direction(0.0, 0.0), cosine: cos(30.0) } }),
   }
 
   expect not minute.causes(direction(each(-30.0, 30.0), 0.0)).near_moon
