@@ -54,6 +54,10 @@ test "a column has the color of its worst minute, in the curve and in the strip"
     (Sky.low, tui.Color.blue),
     (Sky.high, tui.Color.magenta),
     (Sky.sunny, tui.Color.yellow),
+    (Sky.daylight, tui.Color.cyan),
+    (Sky.below_float, tui.Color.red),
+    (Sky.unshaded, tui.Color.numbered(208)),
+    (Sky.moonlit, tui.Color.numbered(245)),
   )
   var skies = List.filled(4, Sky.clear)
   skies[each(0..4)] = sky
@@ -64,6 +68,12 @@ test "a column shows the Sun first and then the balloon, wherever they come in i
   expect strip_of([:low, :sunny, :sunny, :low, :high, :sunny, :low, :low_and_sunny], 4) == "SSSS"
   expect strip_of([:low, :high, :high, :low, :low, :low], 3) == "BBL"
   expect strip_of([:clear, :sunny, :sunny, :clear, :clear, :clear], 3) == "▒▒█"
+}
+
+test "a column with two causes shows the first of S, D, F, U, M, B and L" {
+  skies: List<Sky> = [:sunny, :daylight, :below_float, :unshaded, :moonlit, :high, :low]
+  (one, other) = (each(0..7), each(0..7))
+  expect strip_of([skies[one], skies[other]], 1) == "{"SDFUMBL".char_list()[min(one, other)]}"
 }
 
 test "a few minutes are stretched across the chart" {

@@ -1,10 +1,11 @@
 import ./catalog { Target }
 import ./fixtures
 import ./flight { Flight }
+import ./limits
 import ./made_up { Sky, minute_of }
 import ./model { Body, Spell, World }
 import ./samples
-import ./screen { Screen, after, down, escape, panel, right, shows, up }
+import ./screen { Screen, after, down, escape, panel, right, rows_of, shows, up }
 import ./survey { Survey }
 
 test "Enter opens the selected target, from any filter" {
@@ -176,20 +177,34 @@ test "a row of the timeline is green only if it's a window" {
   expect rows.map(run => run.style.color == :green) == [false, true, false, true, false]
 }
 
+const marks: [(Str, Str); 7] = [
+  ("near Sun", "S"),
+  ("daylight", "D"),
+  ("below float", "F"),
+  ("unshaded", "U"),
+  ("near Moon", "M"),
+  ("behind balloon", "B"),
+  ("too low", "L"),
+]
+
 // Returns the chart's strip at a width of 100, where each minute has 9 or 10 of the 95 columns.
 fn strip_of(body: Body, world: World) -> Text {
   var strip = ""
   for column in 0..95 {
     label = world.label(body, column * 10 / 95)
-    strip.add(match label {
-      "window" => "█"
-      "too low" => "L"
-      "behind balloon" => "B"
-      else => "S"
-    })
+    strip.add(marks.first_where(mark => label.contains(mark.0))?.1 else "█")
   }
 
   strip
+}
+
+fn key_of(gondola: model.Gondola) -> Text {
+  var key = "█ window L too low B behind balloon S near Sun "
+  if gondola.daylight { key.add("D daylight ") }
+  if gondola.float { key.add("F below float ") }
+  if gondola.shield { key.add("U unshaded ") }
+  if gondola.moon { key.add("M near Moon ") }
+  key + "▒ partly usable"
 }
 
 // Returns the rows of the timeline, each with its label.
@@ -246,7 +261,7 @@ test "the timeline and the stars agree with a plain model after every key" (
   rows = timeline_of(body, world)
   var selected =
     rows.find_where(row => row.0.start == world.longest(body).start) else panic("it's a row")
-  var radius = 15, screen = Screen(world.survey(), (100, 40))
+  var radius = 15, screen = Screen(world.survey(), (100, 90))
   _ = screen.press("\t\t\t0")
   screen.app.selected = screen.app.listing.listed.value.find(opened) else panic("all are listed")
   _ = screen.press("\r")
@@ -264,8 +279,8 @@ test "the timeline and the stars agree with a plain model after every key" (
     radius = (radius + radius_step).clamp(5, 180)
     lines = screen.press(keys)
     expect lines[0] == body.heading() and shows(lines, "Calibrators within {radius}°")
-    expect lines.has(strip_of(body, world))
-    expect panel(lines, 0) == rows.map(((spell, label)) => "{spell.time()} {spell.length}m {label}")
+    expect lines.has(strip_of(body, world)) and lines.join(" ").contains(key_of(world.gondola))
+    expect rows_of(lines) == rows.map(((spell, label)) => "{spell.time()} {spell.length}m {label}")
 
     (window, selected_label) = rows[selected]
     stars = star_lines(world, opened, window, radius)
@@ -300,7 +315,7 @@ test "two calibration stars with long names can be told apart" {
 }
 
 // Opens a target at the smallest size that's supported. It has a namesake 1° away to calibrate it.
-fn opened_with(name: Str, minutes: [Sky]) -> List<Text> {
+fn screen_with(name: Str, minutes: [Sky]) -> Screen {
   star = Target {
     name,
     kind: "supernova remnant",
@@ -312,11 +327,18 @@ fn opened_with(name: Str, minutes: [Sky]) -> List<Text> {
 
   sky = Survey([star, Target { ..star, declination: 1.0 }], Flight {
     ..fixtures.survey_of().flight,
+    limits: limits.parse(samples.night_limits_text),
     minutes: minutes.map(minute_of),
   })
 
   var screen = Screen(sky, (80, 24))
-  screen.press("\t\t\t0\r")
+  _ = screen.press("\t\t\t0\r")
+  screen
+}
+
+fn opened_with(name: Str, minutes: [Sky]) -> List<Text> {
+  var screen = screen_with(name, minutes)
+  screen.press("")
 }
 
 type WordSizes = List<WordSize> where 1 <= it.size <= 4
@@ -330,11 +352,14 @@ test "no name is cut short on a target's screen" (sizes: WordSizes) {
   expect shows(lines, "RA 0.00° Dec 0.00°") and shows(lines, "1.0° mag 10.25")
 }
 
+const worst_label = "behind balloon + near Sun + daylight + below float + unshaded + near Moon"
+
 test "no row of the timeline is cut short, however long it lasts" {
   (sky, label) = each(
     (Sky.clear, "window"),
     (Sky.low_and_sunny, "too low + near Sun"),
     (Sky.high_and_sunny, "behind balloon + near Sun"),
+    (Sky.worst, worst_label),
   )
   hours = each(1, 999, 1000)
 
@@ -343,4 +368,16 @@ test "no row of the timeline is cut short, however long it lasts" {
   lines = opened_with("X", List.filled(60 * hours, sky) + later)
   expect not shows(lines, "…")
   expect panel(lines, 0).join(" ").starts_with("Mar 20 00:00 {hours}h 00m {label}")
+}
+
+test "the chosen gap shows all of its causes, wherever it is and however long the name" (
+  sizes: WordSizes,
+) {
+  skies = List.filled_by(9, at => if at % 2 == 0 { Sky.worst } else { Sky.low })
+  var screen = screen_with(sizes.map(size => "X".repeat(size)).join(" "), skies)
+  for (keys, row) in [("", 0), (down.repeat(4), 4), (down.repeat(4), 8), (up.repeat(2), 6)] {
+    lines = screen.press(keys)
+    expect rows_of(lines).has("Mar 20 00:0{row} 1m {worst_label}")
+    expect shows(lines, "M near Moon ▒ partly usable") and not shows(lines, "…")
+  }
 }

@@ -1,7 +1,7 @@
 // The optional limits, as the team sees them on the sample flights.
 import ./flight { Causes }
 import ./samples { night_survey }
-import ./screen { Screen, panel, shows, up }
+import ./screen { Screen, panel, rows_of, shows, up }
 import ./survey { Survey }
 
 const dark = `"max_sun_elevation_deg": -12`
@@ -10,11 +10,6 @@ const dark = `"max_sun_elevation_deg": -12`
 fn opened(take survey: Survey, name: Str) -> List<Text> {
   var screen = Screen(survey, (80, 100))
   screen.press("{name}\t\t\t0\r")
-}
-
-// Returns the windows and gaps, each with its lines joined.
-fn rows_of(lines: [Text]) -> List<Text> {
-  panel(lines, 0).join("\n").replace("\n+", " +").lines().map(row => "{row}")
 }
 
 test "daylight leaves 14 of the night flight's 30 targets with four unbroken hours" {

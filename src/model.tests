@@ -1,7 +1,7 @@
 // A plain model of what a flight offers, for the screens to be compared with. Everything is on the
 // equator, so it needs only whole numbers, and shares no code with the program.
 import ./catalog { Target }
-import ./flight { Flight, Minute }
+import ./flight { Extras, Flight, Minute, Moon, Shade }
 import ./limits { Limits }
 import ./sphere { cos, direction, sin }
 import ./survey { Survey }
@@ -32,6 +32,23 @@ pub table Sun  | tenths: Int {
   by_the_last  | 700
 }
 
+// What the optional limits find in a minute. The shield shades the half of the sky that faces away
+// from the Sun.
+pub table Hazard | is_daylight: Bool | is_below_float: Bool | needs_shade: Bool
+    | moon_tenths: Int? {
+  nothing           | false | false | false | none
+  far_moon          | false | false | false | 1500
+  daylight          | true  | false | false | none
+  below_float       | false | true  | false | none
+  shield            | false | false | true  | none
+  moon_by_the_first | false | false | false | -250
+  climb_by_the_moon | false | true  | true  | 600
+  everything        | true  | true  | true  | 150
+}
+
+// Which of the optional limits are set.
+pub data Gondola { daylight: Bool, float: Bool, shield: Bool, moon: Bool }
+
 pub table Name | text: Str {
   alpha        | "Alpha"
   alpha_two    | "alpha 2"
@@ -41,10 +58,10 @@ pub table Name | text: Str {
 pub type Kind = galaxy | star
 pub type Magnitude = Int where -1 <= it <= 1
 pub data Body { name: Name, kind: Kind, place: Place, magnitude: Magnitude?, is_calibrator: Bool }
-pub data Tick { zenith: Zenith, sun: Sun }
+pub data Tick { zenith: Zenith, sun: Sun, hazard: Hazard }
 
 // There's a tick for each minute, from midnight on January 1.
-pub data World { bodies: [Body; 6], ticks: [Tick; 10] }
+pub data World { bodies: [Body; 6], ticks: [Tick; 10], gondola: Gondola }
 
 pub type BodyNumber = Int where 0 <= it < 6
 pub data Spell { start: Int, length: Int }
@@ -66,22 +83,64 @@ pub fn World.survey(self) -> Survey {
     lowest_sine: sin(20.0),
     highest_sine: sin(55.0),
     sun_cosine: cos(45.0),
+    extras: Frozen.of(Extras {
+      is_daylight: @gondola.daylight and tick.hazard.is_daylight,
+      is_below_float: @gondola.float and tick.hazard.is_below_float,
+      shade: if @gondola.shield and tick.hazard.needs_shade {
+        Shade { from: 90.0, to: 270.0 }
+      } else {
+        none
+      },
+      moon: if @gondola.moon and tick.hazard.moon_tenths is some(tenths) {
+        Moon { center: direction(F64(tenths) / 10.0, 0.0), cosine: cos(30.0) }
+      } else {
+        none
+      },
+    }),
   })
 
-  limits = Limits { min_elevation_deg: 20.0, max_elevation_deg: 55.0, min_sun_angle_deg: 45.0 }
+  limits = Limits {
+    min_elevation_deg: 20.0,
+    max_elevation_deg: 55.0,
+    min_sun_angle_deg: 45.0,
+    max_sun_elevation_deg: if @gondola.daylight { -12.0 } else { none },
+    min_altitude_m: if @gondola.float { 30_000.0 } else { none },
+    min_sun_azimuth_deg: if @gondola.shield { 90.0 } else { none },
+    max_sun_azimuth_deg: if @gondola.shield { 270.0 } else { none },
+    min_moon_angle_deg: if @gondola.moon { 30.0 } else { none },
+  }
+
   Survey(targets, Flight { start: Moment.epoch(), limits, minutes })
+}
+
+// Returns the causes that block the body in this minute, in the order that a gap names them.
+pub fn World.causes(self, body: Body, minute: Int) -> List<Text> {
+  (tick, place) = (@ticks[minute], body.place.tenths)
+  elevation = 900 - (place - tick.zenith.tenths).abs()
+  faces_sun = is_east_of(place, tick.zenith) == is_east_of(tick.sun.tenths, tick.zenith)
+  has_no_azimuth = (tick.sun.tenths - tick.zenith.tenths) % 1800 == 0
+  is_by_moon = tick.hazard.moon_tenths is some(moon) and (place - moon).abs() < 300
+  [
+    ("too low", elevation < 200),
+    ("behind balloon", elevation > 550),
+    ("near Sun", (place - tick.sun.tenths).abs() < 450),
+    ("daylight", @gondola.daylight and tick.hazard.is_daylight),
+    ("below float", @gondola.float and tick.hazard.is_below_float),
+    ("unshaded", @gondola.shield and tick.hazard.needs_shade and (faces_sun or has_no_azimuth)),
+    ("near Moon", @gondola.moon and is_by_moon),
+  ]
+    .filter(cause => cause.1)
+    .map(cause => "{cause.0}")
+}
+
+fn is_east_of(tenths: Int, zenith: Zenith) -> Bool {
+  (tenths - zenith.tenths).floor_mod(3600) < 1800
 }
 
 // Returns what the timeline should call this minute.
 pub fn World.label(self, body: Body, minute: Int) -> Text {
-  tick = @ticks[minute]
-  elevation = 900 - (body.place.tenths - tick.zenith.tenths).abs()
-  height = if elevation < 200 { "too low" } else if elevation > 550 { "behind balloon" } else { "" }
-  if (body.place.tenths - tick.sun.tenths).abs() < 450 {
-    if height == "" { "near Sun" } else { "{height} + near Sun" }
-  } else {
-    if height == "" { "window" } else { "{height}" }
-  }
+  causes = @causes(body, minute)
+  if causes.is_empty() { "window" } else { causes.join(" + ") }
 }
 
 // Tries every part of `within`, the longest first and then the earliest.

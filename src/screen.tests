@@ -46,3 +46,8 @@ pub fn panel(lines: [Text], side: Int) -> List<Text> {
     .map(cell => "{cell.trim()}")
     .filter(cell => not cell.is_empty())
 }
+
+// Returns the windows and gaps, each with its lines joined.
+pub fn rows_of(lines: [Text]) -> List<Text> {
+  panel(lines, 0).join("\n").replace("\n+", " +").lines().map(row => "{row}")
+}
