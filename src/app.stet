@@ -25,6 +25,7 @@ pub type App {
   pub opened: Detail? = none,
   // The filter that had the focus when a target was last opened.
   pub opened_from: Text? = none,
+  pub shows_limits: Bool = false,
 }
   // The list is the search for what's typed now, in the order that's chosen now.
   claim @listing == listing_for(@survey.value, @form, @order)

@@ -11,6 +11,7 @@ pub const down = "\x1b[B"
 pub const right = "\x1b[C"
 pub const left = "\x1b[D"
 pub const escape = "\x1b"
+pub const ctrl_t = "\x14"
 
 pub type Screen { pub app: App, pub session: ui.Session }
 

@@ -2,7 +2,7 @@ import extra/term_ui as ui
 import ./fixtures
 import ./form { Form }
 import ./samples
-import ./screen { Screen, down, escape, right, shows, up }
+import ./screen { Screen, ctrl_t, down, escape, right, shows, up }
 
 type Choices = List<u8> where it.size <= 40
 
@@ -25,11 +25,13 @@ test "whatever is pressed or clicked, the calibrators belong to the selected win
   }
 }
 
-test "both screens can be drawn at any size" (columns: u8, rows: u8) {
+test "each screen can be drawn at any size" (columns: u8, rows: u8) {
   var screen = Screen(size: (Int(columns), Int(rows)))
   _ = screen.press("")
-  _ = screen.press("\r")
-  expect screen.app.opened is not none
+  _ = screen.press(ctrl_t)
+  _ = screen.press(ctrl_t + "\r")
+  _ = screen.press(ctrl_t)
+  expect screen.app.opened is not none and screen.app.shows_limits
 }
 
 test "a flight of one minute can be shown" {

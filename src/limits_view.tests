@@ -1,0 +1,67 @@
+import ./samples { night_survey }
+import ./screen { Screen, after, ctrl_t, down, escape, left, panel, shows }
+
+test "Ctrl-T is named at the foot of both screens" {
+  lines = after(each("", "\t", "\r", "\rz"))
+  expect lines[23].ends_with("ctrl+t limits ctrl+q quit")
+}
+
+test "from the list, it gives each limit's cause and value, and no totals" {
+  var screen = Screen(night_survey(`"max_sun_elevation_deg": -12`))
+  expect panel(screen.press(ctrl_t), 0) == [
+    "Cause Limit",
+    "too low min elevation 20°",
+    "behind balloon max elevation 55°",
+    "near Sun min Sun angle 45°",
+    "daylight max Sun elevation -12°",
+    "below float not set",
+    "unshaded not set",
+    "near Moon not set",
+    "escape back ctrl+q quit",
+  ]
+}
+
+test "a value is shown in full" {
+  var screen = Screen(
+    night_survey(
+      `"min_altitude_m": 33500.5, "min_moon_angle_deg": 0.3, `
+        + `"min_sun_azimuth_deg": 112.25, "max_sun_azimuth_deg": 247.75`
+    )
+  )
+  expect panel(screen.press(ctrl_t), 0)[4..8] == [
+    "daylight not set",
+    "below float min altitude 33500.5 m",
+    "unshaded Sun azimuth 112.25° to 247.75°",
+    "near Moon min Moon angle 0.3°",
+  ]
+}
+
+test "Esc or Ctrl-T goes back to the screen as it was left, whatever is pressed meanwhile" {
+  var looking = Screen(samples.survey_of()), staying = Screen(samples.survey_of())
+  keys = each(
+    "a\t\t\t2h{left}" + down.repeat(20),
+    "\t{left}",
+    "zz",
+    "sirius\r" + down.repeat(9) + "z",
+    "sirius\r++++\t{down}{down}",
+  )
+  expect looking.press(keys) == staying.press(keys)
+  expect shows(looking.press(ctrl_t + "z+1\t\r\x0f{down}"), "min elevation")
+  _ = looking.press(each(escape, ctrl_t))
+  expect looking.render().runs() == staying.render().runs()
+  expect looking.session.focused_name() == staying.session.focused_name()
+  for key in ["1", down, "\t", escape] { expect looking.press(key) == staying.press(key) }
+}
+
+test "keys that come faster than the screen is drawn go to the limits, and then back" {
+  var screen = Screen()
+  screen.session.send_keys("\t\t\t2h{ctrl_t}9{escape}3\r{ctrl_t}{escape}{escape}0", uses_alt: false)
+  _ = screen.render()
+  expect screen.app.form.unbroken == "2h30" and screen.app.opened is none
+}
+
+test "Ctrl-Q quits while the limits are shown" {
+  var screen = Screen()
+  _ = screen.press(ctrl_t + "\x11")
+  expect screen.session.has_quit()
+}
