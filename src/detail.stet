@@ -1,6 +1,7 @@
 // The target that the user has opened.
 import ./calibration { Calibrator, Known, Radius }
 import ./survey { Entry, Survey }
+import ./totals { Totals }
 import ./windows { Span, Stretch }
 
 const first_radius = 15
@@ -11,6 +12,7 @@ pub type Detail {
   // A position in the survey.
   pub readonly target: Size,
   pub readonly stretches: Frozen<List<Stretch>>,
+  pub readonly totals: Frozen<Totals>,
   // A position in `stretches`.
   pub readonly selected: Size,
   pub readonly radius: Radius,
@@ -23,6 +25,9 @@ pub type Detail {
   // The timeline is this target's.
   claim @stretches.value
     == windows.timeline(@survey.flight.minutes, @survey.entries[@target].direction)
+
+  // So are the totals, which are for the whole flight.
+  claim @totals.value == Totals(@survey.flight.minutes, @survey.entries[@target].direction)
 
   // The stars are those for the stretch that's selected now, and the radius that's set now.
   claim are_right_for(
@@ -49,10 +54,12 @@ pub fn Detail.new(take survey: Frozen<Survey>, target: Size) -> Detail {
     survey.flight.minutes, entry.direction, stretches, selected, entry.longest,
   )
   calibrators = calibrators_for(survey.value, target, stretches[selected], first_radius)
+  totals = Totals(survey.flight.minutes, entry.direction)
   Detail {
     survey,
     target,
     stretches: Frozen.of(stretches),
+    totals: Frozen.of(totals),
     selected,
     radius: first_radius,
     calibrators: Frozen.of(calibrators),

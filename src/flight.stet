@@ -31,6 +31,8 @@ pub fn Causes.only(cause: Cause) -> Causes {
   }
 }
 
+pub fn Causes.has(self, cause: Cause) -> Bool { @union(Causes.only(cause)) == self }
+
 pub fn Causes.is_empty(self) -> Bool {
   not (@too_low
     or @behind_balloon

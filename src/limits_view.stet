@@ -1,18 +1,24 @@
-// What Ctrl-T shows: the limits.
+// What Ctrl-T shows: the limits, and what each of them costs the target that's open.
 import extra/term_ui as ui
 import extra/tui { Style }
+import ./detail { Detail }
 import ./flight { Causes }
 import ./legend
 import ./limits { Cause, Limits }
+import ./words
 
 const cause_width = 14
+const total_width = 13
 
 const bold = Style { bold: true }
 
-pub fn show(limits: Limits) {
+pub fn show(limits: Limits, opened: Detail?) {
+  if opened is some(detail) { heading(detail) }
+
   ui.row(gap: 2, style: bold, () => {
     ui.label("Cause", width: :fixed(cause_width))
     ui.label("Limit", width: :fill)
+    if opened is not none { total_cells("Total blocked", "Total alone") }
   })
 
   for cause in Cause.all {
@@ -20,8 +26,29 @@ pub fn show(limits: Limits) {
       causes = Causes.only(cause)
       ui.label(legend.label(causes), style: legend.style(causes), width: :fixed(cause_width))
       ui.text(value_of(cause, limits) else "not set", width: :fill)
+      if opened is some(detail) and limits.is_set(cause) {
+        blocked = detail.totals.blocked_by(cause)
+        total_cells(words.duration(blocked.in_all), words.duration(blocked.alone))
+      }
     })
   }
+
+  if opened is not none {
+    ui.column(padding: (0, 1), style: ui.theme().muted, () => {
+      ui.text("These are totals for the whole flight, and not unbroken time.")
+      ui.text("A limit blocks a minute alone if every other limit is met in it.")
+    })
+  }
+}
+
+fn heading(detail: Detail) {
+  ui.text(detail.entry().target.name, style: bold)
+  ui.label("Total usable time: {words.duration(detail.totals.usable)}")
+  ui.label("")
+}
+
+fn total_cells(in_all: Str, alone: Str) {
+  for text in [in_all, alone] { ui.label(text, align: :right, width: :fixed(total_width)) }
 }
 
 // The numbers aren't rounded, so that they can be compared with the file.

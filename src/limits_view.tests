@@ -1,5 +1,6 @@
+import ./model { World }
 import ./samples { night_survey }
-import ./screen { Screen, after, ctrl_t, down, escape, left, panel, shows }
+import ./screen { Screen, after, ctrl_t, down, escape, left, panel, shows, up }
 
 test "Ctrl-T is named at the foot of both screens" {
   lines = after(each("", "\t", "\r", "\rz"))
@@ -19,6 +20,52 @@ test "from the list, it gives each limit's cause and value, and no totals" {
     "near Moon not set",
     "escape back ctrl+q quit",
   ]
+}
+
+test "from a target, it gives the totals too, and Esc keeps the row and the zoom" {
+  var screen = Screen(night_survey(`"max_sun_elevation_deg": -12`))
+  before = screen.press("achernar\r" + up.repeat(20) + "{down}z")
+  expect panel(screen.press(ctrl_t), 0)[..11] == [
+    "Achernar",
+    "Total usable time: 10h 10m",
+    "Cause Limit Total blocked Total alone",
+    "too low min elevation 20° 10h 25m 10h 25m",
+    "behind balloon max elevation 55° 17h 30m 0m",
+    "near Sun min Sun angle 45° 0m 0m",
+    "daylight max Sun elevation -12° 27h 25m 9h 55m",
+    "below float not set",
+    "unshaded not set",
+    "near Moon not set",
+    "These are totals for the whole flight, and not unbroken time.",
+  ]
+
+  expect screen.press(escape) == before
+  expect screen.app.opened is some(detail) and detail.selected == 1 and detail.is_zoomed
+  expect not shows(screen.press(escape) + screen.press(ctrl_t), "Total")
+}
+
+test "the totals agree with a plain model" (world: World, opened: model.BodyNumber) {
+  var screen = Screen(world.survey())
+  _ = screen.press("\t\t\t0")
+  screen.app.selected = screen.app.listing.listed.value.find(opened) else panic("all are listed")
+  lines = panel(screen.press("\r{ctrl_t}"), 0)
+
+  minutes = List.filled_by(10, minute => world.causes(world.bodies[opened], minute))
+  expect lines[1] == "Total usable time: {minutes.count(causes => causes.is_empty())}m"
+  for row, (cause, is_set) in [
+    ("too low", true),
+    ("behind balloon", true),
+    ("near Sun", true),
+    ("daylight", world.gondola.daylight),
+    ("below float", world.gondola.float),
+    ("unshaded", world.gondola.shield),
+    ("near Moon", world.gondola.moon),
+  ] {
+    blocked = minutes.filter(causes => causes.has(cause))
+    totals = " {blocked.size}m {blocked.count(causes => causes.size == 1)}m"
+    expect lines[3 + row].starts_with(cause)
+    expect lines[3 + row].ends_with(if is_set { totals } else { " not set" })
+  }
 }
 
 test "a value is shown in full" {

@@ -20,7 +20,7 @@ pub fn show(edit app: App) {
   // The screen is still drawn under a dialog, so it keeps its focus, cursor and scrolling.
   if app.shows_limits {
     ui.dialog("limits", "Limits", width: :fill, height: :fill, () => {
-      limits_view.show(app.survey.flight.limits)
+      limits_view.show(app.survey.flight.limits, app.opened)
       ui.spacer()
       if ui.is_pressed(:escape, help: "back") or ui.is_pressed(:char('t'), mods: :ctrl) {
         app.shows_limits = false
