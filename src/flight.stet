@@ -31,7 +31,17 @@ pub fn Causes.only(cause: Cause) -> Causes {
   }
 }
 
-pub fn Causes.has(self, cause: Cause) -> Bool { @union(Causes.only(cause)) == self }
+pub fn Causes.has(self, cause: Cause) -> Bool {
+  match cause {
+    :too_low => @too_low
+    :behind_balloon => @behind_balloon
+    :near_sun => @near_sun
+    :daylight => @daylight
+    :below_float => @below_float
+    :unshaded => @unshaded
+    :near_moon => @near_moon
+  }
+}
 
 pub fn Causes.is_empty(self) -> Bool {
   not (@too_low

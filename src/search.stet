@@ -62,6 +62,8 @@ pub fn matches(survey: Survey, filter: Filter, order: Order) -> List<Size> {
   entries = survey.entries
   var found = List<Size>()
   for at, entry in entries {
+    invariant found.all_distinct(listed => listed) and every listed in found { listed < at }
+
     if entry.longest.length() >= filter.unbroken_minutes and filter.describes(entry) {
       found.push(at)
     }

@@ -11,6 +11,16 @@ pub data Blocked { in_all: Size, alone: Size }
 pub type Totals { pub readonly usable: Size, blocked: List<Blocked> }
 
 pub fn Totals.new(minutes: [Minute], target: Direction) -> Totals {
+  claim result.usable == minutes.count(minute => minute.is_usable(target))
+  claim every cause: Cause {
+    result.blocked_by(cause).in_all == minutes.count(minute => minute.causes(target).has(cause))
+  }
+
+  claim every cause: Cause {
+    result.blocked_by(cause).alone
+      == minutes.count(minute => minute.causes(target) == Causes.only(cause))
+  }
+
   judged = minutes.map(minute => minute.causes(target))
   Totals {
     usable: judged.count(causes => causes.is_empty()),
