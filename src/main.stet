@@ -20,7 +20,10 @@ const program = "balloon-targets"
 data Options {
   catalog: cli.File,  // CSV with name, kind, ra (or ra_deg or ra_hours), dec, magnitude, calibrator
   track: cli.File,    // CSV with time, latitude, longitude and altitude_m
-  limits: cli.File,   // JSON with min_elevation_deg, max_elevation_deg and min_sun_angle_deg
+  // JSON with min_elevation_deg, max_elevation_deg and min_sun_angle_deg, and optionally
+  // max_sun_elevation_deg, min_altitude_m, min_sun_azimuth_deg with max_sun_azimuth_deg, and
+  // min_moon_angle_deg
+  limits: cli.File,
 }
 
 Options is cli.Cli { catalog as "CATALOG", track as "TRACK", limits as "LIMITS" }

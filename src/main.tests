@@ -72,6 +72,22 @@ test "a catalog whose right ascensions could be hours is refused until it gives 
   ]
 }
 
+test "a wrong optional limit is refused by its name" {
+  (added, name) = each(
+    (`"min_sun_azimuth_deg": 90`, "min_sun_azimuth_deg"),
+    (`"min_sun_azimuth_deg": 200, "max_sun_azimuth_deg": 200`, "min_sun_azimuth_deg"),
+    (`"min_moon_angle_deg": 181`, "min_moon_angle_deg"),
+    (`"min_altitude_m": null`, "min_altitude_m"),
+    (`"max_sun_elevation": -12`, `"max_sun_elevation"`),
+  )
+  Fs.files["limits.json"] = samples.limits_with(added).into_bytes()
+  Stdin.after(1s, quit)
+  expect main() == 1
+  expect Log.lines is [line]
+    and line.starts_with("balloon-targets: limits.json: ")
+    and line.contains(name)
+}
+
 test "a file that isn't UTF-8 is refused with its line" {
   // In Latin-1, É is this one byte.
   var bytes = copy catalog_text.bytes

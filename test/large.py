@@ -52,9 +52,23 @@ with Terminal("catalog.csv", "track.csv", limits) as terminal:
         ("\x1b", "of 120,000 targets"),
         ("\x7f\x7f76\r", r"Star 119976 .* The longest is \d{3}h"),
         ("+" * 33, "Calibrators within 180°"),
+        ("\x14", r"Total usable time: \d{3}h"),
     ]:
         start = time.monotonic()
         terminal.press(keys, expected, seconds=patience)
         print(f"{keys[:12]!r} took {time.monotonic() - start:.2f} s")
 
+    terminal.quit()
+
+# Daylight is allowed, since the Sun never sets on this flight. So every target meets the shield.
+with open("gondola.json", "w") as file:
+    file.write(limits.with_name("night-limits.json").read_text().replace("-12", "40"))
+
+with Terminal("catalog.csv", "track.csv", "gondola.json") as terminal:
+    terminal.expect("of 120,000 targets", seconds=240)
+    terminal.press("119976\r", "Star 119976 .* U unshaded", seconds=patience)
+    terminal.press("+" * 33, "Calibrators within 180°", seconds=patience)
+
+    # This star is opposite the Sun.
+    terminal.press("\x14", "Sun azimuth 90° to 270° 0m 0m", seconds=patience)
     terminal.quit()

@@ -13,3 +13,11 @@ with Terminal(samples / "catalog.csv", samples / "track.csv", samples / "limits.
     terminal.press("\x1b", "of 70 targets")
     terminal.press("30", "2h30.*Sculptor Galaxy")
     terminal.quit()
+
+with Terminal(samples / "catalog.csv", samples / "night-track.csv", samples / "night-limits.json") as terminal:
+    terminal.expect("of 70 targets")
+    terminal.press("\x14", "near Moon min Moon angle 30°")
+    terminal.press("\x14achernar\r", "The longest is 2h 41m")
+    terminal.press("\x14", "Total usable time: 10h 10m")
+    terminal.press("\x1b", "Windows and gaps")
+    terminal.quit()
