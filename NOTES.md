@@ -25,8 +25,7 @@ None.
 - Two kinds are one if they differ only in case, in the sort or number of spaces between their words, or in how an accent is encoded.
 - The lowest elevation has to be under the highest, and the highest has to be under 90°.
 - The Sun limit still applies when the Sun has set.
-- The shield's range applies only while the Sun's center is above the Earth's edge, and the Moon's limit only while the Moon's is. The Moon is placed as seen from the balloon, to 0.1°, and its phase doesn't matter.
-- Azimuth from the Sun runs clockwise, seen from above. 0 and 360 are one direction, so a target that's straight toward the Sun meets a range that has either. With the Sun or the target straight overhead, or the target straight below, there's no azimuth, and the limit is broken.
+- Azimuths 0 and 360 are one direction, so a target that's straight toward the Sun meets a range that has either. With the Sun or the target straight overhead, or the target straight below, there's no azimuth, and the limit is broken.
 - A value that's exactly at a limit meets it. An altitude may be a billionth of a meter short, since one between two rows of the track is rounded.
 - The planets and mountains block nothing.
 - A gap whose causes change is shown as a row for each set of causes. They come in this order: too low, behind balloon, near Sun, daylight, below float, unshaded, near Moon. A row or the chart's key that's too long for one line is broken between causes.

@@ -1,5 +1,5 @@
 # Targets From the Balloon
-Narrows a sky catalog to what a drifting balloon telescope can see, with the Sun, the horizon and the balloon itself in the way. Opening a target shows its height through the flight, the cause of each gap, and the nearby calibration stars that share each window.
+Narrows a sky catalog to what a drifting balloon telescope can see, with the Sun, the Moon, the horizon and the balloon itself in the way. Opening a target shows its height through the flight, the cause of each gap, and the nearby calibration stars that share each window.
 
     stet build
     tmp/main samples/catalog.csv samples/track.csv samples/limits.json
@@ -29,7 +29,11 @@ The samples are an invented 12-day flight around Antarctica and 70 well-known ob
     │Dec 22 13:32  10h 40m window                    ││ Dec 21 11:25 for 10h 42m   │
     │Dec 23 00:12  15h 34m too low                   ││                            │
     ╰────────────────────────────────────────────────╯╰────────────────────────────╯
-    z whole flight  + farther  - nearer  escape back  ctrl+q quit
+    z whole flight  + farther  - nearer  escape back  ctrl+t limits  ctrl+q quit
+
+There's also a two-day night flight from New Zealand, which uses all of the optional limits:
+
+    tmp/main samples/catalog.csv samples/night-track.csv samples/night-limits.json
 
 ## Keys
 It's laid out for a terminal of 80 by 24 or more. All times are in UTC, and Ctrl-Q quits.
@@ -43,6 +47,7 @@ It's laid out for a terminal of 80 by 24 or more. All times are in UTC, and Ctrl
 | Unbroken time | Such as `90` (minutes), `2h30`, `3d` or `1d12h`. With `0`, targets that are never visible are listed too, so you can see why |
 | Up, Down, Page Up, Page Down, Enter | Choose a target and open it |
 | Ctrl-O | Order by longest window, brightness or name |
+| Ctrl-T | Show the limits |
 | Esc | Clear the filters |
 
 | In a target | |
@@ -51,7 +56,10 @@ It's laid out for a terminal of 80 by 24 or more. All times are in UTC, and Ctrl
 | `z` | Zoom the chart to that one, and back |
 | `+`, `-` | Look farther or nearer for calibration stars |
 | Tab | Move to the calibration stars to scroll them, and back |
+| Ctrl-T | Show the limits, with this target's totals |
 | Esc | Go back to the list, in the filter and at the row where you left it |
+
+Esc or Ctrl-T goes back from the limits. A target's totals are its usable time in the whole flight, the time that each limit blocks, and the time that it alone blocks. For an optional limit, that last is what you'd gain by leaving it out. **None of them is unbroken time.**
 
 ## The files
 The two CSV files need a header of one line with these columns, in any order. Other columns are ignored.
@@ -72,7 +80,7 @@ The right ascension is read from the first of `ra`, `ra_deg` and `ra_hours`, in 
 | `latitude`, `longitude` | Degrees north and east |
 | `altitude_m` | Meters above sea level |
 
-The limits are a JSON file, in degrees, and all three are required.
+The limits are a JSON file. These three are required, and are in degrees.
 
 | Limit | A minute that breaks it is marked |
 |-|-|
@@ -80,18 +88,34 @@ The limits are a JSON file, in degrees, and all three are required.
 | `max_elevation_deg` | `behind balloon` |
 | `min_sun_angle_deg` | `near Sun` |
 
+These are optional, and one that's left out isn't applied.
+
+| Limit | Range | A minute is marked | If |
+|-|-|-|-|
+| `max_sun_elevation_deg` | -90 to 90 | `daylight` | The Sun's center is higher than this above the horizontal |
+| `min_altitude_m` | -500 to 100,000 | `below float` | The balloon is lower than this |
+| `min_sun_azimuth_deg` and `max_sun_azimuth_deg` | 0 to 360 | `unshaded` | The target's azimuth from the Sun is outside this range, while the Sun's center is above the Earth's edge |
+| `min_moon_angle_deg` | 0 to 180 | `near Moon` | The target is nearer than this to the Moon's center, while that's above the Earth's edge |
+
+Facing the Sun, azimuth 90 is to your right and 180 is behind you. Give both azimuths or neither, with the first under the second. The Moon is placed as seen from the balloon, to 0.1°, and its phase doesn't matter. A file with an unknown name or a wrong value, `null` included, is refused with that name.
+
 No margin is added to the limits, and a minute is judged at its start. So a target can drift about 0.25° past a limit in a window's last minute.
 
-Every target is judged in every minute as the files are loaded. For 120,000 targets and a 100-day flight, that took 22 seconds on four cores, and 70 MB. Calibration stars are judged as you ask for them. With 60,000 of them and a window of 1,500 hours, widening the search to the whole sky took 8 seconds in all.
+Every target is judged in every minute as the files are loaded. For 120,000 targets and a 100-day flight, that took 17 seconds on four cores, and 70 MB. With the shield's and the Moon's limits, and the Sun always up, it took 37 seconds and 85 MB. Calibration stars are judged as you ask for them. With 60,000 of them and a window of 1,500 hours, widening the search to the whole sky took 8 seconds in all.
 
 ## What's proved
 These hold for any catalog and any flight, given the astronomy and the name matching that are listed below as only tested. They cover the calls that return, so they don't rule out a crash.
 
 **Minutes and windows**
-- A minute is usable exactly when all three limits are met. Each minute is built from the balloon's position in that minute, and each target is judged at its own coordinates.
+- A minute is usable exactly when every limit that's set is met. The shield's range counts only while the Sun is above the Earth's edge, and the Moon's limit only while the Moon is. Each minute is built from the balloon's position in that minute, and each target is judged at its own coordinates.
+- An optional limit that's left out blocks nothing, and setting or tightening one never makes a minute usable. For the Moon, that takes it as given that a wider angle has a smaller cosine. Tightening the three required limits is only tested.
 - A target's timeline covers every minute of the flight once. Each row's label names the limits that are broken in every one of its minutes, and no others.
 - The window that's listed for a target is its longest, and the target opens at that very row of its own timeline.
-- The mark for a column of the chart's strip is a window only if all of the column's minutes are usable. If none is, it's the Sun if that blocks any of them, and failing that the balloon. Which minutes go in a column is only tested.
+- The mark for a column of the chart's strip is a window only if all of the column's minutes are usable. If none is, it's the first of S, D, F, U, M, B and L that blocks any of them. Which minutes go in a column is only tested.
+
+**The totals**
+- Those that are held for an opened target are its own, for the whole flight. Its usable time is the number of its usable minutes.
+- The time that an optional limit alone blocks is exactly the usable time that the target gains if that limit is left out. That each of the other totals is counted for the right limit is only tested.
 
 **The list**
 - It's always the search for the filters that the program holds now. One that can't be read lists nothing.
@@ -112,9 +136,9 @@ These hold for any catalog and any flight, given the astronomy and the name matc
 The ranges of the limits are part of their type, so they're checked as the file is read. Indexes and arithmetic that the compiler can't prove safe are checked too, so that a slip panics and doesn't give a wrong answer.
 
 ## What's only tested
-- **The astronomy,** which turns coordinates, positions and limits into the directions, sines and angles that the proofs start from. It's checked against worked examples in Meeus's *Astronomical Algorithms*, and agrees to 0.02° with a separate calculation for the years 2000 to 2050. It allows for precession, but not for nutation, aberration, refraction or proper motion, so leave some margin in your limits.
+- **The astronomy,** which turns coordinates, positions and limits into the directions, sines and angles that the proofs start from. It's checked against worked examples in Meeus's *Astronomical Algorithms*, and agrees to 0.02° with a separate calculation for the years 2000 to 2050. It allows for precession, but not for nutation, aberration, refraction or proper motion, so leave some margin in your limits. The Moon is within 0.05° of the Sun in nine total eclipses, and agrees to 0.1° with a separate calculation for the same years. Azimuths from the Sun are checked by examples, and whole timelines for both sample flights against a separate calculation.
 - **What a cell means,** that a right file is accepted, and that a wrong one is refused with its place and reason. Generated catalogs and tracks are written in many layouts and read back, and then each column is made wrong in some row. Stray quotes are tried in any cell, and ignored columns are given repeated names. The limits are tried at and beyond each end of their ranges.
 - **The unit of a right ascension.** Generated catalogs are written in hours and in degrees, with and without the unit in the header. Each has to be read as it was meant, or refused if its numbers could be either, and a target has to have the same windows in both units.
 - **The great circle and the climb** between two rows of the track, against a separate calculation.
 - **Reading a typed time,** and that case and spaces don't count in a name.
-- **The screens:** that keys reach the filters and the selection, that a look at a target leaves those and the focus as they were, that what's held is what's drawn, the wording of times, the order of the lists, the tally and the chart. Both screens are compared with a plain model, for small generated flights and keys. The chart's curve and zoom have examples only. Long names and gaps are tried at 80 by 24, to see that a target's screen cuts none short.
+- **The screens:** that keys reach the filters and the selection, that a look at a target leaves those and the focus as they were, that what's held is what's drawn, the wording of times, the order of the lists, the tally and the chart. The list, a target's screen and its totals are compared with a plain model, for small generated flights, limits and keys. That Ctrl-T shows the right values, and leaves the screen as it was, has examples only. So do the chart's curve and zoom. Long names, gaps with six causes and the full key are tried at 80 by 24, to see that a target's screen cuts none short.
