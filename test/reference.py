@@ -35,7 +35,8 @@ def angle(latitude, other_latitude, longitudes_apart):
 
 def azimuth(latitude, dec, hour_angle):
     """Returns degrees from the south toward the west, which is clockwise from above."""
-    return degrees(atan2(sin(hour_angle), cos(hour_angle) * sin(latitude) - tan(dec) * cos(latitude)))
+    south = cos(hour_angle) * sin(latitude) - tan(dec) * cos(latitude)
+    return degrees(atan2(sin(hour_angle), south))
 
 
 def moon_from(latitude, sidereal, altitude, days):
@@ -52,16 +53,18 @@ def moon_from(latitude, sidereal, altitude, days):
     d = f + node - sun_m - radians(282.9404 + 4.70935e-5 * days)
     radii = 60.2666 * (1 - 0.0549 * cos(eccentric)) - 0.58 * cos(m - 2 * d) - 0.46 * cos(2 * d)
     east = node + atan2(sin(along) * cos(inclination), cos(along)) + radians(
-        -1.274 * sin(m - 2 * d) + 0.658 * sin(2 * d) - 0.186 * sin(sun_m) - 0.059 * sin(2 * m - 2 * d)
-        - 0.057 * sin(m - 2 * d + sun_m) + 0.053 * sin(m + 2 * d) + 0.046 * sin(2 * d - sun_m)
-        + 0.041 * sin(m - sun_m) - 0.035 * sin(d) - 0.031 * sin(m + sun_m))
+        -1.274 * sin(m - 2 * d) + 0.658 * sin(2 * d) - 0.186 * sin(sun_m)
+        - 0.059 * sin(2 * m - 2 * d) - 0.057 * sin(m - 2 * d + sun_m) + 0.053 * sin(m + 2 * d)
+        + 0.046 * sin(2 * d - sun_m) + 0.041 * sin(m - sun_m)
+        - 0.035 * sin(d) - 0.031 * sin(m + sun_m))
     north = asin(sin(along) * sin(inclination)) + radians(
         -0.173 * sin(f - 2 * d) - 0.055 * sin(m - f - 2 * d) - 0.046 * sin(m + f - 2 * d)
         + 0.033 * sin(f + 2 * d) + 0.017 * sin(2 * m + f))
 
     tilt, height = radians(23.436), (1 + altitude / earth_radius) / radii
     x = cos(north) * cos(east) - height * cos(latitude) * cos(sidereal)
-    y = cos(north) * sin(east) * cos(tilt) - sin(north) * sin(tilt) - height * cos(latitude) * sin(sidereal)
+    y = cos(north) * sin(east) * cos(tilt) - sin(north) * sin(tilt)
+    y -= height * cos(latitude) * sin(sidereal)
     z = cos(north) * sin(east) * sin(tilt) + sin(north) * cos(tilt) - height * sin(latitude)
     return atan2(y, x), atan2(z, hypot(x, y))
 
@@ -119,7 +122,8 @@ def label(target, limits, time, latitude, longitude, altitude):
     if "min_altitude_m" in limits:
         margins["below float"] = altitude - limits["min_altitude_m"]
     if "min_sun_azimuth_deg" in limits:
-        turn = (azimuth(latitude, dec, local - ra) - azimuth(latitude, sun_dec, local - sun_ra)) % 360
+        sun_azimuth = azimuth(latitude, sun_dec, local - sun_ra)
+        turn = (azimuth(latitude, dec, local - ra) - sun_azimuth) % 360
         inside = min(turn - limits["min_sun_azimuth_deg"], limits["max_sun_azimuth_deg"] - turn)
         margins["unshaded"] = max(inside, edge - sun_elevation)
     if "min_moon_angle_deg" in limits:
@@ -127,7 +131,9 @@ def label(target, limits, time, latitude, longitude, altitude):
         clear = angle(moon_dec, dec, ra - moon_ra) - limits["min_moon_angle_deg"]
         margins["near Moon"] = max(clear, edge - 90 + angle(latitude, moon_dec, local - moon_ra))
 
-    if any(abs(margin) < (0.1 if cause == "near Moon" else 0.02) for cause, margin in margins.items()):
+    if any(abs(margin) < 0.02 for margin in margins.values()):
+        return None
+    if "near Moon" in margins and abs(margins["near Moon"]) < 0.1:
         return None
     return " + ".join(cause for cause, margin in margins.items() if margin < 0) or "window"
 

@@ -14,7 +14,8 @@ with Terminal(samples / "catalog.csv", samples / "track.csv", samples / "limits.
     terminal.press("30", "2h30.*Sculptor Galaxy")
     terminal.quit()
 
-with Terminal(samples / "catalog.csv", samples / "night-track.csv", samples / "night-limits.json") as terminal:
+night = [samples / name for name in ("catalog.csv", "night-track.csv", "night-limits.json")]
+with Terminal(*night) as terminal:
     terminal.expect("of 70 targets")
     terminal.press("\x14", "near Moon min Moon angle 30°")
     terminal.press("\x14achernar\r", "The longest is 2h 41m")
