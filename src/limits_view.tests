@@ -89,6 +89,7 @@ test "Esc or Ctrl-T goes back to the screen as it was left, whatever is pressed 
     "a\t\t\t2h{left}" + down.repeat(20),
     "\t{left}",
     "zz",
+    "\t\t\r{escape}\t",
     "sirius\r" + down.repeat(9) + "z",
     "sirius\r++++\t{down}{down}",
   )
