@@ -5,7 +5,7 @@ None.
 
 ## Rules that must always hold
 1. A minute is offered as usable only if, from where the balloon is in that minute, the target is high enough, clear of the balloon and far enough from the Sun, and the limits on daylight, float, the Sun shield and the Moon are met, if they're set.
-2. When I ask for unbroken time, every target that I'm shown has one window that long. Separate windows are never added together.
+2. When I ask for unbroken time, every target that I'm shown has one window that long, inside the period if I've set one. Separate windows are never added together.
 3. No target that passes my filters is kept from me.
 4. Every minute of the flight is in a window or a gap, and every gap names each limit that's broken in it, and no other.
 5. A calibration star that's offered for a window is near the target, and can be seen for all of the time that's shown, which is inside that window.
@@ -15,6 +15,8 @@ None.
 9. No star is offered as its own calibrator, and no other star is lost by that.
 10. Setting or tightening a limit never makes a minute usable. A limit that's left out blocks nothing.
 11. The time that daylight, float, the shield or the Moon alone blocks is exactly the usable time that the target gains if that limit is left out.
+12. With Period start and Period end both empty, the list answers for the whole flight.
+13. A period never changes a target's own windows, gaps or totals.
 
 ## Other rules
 - The flight's minutes are the UTC minutes that lie wholly within the track. Each is judged at its start, and no margin is added to the limits.
@@ -30,9 +32,12 @@ None.
 - The planets and mountains block nothing.
 - A gap whose causes change is shown as a row for each set of causes. They come in this order: too low, behind balloon, near Sun, daylight, below float, unshaded, near Moon. A row or the chart's key that's too long for one line is broken between causes.
 - The list cuts a long name short, and the target's own screen shows all of it.
-- A target opens at its longest window, or the earliest of several that tie.
+- The list gives a target's longest window in the period, or the earliest of several that tie. A window that crosses an end of the period is cut there before it's measured.
+- A target opens at the row that holds its listed window. That row and its calibration stars are for the whole window, even if the period cut it. With no window listed, it opens at the row in which the period starts.
+- A period's time needs the month's three letters, and two digits each for the hour and the minute, so `Dec 25 6:00` and a half-typed `Dec 25 06:0` can't be read. In a flight of over a year, each field means the first such time, whatever the other holds. The flight's own end can only end a period.
+- The list says `not then` and `not visible then` whenever a period is typed, even one that's the whole flight.
 - After Esc from a target, the focus is on the filter that had it, and the filters, the order and the selected row are as they were. The cursor is at the end of that filter's text.
-- A filter that can't be read lists nothing, and says what to type. A typed time is rounded up to a whole minute. Its last number may leave out the unit only if it's alone or follows hours, so `1d12` can't be read.
+- A filter that can't be read lists nothing, and says what to type. If there are several, it speaks of the first in Tab's order. A typed length of time is rounded up to a whole minute. Its last number may leave out the unit only if it's alone or follows hours, so `1d12` can't be read.
 - Targets that tie in the list's order stay in the catalog's order. By brightness, those with no magnitude come last.
 - Calibration stars are looked for within 15° each time that a target is opened, whatever the list's filters are. Those that last for the whole window come first, and then the nearest. One that shares only part of the window is listed with that part. One that's visible more than once in the window is given its longest spell.
 - A row isn't offered for a target if it has the target's name and lies within 0.1° of it, or exactly that far. Names are the same if they differ only in case, in spaces or in how an accent is encoded. Both rows stay in the list, and each that's marked as a calibrator is offered for other targets.
