@@ -1,7 +1,6 @@
 // Finds the calibration stars for one window of a target.
-import ./flight { Minute }
 import ./sphere { angle_between }
-import ./survey { Entry, Survey, has_its_longest, search_key }
+import ./survey { Entry, Survey, search_key }
 import ./windows { Span }
 
 // How far from its target a calibration star may be, in degrees.
@@ -165,7 +164,7 @@ fn in_ring(
     if is_namesake and degrees_away <= same_star_degrees { continue }
     if inner is some(searched) and degrees_away <= F64(searched) { continue }
     if degrees_away <= F64(outer) {
-      shared = longest_spell(survey.flight.minutes, entry, window)
+      shared = entry.longest_in(survey.flight.minutes, window)
       if shared.length() > 0 { found.push(Calibrator { at, degrees_away, shared }) }
     }
   }
@@ -175,26 +174,4 @@ fn in_ring(
 
 spec fn is_inside(survey: Survey, target: Int, other: Int, inner: Radius?) -> Bool {
   inner is some(radius) and is_nearby_calibrator(survey, target, other, radius)
-}
-
-// The star's longest window in the whole flight often settles this, with no minute judged.
-fn longest_spell(minutes: [Minute], star: Entry, window: Span) -> Span {
-  require window.end <= minutes.size
-  proved require has_its_longest(star, minutes)
-
-  claim window.start <= result.start and result.end <= window.end
-  claim windows.is_unbroken(minutes, star.direction, result.start, result.end)
-  claim windows.has_no_longer_window(
-    minutes,
-    star.direction,
-    window.start,
-    window.end,
-    result.length(),
-  )
-
-  best = star.longest
-  if best.length() == 0 { return Span { start: window.start, end: window.start } }
-  if window.start <= best.start and best.end <= window.end { return best }
-  if best.start <= window.start and window.end <= best.end { return window }
-  windows.longest(minutes, star.direction, window)
 }

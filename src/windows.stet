@@ -27,6 +27,16 @@ pub spec fn has_no_longer_window(
   }
 }
 
+// `span` is inside `within`, the target can be seen throughout it, and it has no longer spell
+// there. If it's empty, it lies at the start.
+pub spec fn is_longest_in(minutes: [Minute], target: Direction, within: Span, span: Span) -> Bool {
+  within.start <= span.start
+    and span.end <= within.end
+    and is_unbroken(minutes, target, span.start, span.end)
+    and has_no_longer_window(minutes, target, within.start, within.end, span.length())
+    and (span.length() > 0 or span.start == within.start)
+}
+
 // After `from`, no window that starts before `span` is as long as it.
 spec fn is_earliest(minutes: [Minute], target: Direction, from: Int, span: Span) -> Bool {
   every start in from..span.start {
