@@ -124,7 +124,7 @@ fn cell_text(entry: Entry, flight: Flight, column: Size) -> Text {
 fn nothing_listed(app: App) {
   ui.column(height: :fill, padding: (1, 1), () => {
     if app.listing.mistake is some(mistake) {
-      ui.text(mistake.message, style: ui.theme().error)
+      ui.text(mistake.message(app.survey.flight), style: ui.theme().error)
     } else if app.listing.short_of_time > 0 {
       ui.text(
         "No match is visible for long enough. To list them and see why, set Unbroken time to 0."
