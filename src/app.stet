@@ -1,8 +1,11 @@
 // The state of the interface, and what the user can do to it. Nothing here draws or reads keys.
 import ./detail { Detail }
+import ./flight { Flight }
 import ./form { Form, Mistake }
+import ./period { Period }
 import ./search { Order }
 import ./survey { Survey }
+import ./windows { Span }
 
 // What a search found.
 pub data Listing {
@@ -19,6 +22,9 @@ pub type App {
   pub readonly kinds: Frozen<List<Text>>,
   pub readonly form: Form,
   pub readonly order: Order,
+  // The last period that could be read. It's kept, so that the other filters needn't judge any
+  // minute again.
+  pub readonly period: Frozen<Period>,
   pub readonly listing: Listing,
   // A row of the list.
   pub selected: Size = 0,
@@ -27,16 +33,28 @@ pub type App {
   pub opened_from: Text? = none,
   pub shows_limits: Bool = false,
 }
+  // The windows that are kept are those of the period that's typed now.
+  claim @period.value.is_right_for(@survey.value)
+  claim if typed_period(@form, @survey.flight) is some(span) { @period.span == span }
+
   // The list is the search for what's typed now, in the order that's chosen now.
-  claim @listing == listing_for(@survey.value, @form, @order)
+  claim @listing == listing_for(@survey.value, @period.value, @form, @order)
 
 pub fn App.new(take survey: Survey) -> App {
   claim identical(result.survey.value, survey)
 
   kinds = Set.of(survey.entries.map(entry => entry.target.kind)).keys().sorted()
   (form, order) = (Form {}, Order.longest)
-  listing = listing_for(survey, form, order)
-  App { survey: Frozen.of(survey), kinds: Frozen.of(kinds), form, order, listing }
+  period = Period(survey, Span { start: 0, end: survey.flight.minutes.size })
+  listing = listing_for(survey, period, form, order)
+  App {
+    survey: Frozen.of(survey),
+    kinds: Frozen.of(kinds),
+    form,
+    order,
+    period: Frozen.of(period),
+    listing,
+  }
 }
 
 pub fn App.set_form(edit self, take form: Form) {
@@ -44,14 +62,18 @@ pub fn App.set_form(edit self, take form: Form) {
 
   if form == @form { return }
   @form = form
-  (@listing, @selected) = (listing_for(@survey.value, @form, @order), 0)
+  if typed_period(@form, @survey.flight) is some(span) and span != @period.span {
+    @period = Frozen.of(Period(@survey.value, span))
+  }
+
+  (@listing, @selected) = (listing_for(@survey.value, @period.value, @form, @order), 0)
 }
 
 pub fn App.next_order(edit self) {
   claim @form == old @form
 
   @order = Order.all[(Int(@order) + 1) % Order.all.size]
-  (@listing, @selected) = (listing_for(@survey.value, @form, @order), 0)
+  (@listing, @selected) = (listing_for(@survey.value, @period.value, @form, @order), 0)
 }
 
 pub fn App.open_selected(edit self) {
@@ -64,10 +86,16 @@ pub fn App.open_selected(edit self) {
   @opened = Detail(@survey, at)
 }
 
-fn listing_for(survey: Survey, form: Form, order: Order) -> Listing {
+fn typed_period(form: Form, flight: Flight) -> Span? {
+  form.period(flight) catch _ { none }
+}
+
+fn listing_for(survey: Survey, period: Period, form: Form, order: Order) -> Listing {
+  proved require period.is_right_for(survey)
+
   // All that `search.matches` claims is true of the list.
-  claim if form.filter() returns filter {
-    result.mistake is none and result.listed.value == search.matches(survey, filter, order)
+  claim if form.filter() returns filter and form.period(survey.flight) returns _ {
+    result.mistake is none and result.listed.value == search.matches(survey, period, filter, order)
   }
 
   // A filter that can't be read lists nothing, and says so.
@@ -75,8 +103,13 @@ fn listing_for(survey: Survey, form: Form, order: Order) -> Listing {
     result.mistake == mistake and result.listed.value.is_empty()
   }
 
+  claim if form.filter() returns _ and form.period(survey.flight) fails mistake {
+    result.mistake == mistake and result.listed.value.is_empty()
+  }
+
   filter = form.filter() catch mistake { return Listing { mistake } }
-  listed = search.matches(survey, filter, order)
+  _ = form.period(survey.flight) catch mistake { return Listing { mistake } }
+  listed = search.matches(survey, period, filter, order)
   short_of_time = survey.entries.count(entry => filter.describes(entry)) - listed.size
   Listing { listed: Frozen.of(listed), short_of_time }
 }

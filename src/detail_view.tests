@@ -47,7 +47,7 @@ test "a catalog in decimal hours puts Antares by the Sun for the whole sample fl
   )
   var screen = Screen(samples.survey_of(catalog), (80, 100))
   listed = screen.press("")
-  expect listed[5] == "Sirius star -1.46 10h 44m Dec 21 11:25"
+  expect listed[8] == "Sirius star -1.46 10h 44m Dec 21 11:25"
   expect listed.has("1 of 2 targets, longest first · 1 more never visible")
 
   opened = screen.press("antares\t\t\t0\r")
@@ -59,7 +59,7 @@ test "a catalog in decimal hours puts Antares by the Sun for the whole sample fl
 test "a field near 0h loads under ra_deg" {
   catalog = samples.catalog_of(["NGC 253,galaxy,11.888,-25.288,7.1,"], ra: "ra_deg")
   var screen = Screen(samples.survey_of(catalog))
-  expect screen.press("")[5] == "NGC 253 galaxy 7.10 18h 08m Dec 25 09:43"
+  expect screen.press("")[8] == "NGC 253 galaxy 7.10 18h 08m Dec 25 09:43"
   opened = screen.press("\r")
   expect opened[0] == "NGC 253 galaxy mag 7.10 RA 11.89° Dec -25.29°"
   expect opened[1] == "12 windows. The longest is 18h 08m."

@@ -5,7 +5,6 @@ import ./app { App }
 import ./flight { Flight }
 import ./form { Form }
 import ./search
-import ./survey { Entry }
 import ./words
 
 const muted = Style { dim: true }
@@ -18,7 +17,9 @@ const columns = [
   ui.TableColumn { title: "From (UTC)", width: :fixed(13), align: :right },
 ]
 
-const filter_names: [Str; 4] = ["name", "kind", "faintest", "unbroken"]
+const filter_names: [Str; 6] = [
+  "name", "kind", "faintest", "unbroken", "period start", "period end",
+]
 
 pub fn show(edit app: App) {
   // The widgets forget the focus while a target's screen is drawn in their place.
@@ -72,6 +73,19 @@ fn filters(edit app: App) -> Bool {
     })
   })
 
+  flight = app.survey.flight
+  ui.row(() => {
+    ui.panel("Period start", width: :fill, () => {
+      placeholder = "the flight's start, {words.day_and_time(flight.start)}"
+      if ui.text_input("period start", edit form.period_start, placeholder) { is_submitted = true }
+    })
+
+    ui.panel("Period end", width: :fill, () => {
+      placeholder = "the flight's end, {words.day_and_time(flight.time_at(flight.minutes.size))}"
+      if ui.text_input("period end", edit form.period_end, placeholder) { is_submitted = true }
+    })
+  })
+
   app.set_form(form)
   is_submitted
 }
@@ -98,10 +112,10 @@ fn targets(edit app: App) {
     app.selected,
     takes_focus: false,
     (row, column) => {
-      entry = app.survey.entries[listed[row]]
+      at = listed[row]
       ui.label(
-        cell_text(entry, app.survey.flight, column),
-        style: Style { dim: entry.longest.length() == 0 },
+        cell_text(app, at, column),
+        style: Style { dim: app.period.longest[at].length() == 0 },
         align: columns[column].align,
       )
     },
@@ -109,14 +123,17 @@ fn targets(edit app: App) {
   app.selected = selected
 }
 
-fn cell_text(entry: Entry, flight: Flight, column: Size) -> Text {
-  is_ever_visible = entry.longest.length() > 0
+// `at` is a position in the survey.
+fn cell_text(app: App, at: Size, column: Size) -> Text {
+  (target, window) = (app.survey.entries[at].target, app.period.longest[at])
+  is_visible = window.length() > 0
   match column {
-    0 => entry.target.name
-    1 => entry.target.kind
-    2 => words.magnitude(entry.target.magnitude)
-    3 => if is_ever_visible { words.duration(entry.longest.length()) } else { "never" }
-    _ if is_ever_visible => words.day_and_time(flight.time_at(entry.longest.start))
+    0 => target.name
+    1 => target.kind
+    2 => words.magnitude(target.magnitude)
+    3 if is_visible => words.duration(window.length())
+    3 => if app.form.has_period() { "not then" } else { "never" }
+    _ if is_visible => words.day_and_time(app.survey.flight.time_at(window.start))
     else => ""
   }
 }
@@ -139,7 +156,8 @@ fn tally(app: App) -> Text {
   total = app.survey.entries.size.with_noun("target", "targets")
   counted = "{app.listing.listed.value.size.with_commas()} of {total}, {order_text(app.order)}"
   if app.listing.short_of_time == 0 { return counted }
-  reason = if app.form.unbroken.is_blank() { "never visible" } else { "without that much time" }
+  unseen = if app.form.has_period() { "not visible then" } else { "never visible" }
+  reason = if app.form.unbroken.is_blank() { unseen } else { "without that much time" }
   "{counted} · {app.listing.short_of_time.with_commas()} more {reason}"
 }
 

@@ -1,5 +1,5 @@
 import ./fixtures
-import ./model { Body, Kind, Magnitude, World }
+import ./model { Body, Kind, Magnitude, Spell, World }
 import ./screen { Screen, after, down, escape, left, right, shows }
 
 // Returns the names in the table, from the top.
@@ -11,7 +11,7 @@ fn names(lines: [Text]) -> List<Text> {
 test "it starts with the visible targets, the longest window first" {
   lines = after("")
   expect lines[0] == "Targets from the balloon Mar 20 00:00 to Mar 21 00:00 UTC"
-  expect lines[5] == "Long nebula – 8h 26m Mar 20 01:55"
+  expect lines[8] == "Long nebula – 8h 26m Mar 20 01:55"
   expect lines.has("5 of 7 targets, longest first · 2 more never visible")
 }
 
@@ -50,6 +50,19 @@ test "a filter that can't be read lists nothing, and says what to type" {
   expect shows(after("\t\tx"), "Type a magnitude") and shows(after("\t\t\tx"), "Type a time")
 }
 
+test "the list answers for the period that's typed" {
+  lines = after("\t\t\t\tmar 20 03:00\tmar 20 04:00")
+  expect lines[8..10]
+    == ["Twice galaxy 9.50 1h 00m Mar 20 03:00", "Long nebula – 1h 00m Mar 20 03:00"]
+  expect lines.has("4 of 7 targets, longest first · 3 more not visible then")
+}
+
+test "a mistake in another filter doesn't lose the period" {
+  var screen = Screen()
+  before = screen.press("\t\t\t\tmar 20 03:00\tmar 20 04:00\t\t\t")
+  expect shows(screen.press("x"), "Type a magnitude") and screen.press("\x7f") == before
+}
+
 test "Ctrl-O changes the order" {
   expect names(after("\x0f")) == ["Distant", "Lagging", "Twin", "Twice", "Long"]
   expect names(after("\x0f\x0f")) == ["Distant", "Lagging", "Long", "Twice", "Twin"]
@@ -78,7 +91,20 @@ table Query | typed: Str | found: [model.Name] {
 }
 
 type Minutes = Int where 0 <= it <= 4
-type Step = name(Query) | next_kind | faintest(Magnitude?) | unbroken(Minutes?) | next_order | clear
+
+// A minute of the hour in which the flight starts. It ends at 10, so 11 is outside it.
+type Time = Int where 0 <= it <= 11
+
+type Step =
+  | name(Query)
+  | next_kind
+  | faintest(Magnitude?)
+  | unbroken(Minutes?)
+  | period_start(Time?)
+  | period_end(Time?)
+  | next_order
+  | clear
+
 type Steps = List<Step> where it.size <= 10
 
 // What the steps so far have asked for.
@@ -87,13 +113,17 @@ type Wish {
   kind: Kind? = none,
   faintest: Magnitude? = none,
   unbroken: Minutes? = none,
+  period_start: Time? = none,
+  period_end: Time? = none,
   order_presses: Int = 0,
 }
 
 // Returns the keys that replace the text of a filter. They start and end in the first one.
 fn retyped(filter: Int, text: Str) -> Text {
-  "\t".repeat(filter) + "\x7f".repeat(4) + text + "\t".repeat(4 - filter)
+  "\t".repeat(filter) + "\x7f".repeat(12) + text + "\t".repeat(6 - filter)
 }
+
+fn typed(time: Time?) -> Text { time.map(minute => "jan 1 00:{minute.zero_pad(2)}") else "" }
 
 // Returns the keys for the step.
 fn Wish.apply(edit self, step: Step, world: World) -> Text {
@@ -105,7 +135,7 @@ fn Wish.apply(edit self, step: Step, world: World) -> Text {
     :next_kind => {
       later = Kind.all.filter(kind => Int(kind) > (@kind.map(now => Int(now)) else -1))
       @kind = later.first_where(kind => world.bodies.any(body => body.kind == kind))
-      "\t{right}\t\t\t"
+      "\t{right}\t\t\t\t\t"
     }
     :faintest(limit) => {
       @faintest = limit
@@ -114,6 +144,14 @@ fn Wish.apply(edit self, step: Step, world: World) -> Text {
     :unbroken(minutes) => {
       @unbroken = minutes
       retyped(3, minutes.map(number => "{number}") else "")
+    }
+    :period_start(time) => {
+      @period_start = time
+      retyped(4, typed(time))
+    }
+    :period_end(time) => {
+      @period_end = time
+      retyped(5, typed(time))
     }
     :next_order => {
       @order_presses += 1
@@ -131,19 +169,26 @@ fn Wish.describes(self, body: Body) -> Bool {
   @query.found.has(body.name) and (@kind is none or @kind == body.kind) and is_bright
 }
 
+fn Wish.period(self) -> Spell? {
+  (start, end) = (@period_start else 0, @period_end else 10)
+  if start < end <= 10 { Spell { start, length: end - start } } else { none }
+}
+
 fn Wish.listed(self, world: World) -> List<Body> {
+  period = @period() else return []
   world.bodies
-    .filter(body => @describes(body) and world.longest(body).length >= (@unbroken else 1))
+    .filter(body => @describes(body) and world.longest(body, period).length >= (@unbroken else 1))
     .sorted_by(body => match @order_presses % 3 {
-      0 => -world.longest(body).length
+      0 => -world.longest(body, period).length
       1 => body.magnitude else 99
       else => Int(body.name)
     })
 }
 
-fn row_of(body: Body, world: World) -> Text {
-  spell = world.longest(body)
-  time = if spell.length == 0 { "never" } else { "{spell.length}m {spell.time()}" }
+fn Wish.row_of(self, body: Body, world: World) -> Text {
+  spell = world.longest(body, @period() else panic("it's listed"))
+  unseen = if @period_start is none and @period_end is none { "never" } else { "not then" }
+  time = if spell.length == 0 { unseen } else { "{spell.length}m {spell.time()}" }
   "{body.name.text} {body.kind.name} {body.magnitude_text()} {time}"
 }
 
@@ -153,9 +198,12 @@ test "the list agrees with a plain model after every change" (world: World, step
     lines = screen.press(wish.apply(step, world))
     listed = wish.listed(world)
     rows = lines.filter(line => world.bodies.any(body => line.starts_with(body.name.text)))
-    expect rows == listed.map(body => row_of(body, world))
+    expect rows == listed.map(body => wish.row_of(body, world))
 
-    more = world.bodies.count(body => wish.describes(body)) - listed.size
+    is_mistaken = wish.period() is none
+    expect shows(lines, "Type a Period") == is_mistaken
+
+    more = world.bodies.count(body => wish.describes(body) and not is_mistaken) - listed.size
     tally = lines[lines.size - 3]
     expect tally.starts_with("{listed.size} of 6 targets")
     expect if more == 0 { not tally.contains("more") } else { tally.contains("· {more} more") }

@@ -1,5 +1,6 @@
 // Narrows a survey to the targets that the user asked for.
 import unicode
+import ./period { Period }
 import ./survey { Entry, Survey }
 import ./windows
 
@@ -8,7 +9,7 @@ pub data Filter {
   words: List<Text> = [],
   kind: Text? = none,
   faintest: F64? = none,
-  // With 0, even a target that's never visible passes.
+  // With 0, even a target that can't be seen in the period passes.
   unbroken_minutes: Size = 1,
 }
 
@@ -34,23 +35,26 @@ pub fn Filter.describes(self, entry: Entry) -> Bool {
   @words.all(word => entry.search_key.contains(word))
 }
 
-// Returns the positions in the survey of the targets that pass the filter.
-pub fn matches(survey: Survey, filter: Filter, order: Order) -> List<Size> {
-  // Each target that's listed fits the description, and has one window that's long enough.
+// Returns the positions in the survey of the targets that pass the filter in this period.
+pub fn matches(survey: Survey, period: Period, filter: Filter, order: Order) -> List<Size> {
+  proved require period.is_right_for(survey)
+
+  // Each target that's listed fits the description, and has one window in the period that's long
+  // enough.
   claim every at in result {
     at < survey.entries.size
       and filter.describes(survey.entries[at])
-      and has_window_of(survey, survey.entries[at], filter.unbroken_minutes)
+      and has_window_of(survey, period, at, filter.unbroken_minutes)
   }
 
-  // A target that fits is left out only if every one of its windows is too short.
+  // A target that fits is left out only if every one of its windows in the period is too short.
   claim every at, entry in survey.entries {
     if filter.describes(entry) and not result.has(at) {
       windows.has_no_longer_window(
         survey.flight.minutes,
         entry.direction,
-        0,
-        survey.flight.minutes.size,
+        period.span.start,
+        period.span.end,
         filter.unbroken_minutes - 1,
       )
     }
@@ -64,13 +68,13 @@ pub fn matches(survey: Survey, filter: Filter, order: Order) -> List<Size> {
   for at, entry in entries {
     invariant found.all_distinct(listed => listed) and every listed in found { listed < at }
 
-    if entry.longest.length() >= filter.unbroken_minutes and filter.describes(entry) {
+    if period.longest[at].length() >= filter.unbroken_minutes and filter.describes(entry) {
       found.push(at)
     }
   }
 
   match order {
-    :longest => found.sort_by_int(at => -entries[at].longest.length())
+    :longest => found.sort_by_int(at => -period.longest[at].length())
     :brightest => found.sort_by(at => entries[at].target.magnitude else F64.infinity())
     :name => found.sort_by(at => entries[at].search_key[..])
   }
@@ -78,9 +82,15 @@ pub fn matches(survey: Survey, filter: Filter, order: Order) -> List<Size> {
   found
 }
 
-spec fn has_window_of(survey: Survey, entry: Entry, minutes: Int) -> Bool {
-  entry.longest.length() >= minutes
+spec fn has_window_of(survey: Survey, period: Period, at: Int, minutes: Int) -> Bool {
+  window = period.longest[at]
+  window.length() >= minutes
+    and period.span.start <= window.start
+    and window.end <= period.span.end
     and windows.is_unbroken(
-      survey.flight.minutes, entry.direction, entry.longest.start, entry.longest.end,
+      survey.flight.minutes,
+      survey.entries[at].direction,
+      window.start,
+      window.end,
     )
 }

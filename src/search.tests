@@ -1,8 +1,10 @@
 import ./fixtures
 
+fn whole_flight(sky: Survey) -> Period { Period(sky, windows.Span { start: 0, end: 1440 }) }
+
 fn names(filter: Filter, order: Order = :name) -> List<Text> {
   sky = fixtures.survey_of()
-  matches(sky, filter, order).map(at => sky.entries[at].target.name)
+  matches(sky, whole_flight(sky), filter, order).map(at => sky.entries[at].target.name)
 }
 
 test "a target that's never visible is listed only if no time is asked for" {
@@ -30,7 +32,7 @@ test "every typed word has to be in the name, in any case and any order" {
 test "spaces in a name are optional" {
   sky = fixtures.survey_of(fixtures.catalog_text.replace("Twice", "NGC 253 Étoile"))
   words = name_words(each("ngc253", "NGC 253", "éTOILE"))
-  expect matches(sky, Filter { words }, :name) == [0]
+  expect matches(sky, whole_flight(sky), Filter { words }, :name) == [0]
 }
 
 // A name that's copied from a web page or a paper often has a no-break space or a thin one.
@@ -38,10 +40,19 @@ test "no kind of space counts, in a name or in what's typed" {
   name = "NGC{each(" ", "\u{a0}", "\u{2009}", "\t")}253"
   sky = fixtures.survey_of(fixtures.catalog_text.replace("Twice", name))
   words = name_words(each("ngc253", "NGC 253", "NGC\u{a0}253", "253\u{2009}ngc"))
-  expect matches(sky, Filter { words }, :name) == [0]
+  expect matches(sky, whole_flight(sky), Filter { words }, :name) == [0]
 }
 
 test "the list can be ordered by time or by brightness" {
   expect names(Filter { words: ["n"] }, :longest)[0] == "Long"
   expect names(Filter {}, :brightest) == ["Distant", "Lagging", "Twin", "Twice", "Long"]
+}
+
+// Twice has 148 and then 112 minutes in this period, and Long has 506 in the whole flight.
+test "only the time that's inside the period counts" {
+  sky = fixtures.survey_of()
+  period = Period(sky, windows.Span { start: 100, end: 600 })
+  expect matches(sky, period, Filter { kind: "galaxy", unbroken_minutes: 148 }, :name) == [0]
+  expect matches(sky, period, Filter { kind: "galaxy", unbroken_minutes: 149 }, :name).is_empty()
+  expect matches(sky, period, Filter { unbroken_minutes: 500 }, :name).is_empty()
 }

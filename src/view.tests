@@ -45,7 +45,7 @@ test "typing carries on in the same filter after a look at a target" {
   before = screen.press("\t\t\t2h{down}")
   expect shows(screen.press("\r"), "Windows and gaps")
   expect screen.press(escape) == before
-  expect before[6].starts_with("Naos") and ui.highlighted_text(screen.render()).starts_with("Naos")
+  expect before[9].starts_with("Naos") and ui.highlighted_text(screen.render()).starts_with("Naos")
   expect screen.press("30")[2] == "│any ││‹ any › ││any ││2h30 │"
 }
 
@@ -64,7 +64,7 @@ test "keys that come faster than the screen is drawn reach the same filters" {
   expect screen.app.form == Form { unbroken: "2h30" }
 
   // Nothing is listed here, so Enter opens nothing.
-  _ = screen.press("0h\r\tz\r\t\t1")
+  _ = screen.press("0h\r\t\t\tz\r\t\t1")
   expect screen.app.form == Form { name: "z", faintest: "1", unbroken: "2h300h" }
 }
 

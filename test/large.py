@@ -44,7 +44,7 @@ with Terminal("catalog.csv", "track.csv", limits) as terminal:
         ("\t\t\t0", "120,000 of 120,000 targets"),
         ("\x0f", "brightest first"),
         ("\x0f", "by name"),
-        ("\t119999", " 1 of 120,000 targets"),
+        ("\t\t\t119999", " 1 of 120,000 targets"),
         ("\x7f\x7f83\r", "Star 119983 .* windows"),
         ("+" * 33, "Calibrators within 180°"),
         (down * 30 + "z", "whole flight"),
