@@ -82,8 +82,13 @@ pub fn App.open_selected(edit self) {
     @opened is some(detail) and detail.target == at and identical(detail.survey, @survey)
   }
 
+  // It opens at the window that's listed, or else where the period starts.
+  claim if (old @listing.listed.value).get(old @selected) is some(at) {
+    @opened is some(detail) and detail.is_at(@period.longest[at])
+  }
+
   at = @listing.listed.value.get(@selected) else return
-  @opened = Detail(@survey, at)
+  @opened = Detail(@survey, at, @period.longest[at])
 }
 
 fn typed_period(form: Form, flight: Flight) -> Span? {

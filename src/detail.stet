@@ -38,20 +38,28 @@ pub type Detail {
     @calibrators.value,
   )
 
-// It opens at the longest window, or at the first gap if there's no window.
-pub fn Detail.new(take survey: Frozen<Survey>, target: Size) -> Detail {
+// It opens at the row in which `listed` starts. That's all or part of a window, or else it's empty.
+pub fn Detail.new(take survey: Frozen<Survey>, target: Size, listed: Span) -> Detail {
+  proved require target < survey.entries.size
+  proved require windows.is_unbroken(
+    survey.flight.minutes,
+    survey.entries[target].direction,
+    listed.start,
+    listed.end,
+  )
+
   claim identical(result.survey, survey) and result.target == target
-  claim if survey.entries[target].longest.length() > 0 {
-    result.selected_stretch().is_window()
-      and result.selected_stretch().span == survey.entries[target].longest
+  claim result.is_at(listed)
+  claim if listed.length() > 0 and listed == survey.entries[target].longest {
+    result.selected_stretch().span == listed
   }
 
   entry = survey.entries[target]
   stretches = windows.timeline(survey.flight.minutes, entry.direction)
-  selected = stretches.find_where(stretch => stretch.span.start == entry.longest.start)
-    else panic("a flight has minutes, and a window starts a stretch")
-  proof windows.longest_is_a_stretch(
-    survey.flight.minutes, entry.direction, stretches, selected, entry.longest,
+  selected = stretches.find_where(stretch => stretch.span.start <= listed.start < stretch.span.end)
+    else panic("every minute of the flight is in a stretch")
+  proof windows.window_is_in_one_stretch(
+    survey.flight.minutes, entry.direction, stretches, selected, listed,
   )
   calibrators = calibrators_for(survey.value, target, stretches[selected], first_radius)
   totals = Totals(survey.flight.minutes, entry.direction)
@@ -69,6 +77,14 @@ pub fn Detail.new(take survey: Frozen<Survey>, target: Size) -> Detail {
 pub fn Detail.entry(self) -> read Entry { @survey.entries[@target] }
 
 pub fn Detail.selected_stretch(self) -> Stretch { @stretches.value[@selected] }
+
+// The selected row is the one in which `listed` starts. Unless that's empty, the row is a window
+// that holds all of it.
+pub spec fn Detail.is_at(self, listed: Span) -> Bool {
+  row = @selected_stretch()
+  row.span.start <= listed.start < row.span.end
+    and if listed.length() > 0 { row.is_window() and listed.end <= row.span.end }
+}
 
 // Returns the minutes that the chart shows. A zoom keeps some on each side of the selected stretch.
 pub fn Detail.charted(self) -> Span {

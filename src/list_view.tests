@@ -1,3 +1,4 @@
+import extra/term_ui as ui
 import ./fixtures
 import ./model { Body, Kind, Magnitude, Spell, World }
 import ./screen { Screen, after, down, escape, left, right, shows }
@@ -55,6 +56,13 @@ test "the list answers for the period that's typed" {
   expect lines[8..10]
     == ["Twice galaxy 9.50 1h 00m Mar 20 03:00", "Long nebula – 1h 00m Mar 20 03:00"]
   expect lines.has("4 of 7 targets, longest first · 3 more not visible then")
+}
+
+test "a target opens at the whole of a window that the period cuts" {
+  var screen = Screen()
+  expect screen.press("twice\t\t\t\tmar 20 09:00").has("Twice galaxy 9.50 1h 47m Mar 20 09:00")
+  _ = screen.press("\r")
+  expect ui.highlighted_text(screen.render()).contains("Mar 20 08:08   2h 39m window")
 }
 
 test "a mistake in another filter doesn't lose the period" {
@@ -211,4 +219,13 @@ test "the list agrees with a plain model after every change" (world: World, step
 
   last = wish.listed(world).last() else return
   expect screen.press(down.repeat(6) + "\r")[0] == last.heading()
+
+  // It opens at the row that has the listed window's first minute, or else the period's.
+  minute = world.longest(last, wish.period() else panic("it's listed")).start
+  var row_start = minute
+  while row_start > 0 and world.label(last, row_start - 1) == world.label(last, minute) {
+    row_start -= 1
+  }
+
+  expect screen.app.opened is some(detail) and detail.selected_stretch().span.start == row_start
 }

@@ -124,8 +124,9 @@ pub fn timeline(minutes: [Minute], target: Direction) -> List<Stretch> {
   stretches
 }
 
-// The timeline's row that starts where a longest window does is that very window.
-pub proof fn longest_is_a_stretch(
+// The timeline's row in which some unbroken time starts is a window that holds all of it. If the
+// flight has no longer window, they're the same.
+pub proof fn window_is_in_one_stretch(
   minutes: [Minute],
   target: Direction,
   stretches: [Stretch],
@@ -135,10 +136,17 @@ pub proof fn longest_is_a_stretch(
   require covers(stretches, minutes.size)
   require every stretch in stretches { has_right_causes(stretch, minutes, target) }
   require is_unbroken(minutes, target, span.start, span.end)
-  require has_no_longer_window(minutes, target, 0, minutes.size, span.length())
-  require 0 <= row < stretches.size, stretches[row].span.start == span.start
+  require 0 <= row < stretches.size
+  require stretches[row].span.start <= span.start < stretches[row].span.end
 
-  claim if span.length() > 0 { stretches[row].is_window() and stretches[row].span == span }
+  claim if span.length() > 0 {
+    stretches[row].is_window() and span.end <= stretches[row].span.end
+  }
+
+  claim if span.length() > 0
+      and has_no_longer_window(minutes, target, 0, minutes.size, span.length()) {
+    stretches[row].span == span
+  }
 
   if span.length() == 0 { return }
   stretch = stretches[row]
@@ -147,7 +155,7 @@ pub proof fn longest_is_a_stretch(
   // The row is a window, so it can't be longer than the longest.
   prove is_unbroken(minutes, target, stretch.span.start, stretch.span.end)
 
-  // Nor can it be shorter, since the row after a window is a gap.
+  // It can't end too soon, since the row after a window is a gap.
   if stretch.span.end < span.end {
     prove row + 1 < stretches.size
     next = stretches[row + 1]
