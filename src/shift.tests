@@ -1,0 +1,136 @@
+// Planning one shift, as the team does it on the sample flights.
+import extra/term_ui as ui
+import ./flight { Flight }
+import ./catalog
+import ./limits
+import ./model { World }
+import ./samples
+import ./screen { Screen, ctrl_t, down, escape, shows, up }
+import ./survey { Survey }
+import ./track
+
+// Returns the keys that fill in these filters, starting from Name. They end in Period end.
+fn filters(name: Str = "", unbroken: Str = "", start: Str = "", end: Str = "") -> Text {
+  "{name}\t\t\t{unbroken}\t{start}\t{end}"
+}
+
+// Returns the rows of the table, if it fills no more than its part of the screen.
+fn listed(lines: [Text]) -> List<Text> {
+  if not lines[7].starts_with("Name Kind") { return [] }
+  lines[8..lines.size - 3].filter(line => not line.is_empty())
+}
+
+fn night_screen() -> Screen {
+  flight = Flight(track.parse(samples.night_track_text), limits.parse(samples.night_limits_text))
+  Screen(Survey(catalog.parse(samples.catalog_text), flight))
+}
+
+fn selected_row(edit screen: Screen) -> Text {
+  ui.highlighted_text(screen.render()).words().list().join(" ")
+}
+
+test "23 of the 50 targets with two unbroken hours have them in one shift" {
+  var screen = Screen(samples.survey_of())
+  expect shows(screen.press(filters(unbroken: "2h")), "50 of 70 targets")
+  expect shows(screen.press("Dec 25 10:00\x1b[ZDec 25 06:00"), "23 of 70 targets")
+}
+
+test "Sirius is listed and opened at its window in the period, and keeps its other windows" {
+  var screen = Screen(samples.survey_of())
+  lines = screen.press(filters("sirius", start: "Dec 21 10:00", end: "Dec 21 23:00"))
+  expect listed(lines) == ["Sirius star -1.46 10h 44m Dec 21 11:25"]
+  expect screen.press("\r")[1] == "11 windows. The longest is 10h 44m."
+  expect selected_row(edit screen) == "Dec 21 11:25 10h 44m window"
+  expect shows(screen.press(ctrl_t), "Total usable time: 114h 02m")
+}
+
+test "a target that isn't visible in the period opens where the period starts" {
+  var screen = Screen(samples.survey_of())
+  lines = screen.press(filters("sirius", start: "Dec 21 23:00", end: "Dec 22 12:00"))
+  expect listed(lines).is_empty() and shows(lines, "· 1 more not visible then")
+  expect listed(screen.press("\x1b[Z\x1b[Z0")) == ["Sirius star -1.46 not then"]
+  _ = screen.press("\r")
+  expect selected_row(edit screen) == "Dec 21 22:09 15h 23m too low"
+}
+
+test "two nebulae have four hours in the night flight's first day" {
+  var screen = night_screen()
+  lines = screen.press(filters("nebula", "4h", end: "apr 17  00:00"))
+  expect listed(lines) is [first, second]
+    and first.starts_with("Tarantula Nebula")
+    and first.ends_with(" 9h 15m Apr 16 07:49")
+    and second.starts_with("Carina Nebula")
+    and second.ends_with(" 4h 17m Apr 16 12:47")
+  expect shows(lines, "· 3 more without that much time")
+}
+
+test "nothing is visible in a period of daylight" {
+  var screen = night_screen()
+  lines = screen.press(filters(end: "Apr 16 06:00"))
+  expect listed(lines).is_empty() and shows(lines, "· 70 more not visible then")
+}
+
+test "a period that's the whole flight, across the new year, lists what no period does" {
+  var screen = Screen(samples.survey_of(), (80, 70))
+  before = listed(screen.press(""))
+  expect before.size == 50
+  expect listed(screen.press(filters(start: "DEC 20 03:00", end: "Jan 1 03:00"))) == before
+}
+
+test "a period that's wrong lists nothing, and says what to type" {
+  (start, end, advice) = each(
+    ("tomorrow", "", "start from Dec 20 03:00 to Jan 01 02:59"),
+    ("Dec 25", "", "start from Dec 20 03:00 to Jan 01 02:59"),
+    ("Dec 32 00:00", "", "start from Dec 20 03:00 to Jan 01 02:59"),
+    ("Dec 25 24:00", "", "start from Dec 20 03:00 to Jan 01 02:59"),
+    ("Dec 20 02:59", "", "start from Dec 20 03:00 to Jan 01 02:59"),
+    ("", "Jan 01 03:01", "end from Dec 20 03:01 to Jan 01 03:00"),
+    ("Dec 25 06:00", "Dec 25 06:00", "end that's after the period's start"),
+  )
+  var screen = Screen(samples.survey_of())
+  lines = screen.press(filters(start: start, end: end) + "\r")
+  expect shows(lines, "Type a Period {advice}") and shows(lines, "0 of 70 targets")
+  expect listed(lines).is_empty() and screen.app.opened is none
+}
+
+test "a period is kept across a look at a target and the limits, and then Esc clears it" {
+  var screen = Screen(samples.survey_of())
+  at_first = screen.press("")
+  (name, moves) = each(("sirius", ""), ("", down.repeat(3)))
+  before = screen.press(filters(name, start: "Dec 21 10:00", end: "Dec 21 23:00") + moves)
+  row = selected_row(edit screen)
+  for key in ["\r", ctrl_t, escape] { expect screen.press(key) != before }
+  expect screen.press(escape) == before and selected_row(edit screen) == row
+  expect screen.session.focused_name() == "period end"
+  expect screen.press(escape) == at_first and shows(at_first, "50 of 70 targets")
+}
+
+test "all six filters, both times and 13 targets fit in 80 by 24" {
+  var screen = Screen(samples.survey_of(), (80, 24))
+  lines = screen.press(filters(start: "Dec 25 06:00", end: "Dec 25 10:00"))
+  for title in ["Name", "Kind", "Faintest mag", "Unbroken time", "Period start", "Period end"] {
+    expect shows(lines, "╭ {title} ─")
+  }
+
+  expect lines[5] == "│Dec 25 06:00 ││Dec 25 10:00 │" and listed(lines).size == 13
+}
+
+type MinuteNumber = Int where 0 <= it < 10
+
+// Opens the target, and returns its screen at its first row, and then its totals.
+fn screens_of(world: World, target: Int, start: Str, end: Str) -> List<Text> {
+  var screen = Screen(world.survey(), (100, 90))
+  _ = screen.press(filters(unbroken: "0", start: start, end: end))
+  screen.app.selected = screen.app.listing.listed.value.find(target) else panic("all are listed")
+  screen.press("\r" + up.repeat(10)) + screen.press(ctrl_t)
+}
+
+test "a period never changes a target's own windows, gaps or totals" (
+  world: World,
+  target: model.BodyNumber,
+  one: MinuteNumber,
+  other: MinuteNumber,
+) {
+  (start, end) = ("Jan 1 00:0{min(one, other)}", "Jan 1 00:{(max(one, other) + 1).zero_pad(2)}")
+  expect screens_of(world, target, start, end) == screens_of(world, target, "", "")
+}
