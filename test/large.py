@@ -53,11 +53,25 @@ with Terminal("catalog.csv", "track.csv", limits) as terminal:
         ("\x7f\x7f76\r", r"Star 119976 .* The longest is \d{3}h"),
         ("+" * 33, "Calibrators within 180°"),
         ("\x14", r"Total usable time: \d{3}h"),
+        ("\x1b", "Windows and gaps"),
+        ("\x1b", "of 120,000 targets"),
+        ("\x1b", "never visible"),
     ]:
         start = time.monotonic()
         terminal.press(keys, expected, seconds=patience)
         print(f"{keys[:12]!r} took {time.monotonic() - start:.2f} s")
 
+    start = time.monotonic()
+    terminal.press("\t\t\t\tDec 23 00:00\tJan 15 00:00", "Jan 15.*visible then", seconds=patience)
+    searching = time.monotonic() - start
+
+    # If the other filters searched the period again, these 100 keys would take 50 times as long.
+    start = time.monotonic()
+    keys = "\t" + "1\x7f" * 20 + "\t\t" + "x\x7f" * 15 + "\t" + "1\x7f" * 15 + "0"
+    terminal.press(keys, "120,000 of 120,000 targets", seconds=patience)
+    typing = time.monotonic() - start
+    print(f"The period took {searching:.2f} s, and the other filters {typing:.2f} s")
+    assert typing < 2 + 10 * searching
     terminal.quit()
 
 # Daylight is allowed, since the Sun never sets on this flight. So every target meets the shield.

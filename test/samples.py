@@ -12,6 +12,8 @@ with Terminal(samples / "catalog.csv", samples / "track.csv", samples / "limits.
     terminal.press("\t\t\t2h\r", "Calibrators within 15°")
     terminal.press("\x1b", "of 70 targets")
     terminal.press("30", "2h30.*Sculptor Galaxy")
+    terminal.press("\x1b", "50 of 70 targets")
+    terminal.press("2h\tdec 25 06:00\tdec 25 10:00", "23 of 70 targets")
     terminal.quit()
 
 night = [samples / name for name in ("catalog.csv", "night-track.csv", "night-limits.json")]
