@@ -37,6 +37,15 @@ pub type App {
   claim @period.value.is_right_for(@survey.value)
   claim if typed_period(@form, @survey.flight) is some(span) { @period.span == span }
 
+  // With no period, they're the whole flight's, whatever was typed before.
+  claim if @period.span.start == 0 and @period.span.end == @survey.flight.minutes.size {
+    @period.value.is_whole_flight_of(@survey.value)
+  }
+
+  claim if not @form.has_period() and @survey.flight.minutes.size > 0 {
+    @period.value.is_whole_flight_of(@survey.value)
+  }
+
   // The list is the search for what's typed now, in the order that's chosen now.
   claim @listing == listing_for(@survey.value, @period.value, @form, @order)
 
@@ -59,6 +68,9 @@ pub fn App.new(take survey: Survey) -> App {
 
 pub fn App.set_form(edit self, take form: Form) {
   claim @form == form and @order == old @order
+
+  // An opened target's windows, gaps and totals come from the survey alone.
+  claim identical(@survey, old @survey) and identical(@opened, old @opened)
 
   if form == @form { return }
   @form = form

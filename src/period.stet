@@ -15,17 +15,24 @@ pub spec fn Period.is_right_for(self, survey: Survey) -> Bool {
     }
 }
 
+// Each target has the very window that was found for it as the files were loaded.
+pub spec fn Period.is_whole_flight_of(self, survey: Survey) -> Bool {
+  @span.start == 0
+    and @span.end == survey.flight.minutes.size
+    and @longest.size == survey.entries.size
+    and every at, entry in survey.entries {
+      @longest[at].length() == entry.longest.length()
+        and (entry.longest.length() == 0 or @longest[at] == entry.longest)
+    }
+}
+
 // This may judge every target in every minute of the span, so it's done on all cores.
 pub fn Period.new(survey: Survey, span: Span) -> Period {
   require span.end <= survey.flight.minutes.size
 
   claim result.span == span and result.is_right_for(survey)
-
-  // For the whole flight, these are the windows that the survey has.
   claim if span.start == 0 and span.end == survey.flight.minutes.size {
-    every at, entry in survey.entries {
-      if entry.longest.length() > 0 { result.longest[at] == entry.longest }
-    }
+    result.is_whole_flight_of(survey)
   }
 
   longest = parallel.map(survey.entries, entry => entry.longest_in(survey.flight.minutes, span))
