@@ -40,15 +40,18 @@ It's laid out for a terminal of 80 by 24 or more. All times are in UTC, and Ctrl
 
 | In the list | |
 |-|-|
-| Tab, Shift-Tab | Move between the four filters below |
+| Tab, Shift-Tab | Move between the six filters below |
 | Name | Every word that you type has to be in the name. Case and spaces don't count |
 | Kind | Left and Right go through the catalog's kinds |
 | Faintest mag | Such as `6.5`. This leaves out targets that have no magnitude |
 | Unbroken time | Such as `90` (minutes), `2h30`, `3d` or `1d12h`. With `0`, targets that are never visible are listed too, so you can see why |
-| Up, Down, Page Up, Page Down, Enter | Choose a target and open it |
+| Period start, Period end | A time in the flight, such as `Dec 25 06:00`. Case, extra spaces and the day's leading zero don't count. An empty one is the flight's own start or end, and the minute at Period end is left out |
+| Up, Down, Page Up, Page Down, Enter | Choose a target and open it, at the window that's listed |
 | Ctrl-O | Order by longest window, brightness or name |
 | Ctrl-T | Show the limits |
 | Esc | Clear the filters |
+
+With a period, the list's times, order and tally are for that period alone, and a target that can't be seen in it is `not then`. A target's own screen and its totals still cover the whole flight.
 
 | In a target | |
 |-|-|
@@ -103,6 +106,8 @@ No margin is added to the limits, and a minute is judged at its start. So a targ
 
 Every target is judged in every minute as the files are loaded. For 120,000 targets and a 100-day flight, that took 17 seconds on four cores, and 70 MB. With the shield's and the Moon's limits, and the Sun always up, it took 37 seconds and 85 MB. Calibration stars are judged as you ask for them. With 60,000 of them and a window of 1,500 hours, widening the search to the whole sky took 8 seconds in all.
 
+A period is searched once, when its time is complete, and the other filters are then as quick as with none. With that catalog and flight, four hours took under 0.1 seconds. A period of months, as when only its start is typed, can take nearly as long as loading, and keys wait until it's done.
+
 ## What's proved
 These hold for any catalog and any flight, given the astronomy and the name matching that are listed below as only tested. They cover the calls that return, so they don't rule out a crash.
 
@@ -110,7 +115,7 @@ These hold for any catalog and any flight, given the astronomy and the name matc
 - A minute is usable exactly when every limit that's set is met. The shield's range counts only while the Sun is above the Earth's edge, and the Moon's limit only while the Moon is. Each minute is built from the balloon's position in that minute, and each target is judged at its own coordinates.
 - An optional limit that's left out blocks nothing, and setting or tightening one never makes a minute usable. For the Moon, that takes it as given that a wider angle has a smaller cosine. Tightening the three required limits is only tested.
 - A target's timeline covers every minute of the flight once. Each row's label names the limits that are broken in every one of its minutes, and no others.
-- The window that's listed for a target is its longest, and the target opens at that very row of its own timeline.
+- The window that's held for a target in the list is its longest inside the period. The target opens at the row of its own timeline that holds all of that window, or if there's none, at the row in which the period starts.
 - The mark for a column of the chart's strip is a window only if all of the column's minutes are usable. If none is, it's the first of S, D, F, U, M, B and L that blocks any of them. Which minutes go in a column is only tested.
 
 **The totals**
@@ -118,8 +123,9 @@ These hold for any catalog and any flight, given the astronomy and the name matc
 - The time that an optional limit alone blocks is exactly the usable time that the target gains if that limit is left out. That each of the other totals is counted for the right limit is only tested.
 
 **The list**
-- It's always the search for the filters that the program holds now. One that can't be read lists nothing.
-- Each target in it passes the other filters, has one window as long as was asked for, and is there once. A target that passes them is left out only if it has no such window.
+- It's always the search for the filters and the period that the program holds now. One that can't be read lists nothing, and so does a period whose end isn't after its start.
+- With both ends of the period empty, each target has the window that was found for the whole flight, whatever was typed before. No period changes a target's own timeline or totals.
+- Each target in it passes the other filters, has one window inside the period that's as long as was asked for, and is there once. A target that passes them is left out only if it has no such window.
 - The target that's opened is the one in the selected row.
 
 **Calibration stars**
@@ -140,5 +146,5 @@ The ranges of the limits are part of their type, so they're checked as the file 
 - **What a cell means,** that a right file is accepted, and that a wrong one is refused with its place and reason. Generated catalogs and tracks are written in many layouts and read back, and then each column is made wrong in some row. Stray quotes are tried in any cell, and ignored columns are given repeated names. The limits are tried at and beyond each end of their ranges.
 - **The unit of a right ascension.** Generated catalogs are written in hours and in degrees, with and without the unit in the header. Each has to be read as it was meant, or refused if its numbers could be either, and a target has to have the same windows in both units.
 - **The great circle and the climb** between two rows of the track, against a separate calculation.
-- **Reading a typed time,** and that case and spaces don't count in a name.
-- **The screens:** that keys reach the filters and the selection, that a look at a target leaves those and the focus as they were, that what's held is what's drawn, the wording of times, the order of the lists, the tally and the chart. The list, a target's screen and its totals are compared with a plain model, for small generated flights, limits and keys. That Ctrl-T shows the right values, and leaves the screen as it was, has examples only. So do the chart's curve and zoom. Long names, gaps with six causes and the full key are tried at 80 by 24, to see that a target's screen cuts none short.
+- **Reading a typed length of time,** which minute a period's start or end names, and that case and spaces don't count in a name.
+- **The screens:** that keys reach the filters and the selection, that a look at a target leaves those and the focus as they were, that what's held is what's drawn, the wording of times, the order of the lists, which of two equal windows is listed, the tally and the chart. The list, a target's screen and its totals are compared with a plain model, for small generated flights, limits, periods and keys. That Ctrl-T shows the right values, and leaves the screen as it was, has examples only. So do the chart's curve and zoom. Long names, gaps with six causes and the full key are tried at 80 by 24, to see that a target's screen cuts none short.
