@@ -102,40 +102,44 @@ These are optional, and one that's left out isn't applied.
 
 Facing the Sun, azimuth 90 is to your right and 180 is behind you. Give both azimuths or neither, with the first under the second. The Moon is placed as seen from the balloon, to 0.1°, and its phase doesn't matter. A file with an unknown name or a wrong value, `null` included, is refused with that name.
 
-No margin is added to the limits, and a minute is judged at its start. So a target can drift about 0.25° past a limit in a window's last minute.
+No margin is added to the limits, and a minute is judged at its start. So in a window's last minute, a target can drift about 0.25° past an elevation limit, and if it's high in the sky, 1° or more past the shield's range.
 
 Every target is judged in every minute as the files are loaded. For 120,000 targets and a 100-day flight, that took 17 seconds on four cores, and 70 MB. With the shield's and the Moon's limits, and the Sun always up, it took 37 seconds and 85 MB. Calibration stars are judged as you ask for them. With 60,000 of them and a window of 1,500 hours, widening the search to the whole sky took 8 seconds in all.
 
 A period is searched once, when its time is complete, and the other filters are then as quick as with none. With that catalog and flight, four hours took under 0.1 seconds. A period of months, as when only its start is typed, can take nearly as long as loading, and keys wait until it's done.
 
 ## What's proved
-These hold for any catalog and any flight, given the astronomy and the name matching that are listed below as only tested. They cover the calls that return, so they don't rule out a crash.
+These hold for any catalog and any flight, though they don't rule out a crash. They're about the answers that the program works out. The astronomy, matching names, reading what you type and drawing the answers on the screen are only tested, as the last section says.
 
 **Minutes and windows**
-- A minute is usable exactly when every limit that's set is met. The shield's range counts only while the Sun is above the Earth's edge, and the Moon's limit only while the Moon is. Each minute is built from the balloon's position in that minute, and each target is judged at its own coordinates.
+- A minute is usable exactly when every limit that's set is met at its start. It's judged from the balloon's position in that minute, at the target's own coordinates.
+- The optional limits are applied as you set them. The shield's range counts only while the Sun is above the Earth's edge, and the Moon's limit only while the Moon is. **That the elevation and Sun angle limits use your numbers, and that the Earth's edge blocks a target, is only tested.**
 - An optional limit that's left out blocks nothing, and setting or tightening one never makes a minute usable. For the Moon, that takes it as given that a wider angle has a smaller cosine. Tightening the three required limits is only tested.
-- A target's timeline covers every minute of the flight once. Each row's label names the limits that are broken in every one of its minutes, and no others.
-- The window that's held for a target in the list is its longest inside the period. The target opens at the row of its own timeline that holds all of that window, or if there's none, at the row in which the period starts.
-- The mark for a column of the chart's strip is a window only if all of the column's minutes are usable. If none is, it's the first of S, D, F, U, M, B and L that blocks any of them. Which minutes go in a column is only tested.
+- A target's timeline covers every minute of the flight once. Each row names the limits that are broken throughout it, and no other limit is broken in it.
+- A column of the chart's strip is marked as a window only if all of its minutes are usable. If none is, its mark is the first of S, D, F, U, M, B and L that blocks any of them. Which minutes go in a column is only tested.
 
 **The totals**
-- Those that are held for an opened target are its own, for the whole flight. Its usable time is the number of its usable minutes.
+- An opened target's totals are its own, for the whole flight. Its usable time is the number of its usable minutes.
 - The time that an optional limit alone blocks is exactly the usable time that the target gains if that limit is left out. That each of the other totals is counted for the right limit is only tested.
 
 **The list**
-- It's always the search for the filters and the period that the program holds now. One that can't be read lists nothing, and so does a period whose end isn't after its start.
-- With both ends of the period empty, each target has the window that was found for the whole flight, whatever was typed before. No period changes a target's own timeline or totals.
-- Each target in it passes the other filters, has one window inside the period that's as long as was asked for, and is there once. A target that passes them is left out only if it has no such window.
-- The target that's opened is the one in the selected row.
+
+These speak of the period that's searched. **That it's the one that you typed is only tested,** unless both of its fields are empty.
+- The list is never left over from earlier filters. A filter that can't be read lists nothing, and so does a period whose end isn't after its start. That filters which are typed rightly are accepted is only tested.
+- Each listed target passes the filters, has one window inside the period that's as long as you asked for, and is there once. No such target is left out.
+- A target's listed window is its longest inside the period. With both fields empty, it's the longest in the whole flight, whatever was typed before.
+- The target that's opened is the one in the selected row. It opens at the row that holds all of its listed window, or if it has none, at the row in which the period starts.
+- No period changes a target's own timeline or totals.
 
 **Calibration stars**
-- Those that are held for an opened target are always for the window that's selected now, and the radius that's set now. A gap has none.
-- Each is marked as one, is within the radius, and is offered once, with its own distance. Its time is its longest spell inside the window, and it's visible throughout that time. Such a star is left out only if it shares no minute of the window, or is the target itself.
+- They're always for the window that's selected now, and the radius that's set now. A gap has none. They're for all of that window, so **a star's time may lie outside your period.**
+- Each is marked as a calibrator, is within the radius, and is offered once, with its own distance. Its time is its longest unbroken spell inside the window. A calibrator within the radius is left out only if it can't be seen in the window at all, or is the target itself.
 - The target itself is never offered. That means its own row, and any other that has its name, apart from case and spaces, and is within 0.1° of it. Under another name, a star is taken for another star.
 - A time is worded as "the whole window" exactly when it starts and ends with the window.
 
 **The files**
-- A CSV file that's accepted gives as many targets, or points of the track, as it has rows. A quoted cell of several lines counts as part of one row, so that stray quotes can't hide a row is only tested. Every target has a name and coordinates that are in range, and the track's times only go forward.
+- A CSV file that's accepted gives one target, or one point of the track, for each row. A quoted cell of several lines counts as part of one row. Catching stray quotes that join rows in that way is only tested, and can miss rows that have too few cells.
+- Every target has a name and coordinates that are in range, and the track's times only go forward.
 - The flight has each whole minute of the track once, in order, and each is worked out from the two rows on either side of it.
 
 ## What's checked as it runs
@@ -146,5 +150,5 @@ The ranges of the limits are part of their type, so they're checked as the file 
 - **What a cell means,** that a right file is accepted, and that a wrong one is refused with its place and reason. Generated catalogs and tracks are written in many layouts and read back, and then each column is made wrong in some row. Stray quotes are tried in any cell, and ignored columns are given repeated names. The limits are tried at and beyond each end of their ranges.
 - **The unit of a right ascension.** Generated catalogs are written in hours and in degrees, with and without the unit in the header. Each has to be read as it was meant, or refused if its numbers could be either, and a target has to have the same windows in both units.
 - **The great circle and the climb** between two rows of the track, against a separate calculation.
-- **Reading a typed length of time,** which minute a period's start or end names, and that case and spaces don't count in a name.
-- **The screens:** that keys reach the filters and the selection, that a look at a target leaves those and the focus as they were, that what's held is what's drawn, the wording of times, the order of the lists, which of two equal windows is listed, the tally and the chart. The list, a target's screen and its totals are compared with a plain model, for small generated flights, limits, periods and keys. That Ctrl-T shows the right values, and leaves the screen as it was, has examples only. So do the chart's curve and zoom. Long names, gaps with six causes and the full key are tried at 80 by 24, to see that a target's screen cuts none short.
+- **Reading a typed length of time,** which minute a period's start or end names, that the list is searched for that period, and that case and spaces don't count in a name.
+- **The screens:** that keys reach the filters and the selection, that a look at a target leaves those and the focus as they were, that what's worked out is what's drawn, the wording of times, the order of the lists, which of two equal windows is listed, the tally and the chart. The list, a target's screen and its totals are compared with a plain model, for small generated flights, limits, periods and keys. That Ctrl-T shows the right values, and leaves the screen as it was, has examples only. So do the chart's curve and zoom. Long names, gaps with six causes and the full key are tried at 80 by 24, to see that a target's screen cuts none short.
