@@ -5,7 +5,7 @@ import ./catalog
 import ./limits
 import ./model { World }
 import ./samples
-import ./screen { Screen, ctrl_t, down, escape, shows, up }
+import ./screen { Screen, ctrl_t, down, escape, panel, shows, up }
 import ./survey { Survey }
 import ./track
 
@@ -133,4 +133,63 @@ test "a period never changes a target's own windows, gaps or totals" (
 ) {
   (start, end) = ("Jan 1 00:0{min(one, other)}", "Jan 1 00:{(max(one, other) + 1).zero_pad(2)}")
   expect screens_of(world, target, start, end) == screens_of(world, target, "", "")
+}
+
+// Opens Ankaa in this period, and looks for calibration stars within 30°.
+fn ankaa_in(start: Str, end: Str) -> Screen {
+  var screen = Screen(samples.survey_of())
+  _ = screen.press(filters("ankaa", start: start, end: end) + "\r+++")
+  screen
+}
+
+// Scrolls through the calibration stars, and returns each one's name and time.
+fn offered(edit screen: Screen) -> List<Text> {
+  var stars = List<Text>()
+  for keys in ["\t", down, down, down, down, "\t"] {
+    lines = panel(screen.press(keys), 1)
+    for at in 1..lines.size {
+      above = lines[at - 1]
+      if above.contains("° mag") { stars.push_unique("{above.cut(' ').0}: {lines[at]}") }
+    }
+  }
+
+  stars
+}
+
+test "a window that's longer than the shift has the stars of the shift" {
+  var screen = ankaa_in("Dec 25 06:00", "Dec 25 10:00")
+  expect selected_row(edit screen) == "Dec 22 12:59 180h 36m window"
+  expect offered(edit screen) == [
+    "Achernar: Dec 25 06:00 for 4h 00m",
+    "Fomalhaut: Dec 25 06:00 for 4h 00m",
+    "Alnair: Dec 25 06:00 for 4h 00m",
+    "Acamar: Dec 25 06:00 for 4h 00m",
+  ]
+  expect shows(screen.press(""), "╭ Calibrators 30° in period ")
+  expect shows(screen.press("+".repeat(30)), "╭ Calibrators 180° in period ")
+}
+
+test "stars that last for the shift come first, and a window outside it has its own" {
+  var screen = ankaa_in("Dec 25 06:00", "Dec 25 18:00")
+  expect offered(edit screen) == [
+    "Fomalhaut: Dec 25 06:00 for 12h 00m",
+    "Acamar: Dec 25 06:00 for 12h 00m",
+    "Achernar: Dec 25 06:00 for 6h 33m",
+    "Diphda: Dec 25 13:16 for 4h 44m",
+    "Alnair: Dec 25 06:00 for 8h 36m",
+  ]
+
+  expect not shows(screen.press(up + up), "in period")
+  expect selected_row(edit screen) == "Dec 21 11:03 23h 57m window"
+  expect offered(edit screen)[..2]
+    == ["Acamar: the whole window", "Achernar: Dec 21 17:38 for 13h 14m"]
+}
+
+test "a window that's wholly inside the period has the stars that it has with no period" {
+  (start, end) = each(("", ""), ("Dec 22 12:00", "Dec 30 03:00"))
+  var screen = ankaa_in(start, end)
+  expect not shows(screen.press(""), "in period")
+  stars = offered(edit screen)
+  expect stars.size == 5
+  expect stars[..2] == ["Acamar: the whole window", "Achernar: Dec 29 08:26 for 13h 10m"]
 }
