@@ -99,6 +99,13 @@ pub fn App.open_selected(edit self) {
     @opened is some(detail) and detail.is_at(@period.longest[at])
   }
 
+  // Every calibration star that it opens with can be used in the period.
+  claim if (old @listing.listed.value).get(old @selected) is not none {
+    @opened is some(detail) and every star in detail.calibrators.value {
+      @period.span.start <= star.shared.start and star.shared.end <= @period.span.end
+    }
+  }
+
   at = @listing.listed.value.get(@selected) else return
   @opened = Detail(@survey, at, @period.longest[at])
 }

@@ -221,19 +221,32 @@ fn timeline_of(body: Body, world: World) -> List<(Spell, Text)> {
   rows
 }
 
+// Returns the part of the window that's inside the period, if it has minutes outside it too.
+fn part_inside(window: Spell, period: Spell) -> Spell? {
+  inside = List
+    .filled_by(window.length, at => window.start + at)
+    .filter(minute => period.start <= minute < period.start + period.length)
+  if 0 < inside.size < window.length {
+    Spell { start: inside[0], length: inside.size }
+  } else {
+    none
+  }
+}
+
 // Returns the two lines for each star that should be offered for a window of the opened body.
-fn star_lines(world: World, opened: Int, window: Spell, radius: Int) -> List<Text> {
+fn star_lines(world: World, opened: Int, window: Spell, period: Spell, radius: Int) -> List<Text> {
+  part = part_inside(window, period) else window
   var stars = List<(Body, Int, Spell)>()
   for star in world.bodies {
     tenths = (star.place.tenths - world.bodies[opened].place.tenths).abs()
     is_itself = star.name == world.bodies[opened].name and tenths <= 1
-    shared = world.longest(star, window)
+    shared = world.longest(star, part)
     if not is_itself and star.is_calibrator and tenths < 10 * radius and shared.length > 0 {
       stars.push((star, tenths, shared))
     }
   }
 
-  stars.sort_by(((_, tenths, shared)) => (shared.length < window.length, tenths))
+  stars.sort_by(((_, tenths, shared)) => (shared.length < part.length, tenths))
   var lines = List<Text>()
   for (star, tenths, shared) in stars {
     lines.push("{star.name.text} {tenths / 10}.{tenths % 10}° mag {star.magnitude_text()}")
@@ -249,6 +262,7 @@ fn star_lines(world: World, opened: Int, window: Spell, radius: Int) -> List<Tex
   lines
 }
 
+type MinuteNumber = Int where 0 <= it < 10
 type Step = earlier | later | farther | much_farther | nearer
 type Steps = List<Step> where it.size <= 12
 
@@ -257,12 +271,35 @@ test "the timeline and the stars agree with a plain model after every key" (
   opened: model.BodyNumber,
   steps: Steps,
 ) {
-  body = world.bodies[opened]
+  expect_as_modeled(world, opened, none, steps)
+}
+
+test "they agree with it in any period" (
+  world: World,
+  opened: model.BodyNumber,
+  one: MinuteNumber,
+  other: MinuteNumber,
+  steps: Steps,
+) {
+  period = Spell { start: min(one, other), length: (one - other).abs() + 1 }
+
+  // With no optional limit, more windows are long enough for a period to cut them.
+  bare = model.Gondola { daylight: false, float: false, shield: false, moon: false }
+  expect_as_modeled(World { ..world, gondola: each(world.gondola, bare) }, opened, period, steps)
+}
+
+fn expect_as_modeled(world: World, opened: model.BodyNumber, typed: Spell?, steps: Steps) {
+  (body, period) = (world.bodies[opened], typed else Spell { start: 0, length: 10 })
   rows = timeline_of(body, world)
+  listed = world.longest(body, period)
   var selected =
-    rows.find_where(row => row.0.start == world.longest(body).start) else panic("it's a row")
+    rows.find_last_where(row => row.0.start <= listed.start) else panic("it's in a row")
   var radius = 15, screen = Screen(world.survey(), (100, 90))
   _ = screen.press("\t\t\t0")
+  if typed is not none {
+    _ = screen.press("\t{period.time()}\tJan 01 00:{(period.start + period.length).zero_pad(2)}")
+  }
+
   screen.app.selected = screen.app.listing.listed.value.find(opened) else panic("all are listed")
   _ = screen.press("\r")
 
@@ -278,16 +315,21 @@ test "the timeline and the stars agree with a plain model after every key" (
     selected = (selected + row_step).clamp(0, rows.size - 1)
     radius = (radius + radius_step).clamp(5, 180)
     lines = screen.press(keys)
-    expect lines[0] == body.heading() and shows(lines, "Calibrators within {radius}°")
+    expect lines[0] == body.heading()
     expect lines.has(strip_of(body, world)) and lines.join(" ").contains(key_of(world.gondola))
     expect rows_of(lines) == rows.map(((spell, label)) => "{spell.time()} {spell.length}m {label}")
 
     (window, selected_label) = rows[selected]
-    stars = star_lines(world, opened, window, radius)
+    is_cut = selected_label == "window" and part_inside(window, period) is not none
+    expect shows(lines, "Calibrators {radius}° in period") == is_cut
+    expect shows(lines, "Calibrators within {radius}°") != is_cut
+
+    stars = star_lines(world, opened, window, period, radius)
     if selected_label != "window" {
       expect panel(lines, 1) == ["Select a window to see its calibration stars."]
     } else if stars.is_empty() {
-      expect panel(lines, 1).join(" ") == "None is visible in this window. Press + to look farther."
+      time = if is_cut { "this part of the window" } else { "this window" }
+      expect panel(lines, 1).join(" ") == "None is visible in {time}. Press + to look farther."
     } else {
       expect panel(lines, 1) == stars
     }
