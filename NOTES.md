@@ -17,6 +17,7 @@ None.
 11. The time that daylight, float, the shield or the Moon alone blocks is exactly the usable time that the target gains if that limit is left out.
 12. With Period start and Period end both empty, the list answers for the whole flight.
 13. A period never changes a target's own windows, gaps or totals.
+14. If a window meets my period, every star that's offered for it can be seen, inside both, for all of the time shown. No nearby calibration star that can be seen then is kept from me.
 
 ## Other rules
 - The flight's minutes are the UTC minutes that lie wholly within the track. Each is judged at its start, and no margin is added to the limits.
@@ -33,13 +34,13 @@ None.
 - A gap whose causes change is shown as a row for each set of causes. They come in this order: too low, behind balloon, near Sun, daylight, below float, unshaded, near Moon. A row or the chart's key that's too long for one line is broken between causes.
 - The list cuts a long name short, and the target's own screen shows all of it.
 - The list gives a target's longest window in the period, or the earliest of several that tie. A window that crosses an end of the period is cut there before it's measured.
-- A target opens at the row that holds its listed window. That row and its calibration stars are for the whole window, even if the period cut it. With no window listed, it opens at the row in which the period starts.
+- A target opens at the row that holds its listed window. That row is the whole window, even if the period cut it. With no window listed, it opens at the row in which the period starts.
 - A period's time needs the month's three letters, and two digits each for the hour and the minute, so `Dec 25 6:00` and a half-typed `Dec 25 06:0` can't be read. In a flight of over a year, each field means the first such time, whatever the other holds. The flight's own end can only end a period.
 - The list says `not then` and `not visible then` whenever a period is typed, even one that's the whole flight.
 - After Esc from a target, the focus is on the filter that had it, and the filters, the order and the selected row are as they were. The cursor is at the end of that filter's text.
 - A filter that can't be read lists nothing, and says what to type. If there are several, it speaks of the first in Tab's order. A typed length of time is rounded up to a whole minute. Its last number may leave out the unit only if it's alone or follows hours, so `1d12` can't be read.
 - Targets that tie in the list's order stay in the catalog's order. By brightness, those with no magnitude come last.
-- Calibration stars are looked for within 15° each time that a target is opened, whatever the list's filters are. Those that last for the whole window come first, and then the nearest. One that shares only part of the window is listed with that part. One that's visible more than once in the window is given its longest spell.
+- Calibration stars are looked for within 15° each time that a target is opened, whatever the list's filters are. Those that last for the whole window come first, and then the nearest. One that shares only part of the window is listed with that part. One that's visible more than once in the window is given its longest spell, or the earliest of several that tie. If the period cuts the window, all of that goes by the part inside it.
 - A row isn't offered for a target if it has the target's name and lies within 0.1° of it, or exactly that far. Names are the same if they differ only in case, in spaces or in how an accent is encoded. Both rows stay in the list, and each that's marked as a calibrator is offered for other targets.
 - A column of the chart's strip is drawn as a window only if all of its minutes are usable. Where it has several causes, it shows the first of S, D, F, U, M, B and L. The key has the marks of the limits that are set, and no others.
 - While Ctrl-T shows the limits, no key reaches the screen that was left, and it comes back with its cursor and its scrolling as they were. The totals are for the whole flight, whichever row is chosen or zoomed. Those for `too low` include the time behind the Earth's edge.

@@ -51,7 +51,7 @@ It's laid out for a terminal of 80 by 24 or more. All times are in UTC, and Ctrl
 | Ctrl-T | Show the limits |
 | Esc | Clear the filters |
 
-With a period, the list's times, order and tally are for that period alone, and a target that can't be seen in it is `not then`. A target's own screen and its totals still cover the whole flight.
+With a period, the list's times, order and tally are for that period alone, and a target that can't be seen in it is `not then`. A target's chart, windows, gaps and totals still cover the whole flight. But if the selected window is partly inside the period and partly outside, its calibration stars are for the part inside. Their panel then says `in period`, and gives each time with its start and length.
 
 | In a target | |
 |-|-|
@@ -132,7 +132,7 @@ These speak of the period that's searched. **That it's the one that you typed is
 - No period changes a target's own timeline or totals.
 
 **Calibration stars**
-- They're always for the window that's selected now, and the radius that's set now. A gap has none. They're for all of that window, so **a star's time may lie outside your period.**
+- They're always for the window that's selected now, and the radius that's set now. A gap has none. If the window meets the period that the list was searched for, they're for the minutes that are in both, and that part is the window that the next point speaks of. **A window that's wholly outside your period has its own stars,** whose times are outside it too.
 - Each is marked as a calibrator, is within the radius, and is offered once, with its own distance. Its time is its longest unbroken spell inside the window. A calibrator within the radius is left out only if it can't be seen in the window at all, or is the target itself.
 - The target itself is never offered. That means its own row, and any other that has its name, apart from case and spaces, and is within 0.1° of it. Under another name, a star is taken for another star.
 - A time is worded as "the whole window" exactly when it starts and ends with the window.
@@ -151,4 +151,4 @@ The ranges of the limits are part of their type, so they're checked as the file 
 - **The unit of a right ascension.** Generated catalogs are written in hours and in degrees, with and without the unit in the header. Each has to be read as it was meant, or refused if its numbers could be either, and a target has to have the same windows in both units.
 - **The great circle and the climb** between two rows of the track, against a separate calculation.
 - **Reading a typed length of time,** which minute a period's start or end names, that the list is searched for that period, and that case and spaces don't count in a name.
-- **The screens:** that keys reach the filters and the selection, that a look at a target leaves those and the focus as they were, that what's worked out is what's drawn, the wording of times, the order of the lists, which of two equal windows is listed, the tally and the chart. The list, a target's screen and its totals are compared with a plain model, for small generated flights, limits, periods and keys. That Ctrl-T shows the right values, and leaves the screen as it was, has examples only. So do the chart's curve and zoom. Long names, gaps with six causes and the full key are tried at 80 by 24, to see that a target's screen cuts none short.
+- **The screens:** that keys reach the filters and the selection, that a look at a target leaves those and the focus as they were, that what's worked out is what's drawn, the wording of times, the order of the lists, which of two equal windows or spells is listed, when the stars are said to be `in period`, the tally and the chart. The list, a target's screen and its totals are compared with a plain model, for small generated flights, limits, periods and keys. That Ctrl-T shows the right values, and leaves the screen as it was, has examples only. So do the chart's curve and zoom. Long names, gaps with six causes and the full key are tried at 80 by 24, to see that a target's screen cuts none short.

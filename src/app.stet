@@ -36,6 +36,7 @@ pub type App {
   // The windows that are kept are those of the period that's typed now.
   claim @period.value.is_right_for(@survey.value)
   claim if typed_period(@form, @survey.flight) is some(span) { @period.span == span }
+  claim if @survey.flight.minutes.size > 0 { @period.span.length() > 0 }
 
   // With no period, they're the whole flight's, whatever was typed before.
   claim if @period.span.start == 0 and @period.span.end == @survey.flight.minutes.size {
@@ -99,15 +100,17 @@ pub fn App.open_selected(edit self) {
     @opened is some(detail) and detail.is_at(@period.longest[at])
   }
 
-  // Every calibration star that it opens with can be used in the period.
+  // Its calibration stars are for the list's period, and each that it opens with can be used then.
   claim if (old @listing.listed.value).get(old @selected) is not none {
-    @opened is some(detail) and every star in detail.calibrators.value {
-      @period.span.start <= star.shared.start and star.shared.end <= @period.span.end
-    }
+    @opened is some(detail)
+      and detail.period == @period.span
+      and every star in detail.calibrators.value {
+        @period.span.start <= star.shared.start and star.shared.end <= @period.span.end
+      }
   }
 
   at = @listing.listed.value.get(@selected) else return
-  @opened = Detail(@survey, at, @period.longest[at])
+  @opened = Detail(@survey, at, @period.span, @period.longest[at])
 }
 
 fn typed_period(form: Form, flight: Flight) -> Span? {

@@ -1,4 +1,4 @@
-// Finds the calibration stars for one window of a target.
+// Finds the calibration stars for one window of a target. `window` may also be part of one.
 import ./sphere { angle_between }
 import ./survey { Entry, Survey, search_key }
 import ./windows { Span }

@@ -11,6 +11,8 @@ pub type Detail {
   pub readonly survey: Frozen<Survey>,
   // A position in the survey.
   pub readonly target: Size,
+  // The list's period. Only the calibration stars depend on it.
+  pub readonly period: Span,
   pub readonly stretches: Frozen<List<Stretch>>,
   pub readonly totals: Frozen<Totals>,
   // A position in `stretches`.
@@ -34,12 +36,13 @@ pub type Detail {
     @survey.value,
     @target,
     @stretches.value[@selected],
+    @period,
     @radius,
     @calibrators.value,
   )
 
 // It opens at the row in which `listed` starts. That's all or part of a window, or else it's empty.
-pub fn Detail.new(take survey: Frozen<Survey>, target: Size, listed: Span) -> Detail {
+pub fn Detail.new(take survey: Frozen<Survey>, target: Size, period: Span, listed: Span) -> Detail {
   proved require target < survey.entries.size
   proved require windows.is_unbroken(
     survey.flight.minutes,
@@ -48,10 +51,16 @@ pub fn Detail.new(take survey: Frozen<Survey>, target: Size, listed: Span) -> De
     listed.end,
   )
 
-  claim identical(result.survey, survey) and result.target == target
+  claim identical(result.survey, survey) and result.target == target and result.period == period
   claim result.is_at(listed)
   claim if listed.length() > 0 and listed == survey.entries[target].longest {
     result.selected_stretch().span == listed
+  }
+
+  claim if period.start <= listed.start < period.end {
+    every star in result.calibrators.value {
+      period.start <= star.shared.start and star.shared.end <= period.end
+    }
   }
 
   entry = survey.entries[target]
@@ -61,11 +70,12 @@ pub fn Detail.new(take survey: Frozen<Survey>, target: Size, listed: Span) -> De
   proof windows.window_is_in_one_stretch(
     survey.flight.minutes, entry.direction, stretches, selected, listed,
   )
-  calibrators = calibrators_for(survey.value, target, stretches[selected], first_radius)
+  calibrators = calibrators_for(survey.value, target, stretches[selected], period, first_radius)
   totals = Totals(survey.flight.minutes, entry.direction)
   Detail {
     survey,
     target,
+    period,
     stretches: Frozen.of(stretches),
     totals: Frozen.of(totals),
     selected,
@@ -77,6 +87,12 @@ pub fn Detail.new(take survey: Frozen<Survey>, target: Size, listed: Span) -> De
 pub fn Detail.entry(self) -> read Entry { @survey.entries[@target] }
 
 pub fn Detail.selected_stretch(self) -> Stretch { @stretches.value[@selected] }
+
+// Returns whether the selected row is a window whose stars are for only its part in the period.
+pub fn Detail.is_cut_by_period(self) -> Bool {
+  row = @selected_stretch()
+  row.is_window() and part_to_calibrate(row.span, @period) != row.span
+}
 
 // The selected row is the one in which `listed` starts. Unless that's empty, the row is a window
 // that holds all of it.
@@ -99,48 +115,63 @@ pub fn Detail.select(edit self, row: Size) {
   require row < @stretches.value.size
 
   claim @selected == row and @target == old @target and @radius == old @radius
+  claim @period == old @period
 
   if row == @selected { return }
   @selected = row
-  @calibrators =
-    Frozen.of(calibrators_for(@survey.value, @target, @stretches.value[@selected], @radius))
+  @calibrators = Frozen.of(
+    calibrators_for(@survey.value, @target, @stretches.value[@selected], @period, @radius)
+  )
 }
 
 // It stays as it is at either end of its range.
 pub fn Detail.step_radius(edit self, steps: Int) {
+  claim @period == old @period
+
   radius = Radius.of(@radius + steps * radius_step) else return
   stretch = @selected_stretch()
   if stretch.is_window() {
     known = Known { radius: @radius, stars: @calibrators.value }
-    @calibrators =
-      Frozen.of(calibration.for_window(@survey.value, @target, stretch.span, radius, known))
+    part = part_to_calibrate(stretch.span, @period)
+    @calibrators = Frozen.of(calibration.for_window(@survey.value, @target, part, radius, known))
   }
 
   @radius = radius
+}
+
+fn part_to_calibrate(window: Span, period: Span) -> Span {
+  (start, end) = (max(window.start, period.start), min(window.end, period.end))
+  if start < end { Span { start, end } } else { window }
 }
 
 fn calibrators_for(
   survey: Survey,
   target: Size,
   stretch: Stretch,
+  period: Span,
   radius: Radius,
 ) -> List<Calibrator> {
-  claim are_right_for(survey, target, stretch, radius, result)
+  claim are_right_for(survey, target, stretch, period, radius, result)
 
   if not stretch.is_window() { return [] }
-  calibration.for_window(survey, target, stretch.span, radius)
+  calibration.for_window(survey, target, part_to_calibrate(stretch.span, period), radius)
 }
 
+// A window that meets the period has the stars of the minutes that are in both. Any other window
+// has those of all its minutes.
 spec fn are_right_for(
   survey: Survey,
   target: Size,
   stretch: Stretch,
+  period: Span,
   radius: Radius,
   stars: [Calibrator],
 ) -> Bool {
-  if stretch.is_window() {
-    calibration.are_right(survey, target, stretch.span, radius, stars)
+  if not stretch.is_window() { return stars.is_empty() }
+  (start, end) = (max(stretch.span.start, period.start), min(stretch.span.end, period.end))
+  if start < end {
+    calibration.are_right(survey, target, Span { start, end }, radius, stars)
   } else {
-    stars.is_empty()
+    calibration.are_right(survey, target, stretch.span, radius, stars)
   }
 }

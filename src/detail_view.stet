@@ -100,12 +100,17 @@ fn stretch_row(stretch: Stretch, flight: Flight) {
 }
 
 fn calibrators(detail: Detail) {
-  ui.panel("Calibrators within {detail.radius}°", width: :fill, height: :fill, () => {
+  is_cut = detail.is_cut_by_period()
+
+  // At 80 columns, the title has no room for both "within" and "in period".
+  reach = if is_cut { "{detail.radius}° in period" } else { "within {detail.radius}°" }
+  ui.panel("Calibrators {reach}", width: :fill, height: :fill, () => {
     stars = detail.calibrators.value
     if not detail.selected_stretch().is_window() {
       ui.text("Select a window to see its calibration stars.", style: ui.theme().muted)
     } else if stars.is_empty() {
-      ui.text("None is visible in this window. Press + to look farther.", style: ui.theme().muted)
+      time = if is_cut { "this part of the window" } else { "this window" }
+      ui.text("None is visible in {time}. Press + to look farther.", style: ui.theme().muted)
     } else {
       // Each window's list has its own name, so that it starts at its top.
       ui.scroll_list(

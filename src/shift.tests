@@ -117,12 +117,14 @@ test "all six filters, both times and 13 targets fit in 80 by 24" {
 
 type MinuteNumber = Int where 0 <= it < 10
 
-// Opens the target, and returns its screen at its first row, and then its totals.
+// Opens the target, and returns its screen at its first row, without the panel of calibration
+// stars, and then its totals.
 fn screens_of(world: World, target: Int, start: Str, end: Str) -> List<Text> {
   var screen = Screen(world.survey(), (100, 90))
   _ = screen.press(filters(unbroken: "0", start: start, end: end))
   screen.app.selected = screen.app.listing.listed.value.find(target) else panic("all are listed")
-  screen.press("\r" + up.repeat(10)) + screen.press(ctrl_t)
+  lines = screen.press("\r" + up.repeat(10))
+  lines.map(line => "{line.cut_text("╮╭").0.cut_text("││").0}") + screen.press(ctrl_t)
 }
 
 test "a period never changes a target's own windows, gaps or totals" (
