@@ -6,7 +6,7 @@ import ./survey { Survey }
 import ./track
 
 pub const catalog_text: Str = embed "../samples/catalog.csv"
-const track_text: Str = embed "../samples/track.csv"
+pub const track_text: Str = embed "../samples/track.csv"
 pub const night_track_text: Str = embed "../samples/night-track.csv"
 pub const night_limits_text: Str = embed "../samples/night-limits.json"
 const limits_text: Str = embed "../samples/limits.json"
