@@ -23,6 +23,7 @@ None.
 - The flight's minutes are the UTC minutes that lie wholly within the track. Each is judged at its start, and no margin is added to the limits.
 - Between two rows of the track, the balloon follows a great circle at a steady speed and climbs at a steady rate.
 - A track is refused if two neighboring rows are a year or more apart, which is taken for a mistyped year, or at opposite points of the Earth. So is an altitude outside -500 to 100,000 m, which is likely to be in feet.
+- A hole in the track is measured by its two rows' exact times, so 24 hours and a second is one. The warning drops their seconds.
 - A cell in a column that's ignored may run over several lines. But if two of those lines each have enough commas to be a row, they're taken for rows between stray quotes, such as ditto marks, and the file is refused.
 - A column's name may be in any case. A message about a cell, in either file, spells it as the header does.
 - Two kinds are one if they differ only in case, in the sort or number of spaces between their words, or in how an accent is encoded.

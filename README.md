@@ -31,7 +31,7 @@ The samples are an invented 12-day flight around Antarctica and 70 well-known ob
     ╰────────────────────────────────────────────────╯╰────────────────────────────╯
     z whole flight  + farther  - nearer  escape back  ctrl+t limits  ctrl+q quit
 
-There's also a two-day night flight from New Zealand, which uses all of the optional limits:
+There's also a two-day night flight from New Zealand, which uses all of the optional limits. Its track has only three rows, so the list warns of a hole in it:
 
     tmp/main samples/catalog.csv samples/night-track.csv samples/night-limits.json
 
@@ -82,6 +82,8 @@ The right ascension is read from the first of `ra`, `ra_deg` and `ra_hours`, in 
 | `time` | Such as `2027-12-20T03:00:00Z`, or with an offset. Each row has to be later than the last |
 | `latitude`, `longitude` | Degrees north and east |
 | `altitude_m` | Meters above sea level |
+
+If two neighboring rows are more than 24 hours apart, the list always shows a warning, such as `The track has no rows from Dec 23 21:00 to Dec 28 03:00`. With several such holes, it gives the longest, or the earliest of those that tie, and counts the others, as `(and 2 more)`. The track still loads, and the balloon is taken to follow a great circle across each hole, so the windows there may be far from the real ones. **A hole of 24 hours or less isn't noticed.**
 
 The limits are a JSON file. These three are required, and are in degrees.
 
@@ -150,5 +152,6 @@ The ranges of the limits are part of their type, so they're checked as the file 
 - **What a cell means,** that a right file is accepted, and that a wrong one is refused with its place and reason. Generated catalogs and tracks are written in many layouts and read back, and then each column is made wrong in some row. Stray quotes are tried in any cell, and ignored columns are given repeated names. The limits are tried at and beyond each end of their ranges.
 - **The unit of a right ascension.** Generated catalogs are written in hours and in degrees, with and without the unit in the header. Each has to be read as it was meant, or refused if its numbers could be either, and a target has to have the same windows in both units.
 - **The great circle and the climb** between two rows of the track, against a separate calculation.
+- **The warning of holes in a track,** on generated tracks whose steps tie, or are within a second of 24 hours.
 - **Reading a typed length of time,** which minute a period's start or end names, that the list is searched for that period, and that case and spaces don't count in a name.
 - **The screens:** that keys reach the filters and the selection, that a look at a target leaves those and the focus as they were, that what's worked out is what's drawn, the wording of times, the order of the lists, which of two equal windows or spells is listed, when the stars are said to be `in period`, the tally and the chart. The list, a target's screen and its totals are compared with a plain model, for small generated flights, limits, periods and keys. That Ctrl-T shows the right values, and leaves the screen as it was, has examples only. So do the chart's curve and zoom. Long names, gaps with six causes and the full key are tried at 80 by 24, to see that a target's screen cuts none short.

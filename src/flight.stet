@@ -2,7 +2,7 @@
 import ./astronomy
 import ./limits { Cause, Limits }
 import ./sphere { Direction, angle_between, bearing, cos, sin }
-import ./track { Position }
+import ./track { Hole, Position, Track }
 
 // An altitude between two rows of the track is rounded, which can put one that's exactly at the
 // limit a little under it.
@@ -183,22 +183,23 @@ pub fn Minute.elevation(self, target: Direction) -> F64 { elevation_of(target, @
 // The telescope's lowest limit or the Earth's edge, whichever is higher.
 pub fn Minute.lowest_elevation(self) -> F64 { @lowest_sine.asin().to_degrees() }
 
-pub data Flight { start: Moment, limits: Limits, minutes: List<Minute> }
+pub data Flight { start: Moment, limits: Limits, minutes: List<Minute>, holes: List<Hole> = [] }
 
 // There has to be a position for each minute, as `track.parse` gives.
-pub fn Flight.new(positions: [Position], limits: Limits) -> Flight {
-  require positions.size > 0
+pub fn Flight.new(track: Track, limits: Limits) -> Flight {
+  require track.positions.size > 0
 
   // Each minute is judged from the balloon's position in that minute, by the team's limits.
-  claim result.start == positions[0].time and result.minutes.size == positions.size
-  claim every at, position in positions {
+  claim result.start == track.positions[0].time and result.minutes.size == track.positions.size
+  claim every at, position in track.positions {
     identical(result.minutes[at], Minute.new(position, limits))
   }
 
   Flight {
-    start: positions[0].time,
+    start: track.positions[0].time,
     limits,
-    minutes: positions.map(position => Minute.new(position, limits)),
+    minutes: track.positions.map(position => Minute.new(position, limits)),
+    holes: track.holes,
   }
 }
 

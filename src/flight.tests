@@ -49,12 +49,12 @@ test "it's daylight only if the Sun is higher than the limit" {
 
 // It climbs 300 m a minute.
 test "the balloon is at float from the very minute that it reaches the limit" {
-  positions = track.parse(
+  climb = track.parse(
     "time,latitude,longitude,altitude_m\n"
       + "2027-06-20T00:00:00Z,-90,0,0\n2027-06-20T01:40:00Z,-90,0,30000"
   )
   reached = each(0..100)
-  flight = Flight(positions, Limits { ..usual, min_altitude_m: 300.0 * F64(reached) })
+  flight = Flight(climb, Limits { ..usual, min_altitude_m: 300.0 * F64(reached) })
   for at, minute in flight.minutes {
     expect minute.causes(direction(270.0, -40.0)) == Causes { below_float: at < reached }
   }

@@ -5,7 +5,7 @@ import ./flight { Causes, Flight, Minute }
 import ./limits { Cause, Limits }
 import ./sphere { Direction, angle_between, bearing, cos, sin }
 import ./totals { Totals }
-import ./track { Position }
+import ./track { Position, Track }
 
 pub proof fn optional_limits_are_applied(position: Position, limits: Limits, target: Direction) {
   spec causes = Minute(position, limits).causes(target)
@@ -81,20 +81,22 @@ spec fn without(limits: Limits, cause: Cause) -> Limits? {
 
 // The time that a limit alone blocks is exactly what the target gains if it's left out.
 pub proof fn alone_is_the_gain(
-  positions: [Position],
+  track: Track,
   limits: Limits,
   cause: Cause,
   fewer: Limits,
   target: Direction,
 ) {
-  require positions.size > 0, identical(without(limits, cause), fewer)
+  require track.positions.size > 0, identical(without(limits, cause), fewer)
 
-  spec before = Totals(Flight(positions, limits).minutes, target)
-  spec after = Totals(Flight(positions, fewer).minutes, target)
+  spec before = Totals(Flight(track, limits).minutes, target)
+  spec after = Totals(Flight(track, fewer).minutes, target)
   claim after.usable == before.usable + before.blocked_by(cause).alone
 
-  spec (minutes, freed) = (Flight(positions, limits).minutes, Flight(positions, fewer).minutes)
-  prove every at, position in positions { is_gained(minutes[at], freed[at], cause, target) } by {
+  spec (minutes, freed) = (Flight(track, limits).minutes, Flight(track, fewer).minutes)
+  prove every at, position in track.positions {
+    is_gained(minutes[at], freed[at], cause, target)
+  } by {
     minute_is_gained(position, limits, cause, fewer, target)
   }
 

@@ -56,8 +56,9 @@ fn Setting.tightened(self, other: Setting) -> Setting {
 
 // Every 20th minute of the night flight.
 fn Setting.minutes(self) -> List<Minute> {
-  positions = track.parse(samples.night_track_text)
-  Flight(List.filled_by(positions.size / 20, at => positions[20 * at]), @limits()).minutes
+  night = track.parse(samples.night_track_text)
+  positions = List.filled_by(night.positions.size / 20, at => night.positions[20 * at])
+  Flight(Track { ..night, positions }, @limits()).minutes
 }
 
 test "setting or tightening limits never takes a cause from a minute" (

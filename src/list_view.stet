@@ -5,6 +5,7 @@ import ./app { App }
 import ./flight { Flight }
 import ./form { Form }
 import ./search
+import ./track { Hole }
 import ./words
 
 const muted = Style { dim: true }
@@ -26,6 +27,7 @@ pub fn show(edit app: App) {
   if app.opened_from is some(filter) { ui.autofocus(filter) }
 
   heading(app.survey.flight)
+  hole_warning(app.survey.flight.holes)
   is_submitted = filters(edit app)
   if app.listing.listed.value.is_empty() { nothing_listed(app) } else { targets(edit app) }
   ui.label(tally(app), style: muted)
@@ -51,6 +53,13 @@ fn heading(flight: Flight) {
     to = words.day_and_time(flight.time_at(flight.minutes.size))
     ui.label("{from} to {to} UTC", style: muted)
   })
+}
+
+fn hole_warning(holes: [Hole]) {
+  longest = holes.max_by(hole => hole.to - hole.from) else return
+  (from, to) = (words.day_and_time(longest.from), words.day_and_time(longest.to))
+  others = if holes.size > 1 { " (and {(holes.size - 1).with_commas()} more)" } else { "" }
+  ui.text("The track has no rows from {from} to {to}{others}", style: Style { color: :yellow })
 }
 
 // Returns true when Enter is pressed in a text field.

@@ -48,10 +48,9 @@ fn text_of(bytes: [u8]) -> Str {
 
 fn load_survey(options: Options) -> Survey {
   targets = load(options.catalog, catalog.parse)
-  positions = load(options.track, track.parse)
-  flight = Flight(positions, load(options.limits, limits.parse))
-  if targets.size > noticeable_work / positions.size {
-    Log.line("Checking {targets.size} targets in each of {positions.size} minutes...")
+  flight = Flight(load(options.track, track.parse), load(options.limits, limits.parse))
+  if targets.size > noticeable_work / flight.minutes.size {
+    Log.line("Checking {targets.size} targets in each of {flight.minutes.size} minutes...")
   }
 
   Survey(targets, flight)

@@ -16,8 +16,8 @@ fn filters(name: Str = "", unbroken: Str = "", start: Str = "", end: Str = "") -
 
 // Returns the rows of the table, if it fills no more than its part of the screen.
 fn listed(lines: [Text]) -> List<Text> {
-  if not lines[7].starts_with("Name Kind") { return [] }
-  lines[8..lines.size - 3].filter(line => not line.is_empty())
+  titles = lines.find_where(line => line.starts_with("Name Kind")) else return []
+  lines[titles + 1..lines.size - 3].filter(line => not line.is_empty())
 }
 
 fn night_screen() -> Screen {

@@ -5,23 +5,48 @@ import ./sphere { Direction, angle_between, direction, sin }
 
 pub data Position { time: Moment, place: Direction, altitude_m: F64 }
 
+// The times of two neighboring rows that are so far apart that some may be missing between them.
+pub data Hole { from: Moment, to: Moment }
+
+pub data Track {
+  // Where the balloon is at the start of each UTC minute that lies wholly within the track.
+  positions: List<Position>,
+  // The earliest is first. Their minutes are filled in like any others.
+  holes: List<Hole>,
+}
+
 const columns: [Str; 4] = ["time", "latitude", "longitude", "altitude_m"]
 
 // A row that comes this long after the last has a mistyped year, and to fill in the minutes between
 // them could take all of the computer's memory.
 const mistyped_step = 24h * 365
 
-// Returns the position at the start of each UTC minute that lies wholly within the track.
-pub fn parse(text: Str) -> List<Position> {
-  // They're a minute apart, which `Flight.time_at` relies on.
-  claim if succeeds { result.size > 0 and is_by_the_minute(result, result[0].time) }
+// A longer step between two rows is a hole.
+const longest_usual_step = 24h
+
+pub fn parse(text: Str) -> Track {
+  // The positions are a minute apart, which `Flight.time_at` relies on.
+  claim if succeeds {
+    result.positions.size > 0 and is_by_the_minute(result.positions, result.positions[0].time)
+  }
 
   // They're made from all of the file's rows.
-  claim if succeeds { identical(result, each_minute(parse_fixes(text))) }
+  claim if succeeds { identical(result.positions, each_minute(parse_fixes(text))) }
 
-  positions = each_minute(parse_fixes(text))
+  fixes = parse_fixes(text)
+  positions = each_minute(fixes)
   if positions.is_empty() { fail Invalid { message: "it doesn't cover a whole minute" } }
-  positions
+  Track { positions, holes: holes_between(fixes) }
+}
+
+fn holes_between(fixes: [Position]) -> List<Hole> {
+  var holes = List<Hole>()
+  for next in 1..fixes.size {
+    (from, to) = (fixes[next - 1].time, fixes[next].time)
+    if to - from > longest_usual_step { holes.push(Hole { from, to }) }
+  }
+
+  holes
 }
 
 spec fn is_by_the_minute(positions: [Position], start: Moment) -> Bool {

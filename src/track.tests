@@ -16,7 +16,7 @@ test "the balloon moves and climbs steadily between rows" {
     "2027-12-20T00:00:00Z,0,0,0",
     "2027-12-20T00:04:00Z,0,80,1000",
     "2027-12-20T00:06:00Z,10,80,1000",
-  ]))
+  ])).positions
   expect positions.map(position => position.altitude_m) == [0.0, 250.0, 500.0, 750.0, 1e3, 1e3]
   expect is_at(positions[1], 0.0, 20.0) and is_at(positions[4], 0.0, 80.0)
   expect is_at(positions[5], 5.0, 80.0)
@@ -24,13 +24,14 @@ test "the balloon moves and climbs steadily between rows" {
 
 test "it takes the short way across longitude 180, and over a pole" {
   across = parse(file(["2027-12-20T00:00:00Z,0,179,0", "2027-12-20T00:02:00Z,0,-179,0"]))
-  expect is_at(across[1], 0.0, 180.0)
+  expect is_at(across.positions[1], 0.0, 180.0)
   over = parse(file(["2027-12-20T00:00:00Z,-89,0,0", "2027-12-20T00:02:00Z,-89,180,0"]))
-  expect is_at(over[1], -90.0, 0.0)
+  expect is_at(over.positions[1], -90.0, 0.0)
 }
 
 test "only whole minutes count, and an offset from UTC is applied" {
-  positions = parse(file(["2027-12-20T13:00:30+13:00,5,5,0", "2027-12-20T00:03:59Z,5,5,0"]))
+  positions =
+    parse(file(["2027-12-20T13:00:30+13:00,5,5,0", "2027-12-20T00:03:59Z,5,5,0"])).positions
   expect positions.map(position => time.format(position.time))
     == ["2027-12-20T00:01:00.000Z", "2027-12-20T00:02:00.000Z"]
   expect positions.all(position => is_at(position, 5.0, 5.0))
@@ -146,7 +147,7 @@ test "every minute is where its two rows put it, in any layout" (samples: Sample
     return
   }
 
-  positions = parse(layout.write(column_names, cells_of(samples)))
+  positions = parse(layout.write(column_names, cells_of(samples))).positions
   first_minute = seconds_at(samples, 0).ceil_div(60)
   expect positions.size == seconds_at(samples, samples.size - 1) / 60 - first_minute
   for at, position in positions {
