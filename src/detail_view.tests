@@ -7,6 +7,7 @@ import ./model { Body, Spell, World }
 import ./samples
 import ./screen { Screen, after, down, escape, panel, right, rows_of, shows, up }
 import ./survey { Survey }
+import ./track
 
 test "Enter opens the selected target, from any filter" {
   lines = after(each("twice\r", "\t{right}\r", "twice\t\t\r", "twice\t\t\t\r"))
@@ -422,4 +423,29 @@ test "the chosen gap shows all of its causes, wherever it is and however long th
     expect rows_of(lines).has("Mar 20 00:0{row} 1m {worst_label}")
     expect shows(lines, "M near Moon ▒ partly usable") and not shows(lines, "…")
   }
+}
+
+const full_key = key_of(model.Gondola { daylight: true, float: true, shield: true, moon: true })
+
+// Counts the lines that have some of the chart's curve or limits.
+fn curve_height(lines: [Text]) -> Int {
+  lines.count(line => line.chars.any(char => char is '⠁'..='⣿'))
+}
+
+test "a long kind leaves room for the name, the chart, a star's time and a gap's causes" {
+  kind = each("q".repeat(300), "eclipsing binary of W UMa type (contact binary)")
+  stars = samples.catalog_of(
+    ["Gaia DR3 5290720695824013440,{kind},101.29,-16.72,9,", "Wezen,star,107.10,-26.39,1.83,yes"],
+    ra: "ra_deg",
+  )
+  flight = Flight(track.parse(samples.night_track_text), limits.parse(samples.night_limits_text))
+  var screen = Screen(Survey(catalog.parse(stars), flight))
+  lines = screen.press("gaia\r")
+  expect shows(lines, "Gaia DR3 5290720695824013440")
+    and shows(lines, kind.lower_ascii().first_bytes(79))
+  expect shows(lines, "mag 9.00 RA 101.29° Dec -16.72°")
+  expect curve_height(lines) >= 5 and lines.join(" ").contains(full_key)
+  expect panel(lines, 1) == ["Wezen 11.1° mag 1.83", "Apr 17 06:16 for 2h 17m"]
+  expect rows_of(screen.press("\x1b[H"))[0]
+    == "Apr 16 00:00 15m too low + daylight + below float + unshaded"
 }
