@@ -449,3 +449,53 @@ test "a long kind leaves room for the name, the chart, a star's time and a gap's
   expect rows_of(screen.press("\x1b[H"))[0]
     == "Apr 16 00:00 15m too low + daylight + below float + unshaded"
 }
+
+// What a kind may be written in. None of these is drawn anywhere else on a target's screen.
+table Letter | written: Str | drawn: Str | columns: Int {
+  plain      | "j"          | "j"        | 1
+  accented   | "e\u{301}"   | "é"        | 1
+  wide       | "星"         | "星"       | 2
+  control    | "\x01"       | "?"        | 1
+}
+
+type KindSize = Int where 1 <= it <= 100
+type NameSize = Int where 1 <= it <= 200
+
+// Opens a target at 80 by 24, and returns its screen at its window, and then at a gap of six
+// causes. It has enough stars to fill their panel.
+fn screens_with(name: Str, kind: Str, limits_text: Str) -> [List<Text>; 2] {
+  rows = "{name},{kind},0,0,-10.25,\nGaia DR3 5290720695824013440,star,0,1,1,yes"
+    + "\nNear,star,0,2,1,yes".repeat(3)
+  var screen = Screen(Survey(catalog.parse(samples.catalog_of([rows], ra: "ra_deg")), Flight {
+    start: Moment.epoch(),
+    limits: limits.parse(limits_text),
+    minutes: [Sky.clear, :worst].map(minute_of),
+  }))
+
+  [screen.press("X\r"), screen.press(down)]
+}
+
+test "no kind costs the name, the facts, the chart or anything under it" (
+  name_size: NameSize,
+  letter: Letter,
+  kind_size: KindSize,
+) {
+  (name, size) = ("X".repeat(name_size), each(kind_size, 80 / letter.columns))
+  limits_text = each(fixtures.limits_text, samples.night_limits_text)
+  usual = screens_with(name, "j", limits_text)
+  for at, lines in screens_with(name, letter.written.repeat(size), limits_text) {
+    expect lines.sum(line => line.count("X")) == name_size
+    expect shows(lines, "mag -10.25 RA 0.00° Dec 0.00°") and shows(lines, "One window, of 1m.")
+    expect curve_height(lines) >= 2
+
+    // From the chart's strip down, nothing depends on the kind.
+    strip = usual[at].find_where(line => line.starts_with("██")) else panic("there's a chart")
+    expect lines[strip..] == usual[at][strip..]
+
+    if size * letter.columns <= 80 {
+      expect shows(lines, letter.drawn.repeat(size))
+    } else {
+      expect shows(lines, letter.drawn.repeat(79 / letter.columns) + "…")
+    }
+  }
+}
