@@ -33,7 +33,7 @@ None.
 - A value that's exactly at a limit meets it. An altitude may be a billionth of a meter short, since one between two rows of the track is rounded.
 - The planets and mountains block nothing.
 - A gap whose causes change is shown as a row for each set of causes. They come in this order: too low, behind balloon, near Sun, daylight, below float, unshaded, near Moon. A row or the chart's key that's too long for one line is broken between causes.
-- The list cuts a long name short, and the target's own screen shows all of it.
+- The list cuts a long name short, and the target's own screen shows all of it. If the name, kind, magnitude and coordinates don't fit on one line there, the kind gets a line of its own above the chart, and is cut with `…` if it's wider than the screen.
 - The list gives a target's longest window in the period, or the earliest of several that tie. A window that crosses an end of the period is cut there before it's measured.
 - A target opens at the row that holds its listed window. That row is the whole window, even if the period cut it. With no window listed, it opens at the row in which the period starts.
 - A period's time needs the month's three letters, and two digits each for the hour and the minute, so `Dec 25 6:00` and a half-typed `Dec 25 06:0` can't be read. In a flight of over a year, each field means the first such time, whatever the other holds. The flight's own end can only end a period.

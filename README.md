@@ -154,4 +154,4 @@ The ranges of the limits are part of their type, so they're checked as the file 
 - **The great circle and the climb** between two rows of the track, against a separate calculation.
 - **The warning of holes in a track,** on generated tracks whose steps tie, or are within a second of 24 hours.
 - **Reading a typed length of time,** which minute a period's start or end names, that the list is searched for that period, and that case and spaces don't count in a name.
-- **The screens:** that keys reach the filters and the selection, that a look at a target leaves those and the focus as they were, that what's worked out is what's drawn, the wording of times, the order of the lists, which of two equal windows or spells is listed, when the stars are said to be `in period`, the tally and the chart. The list, a target's screen and its totals are compared with a plain model, for small generated flights, limits, periods and keys. That Ctrl-T shows the right values, and leaves the screen as it was, has examples only. So do the chart's curve and zoom. Long names, gaps with six causes and the full key are tried at 80 by 24, to see that a target's screen cuts none short.
+- **The screens:** that keys reach the filters and the selection, that a look at a target leaves those and the focus as they were, that what's worked out is what's drawn, the wording of times, the order of the lists, which of two equal windows or spells is listed, when the stars are said to be `in period`, the tally and the chart. The list, a target's screen and its totals are compared with a plain model, for small generated flights, limits, periods and keys. That Ctrl-T shows the right values, and leaves the screen as it was, has examples only. So do the chart's curve and zoom. Long names, gaps with six causes and the full key are tried at 80 by 24, to see that a target's screen cuts none short. So are generated kinds, to see that one of up to 80 columns shows whole, and that none hides anything else.

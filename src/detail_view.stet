@@ -4,6 +4,7 @@ import unicode
 import extra/term_ui as ui
 import extra/tui { Style }
 import ./calibration { Calibrator }
+import ./catalog { Target }
 import ./chart
 import ./detail { Detail }
 import ./flight { Flight }
@@ -37,13 +38,31 @@ pub fn show(edit detail: Detail) {
 
 fn heading(detail: Detail) {
   target = detail.entry().target
-  ui.row(gap: 2, () => {
-    ui.text(target.name, style: bold, width: :fill)
-    place = "RA {target.right_ascension.to_fixed(2)}°  Dec {target.declination.to_fixed(2)}°"
-    ui.label("{target.kind}  mag {words.magnitude(target.magnitude)}  {place}")
-  })
+  ui.with_size(height: :auto, (columns, _) => {
+    if fits_one_line(target, columns) {
+      ui.row(gap: 2, () => {
+        ui.label(target.name, style: bold, width: :fill)
+        ui.label("{target.kind}  {facts_of(target)}")
+      })
 
-  ui.label(summary(detail))
+      ui.label(summary(detail))
+    } else {
+      ui.text(target.name, style: bold)
+      ui.row(gap: 2, () => {
+        ui.label(summary(detail), width: :fill)
+        ui.label(facts_of(target))
+      })
+    }
+  })
+}
+
+fn fits_one_line(target: Target, columns: Size) -> Bool {
+  tui.display_width("{target.name}  {target.kind}  {facts_of(target)}") <= columns
+}
+
+fn facts_of(target: Target) -> Text {
+  place = "RA {target.right_ascension.to_fixed(2)}°  Dec {target.declination.to_fixed(2)}°"
+  "mag {words.magnitude(target.magnitude)}  {place}"
 }
 
 fn summary(detail: Detail) -> Text {
@@ -58,15 +77,14 @@ fn summary(detail: Detail) -> Text {
 }
 
 fn height_chart(detail: Detail) {
-  ui.canvas(height: :weighted(4), (edit frame) => {
-    selected = detail.selected_stretch().span
-    chart.draw(
-      edit frame,
-      detail.survey.flight,
-      detail.entry().direction,
-      detail.charted(),
-      selected,
-    )
+  (entry, selected) = (detail.entry(), detail.selected_stretch().span)
+  ui.with_size(height: :weighted(4), (columns, _) => {
+    // A kind that the heading has no room for takes its line from the curve, and not from the
+    // panels, where it could hide a cause or a star's time.
+    if not fits_one_line(entry.target, columns) { ui.label(entry.target.kind) }
+    ui.canvas((edit frame) => {
+      chart.draw(edit frame, detail.survey.flight, entry.direction, detail.charted(), selected)
+    })
   })
 
   ui.with_size(height: :auto, (columns, _) => {
