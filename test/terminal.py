@@ -46,11 +46,23 @@ class Terminal:
         os.write(self.keyboard, keys.encode() + (b"" if keys.endswith("\x1b") else b"\x0c"))
         self.expect(expected, seconds)
 
-    def quit(self):
-        os.write(self.keyboard, b"\x11")
+    def screen_after(self, keys, seconds):
+        """Returns the whole of the list's screen, which has to be drawn within this time."""
+        if keys.endswith("\x1b"):
+            # Ctrl-L has to wait until Escape has been read as a key of its own.
+            self.press(keys, r"\w", seconds)
+            keys = ""
+        whole = "Targets from the balloon.*quit"
+        self.press(keys, whole, seconds)
+        return re.search(whole, self.drawn(), re.DOTALL)[0]
+
+    def quit(self, key="\x11", exit_code=0, seconds=20):
+        deadline = time.monotonic() + seconds
+        os.write(self.keyboard, key.encode())
         try:
             while os.read(self.keyboard, 65536):
                 pass
         except OSError:
             pass  # On Linux, this is how a read says that the program has closed the terminal.
-        assert self.program.wait() == 0
+        assert self.program.wait() == exit_code
+        assert time.monotonic() < deadline, "it was slow to exit"
