@@ -51,6 +51,18 @@ def finished_list(terminal, seconds):
     return list_on(terminal.screen_after("", seconds))
 
 
+def any_time():
+    at = launch + timedelta(minutes=random.randrange(45 * 24 * 60))
+    return random.choice(["", at.strftime("%b %d %H:%M")])
+
+
+def any_keys():
+    """Returns keys that retype a filter, and may change the order. They start and end in Name."""
+    periods = [(4, any_time()), (5, any_time())]
+    place, text = random.choice([(0, "7"), (2, "6"), (3, "2h")] + periods * 3)
+    return ["\t" * place + erase * 12, *text, random.choice(["", "\x0f"]), "\t" * (6 - place)]
+
+
 with loaded(limits) as (terminal, second):
     whole_flight = list_on(terminal.screen_after("", second))
     assert not list_on(terminal.screen_after("\t\t\t\tMay 01 06:00", second / 2))
@@ -83,5 +95,14 @@ with open("gondola.json", "w") as file:
     file.write(limits.with_name("night-limits.json").read_text().replace("-12", "90"))
 
 with loaded("gondola.json") as (terminal, second):
+    # Whatever is typed, each key is answered in time, by a list or else by Searching.
+    waits, searching = [], 0
+    for key in [key for _ in range(40) for key in any_keys()] + [escape]:
+        start = time.monotonic()
+        searching += not list_on(terminal.screen_after(key, second / 2))
+        waits.append(time.monotonic() - start)
+    print(f"{searching} of {len(waits)} keys met a search, and the slowest took {max(waits):.2f} s")
+    assert searching > 20
+
     assert not list_on(terminal.screen_after("\t\t\t\tMay 01 06:00", second / 2))
     terminal.quit(key="\x03", exit_code=130, seconds=second)
