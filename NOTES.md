@@ -6,7 +6,7 @@ None.
 ## Rules that must always hold
 1. A minute is offered as usable only if, from where the balloon is in that minute, the target is high enough, clear of the balloon and far enough from the Sun, and the limits on daylight, float, the Sun shield and the Moon are met, if they're set.
 2. When I ask for unbroken time, every target that I'm shown has one window that long, inside the period if I've set one. Separate windows are never added together.
-3. No target that passes my filters is kept from me.
+3. No target that passes my filters is kept from me, once the search for my period is done.
 4. Every minute of the flight is in a window or a gap, and every gap names each limit that's broken in it, and no other.
 5. A calibration star that's offered for a window is near the target, and can be seen for all of the time that's shown, which is inside that window.
 6. A file that's wrong is refused, with the place and the reason. Nothing in it is skipped or guessed.
@@ -18,6 +18,7 @@ None.
 12. With Period start and Period end both empty, the list answers for the whole flight.
 13. A period never changes a target's own windows, gaps or totals.
 14. If a window meets my period, every star that's offered for it can be seen, inside both, for all of the time shown. No nearby calibration star that can be seen then is kept from me.
+15. The list never shows targets or times from an earlier period or an unfinished search.
 
 ## Other rules
 - The flight's minutes are the UTC minutes that lie wholly within the track. Each is judged at its start, and no margin is added to the limits.
@@ -38,6 +39,7 @@ None.
 - A target opens at the row that holds its listed window. That row is the whole window, even if the period cut it. With no window listed, it opens at the row in which the period starts.
 - A period's time needs the month's three letters, and two digits each for the hour and the minute, so `Dec 25 6:00` and a half-typed `Dec 25 06:0` can't be read. In a flight of over a year, each field means the first such time, whatever the other holds. The flight's own end can only end a period.
 - The list says `not then` and `not visible then` whenever a period is typed, even one that's the whole flight.
+- A long search goes on under Ctrl-T, and while another filter can't be read, when the list says both `Searching` and what to type. It rests while the period itself can't be read, and carries on if the same period comes back.
 - After Esc from a target, the focus is on the filter that had it, and the filters, the order and the selected row are as they were. The cursor is at the end of that filter's text.
 - A filter that can't be read lists nothing, and says what to type. If there are several, it speaks of the first in Tab's order. A typed length of time is rounded up to a whole minute. Its last number may leave out the unit only if it's alone or follows hours, so `1d12` can't be read.
 - Targets that tie in the list's order stay in the catalog's order. By brightness, those with no magnitude come last.

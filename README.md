@@ -108,7 +108,7 @@ No margin is added to the limits, and a minute is judged at its start. So in a w
 
 Every target is judged in every minute as the files are loaded. For 120,000 targets and a 100-day flight, that took 17 seconds on four cores, and 70 MB. With the shield's and the Moon's limits, and the Sun always up, it took 37 seconds and 85 MB. Calibration stars are judged as you ask for them. With 60,000 of them and a window of 1,500 hours, widening the search to the whole sky took 8 seconds in all.
 
-A period is searched once, when its time is complete, and the other filters are then as quick as with none. With that catalog and flight, four hours took under 0.1 seconds. A period of months, as when only its start is typed, can take nearly as long as loading, and keys wait until it's done.
+A period is searched once, when its time is complete, and the other filters are then as quick as with none. With that catalog and flight, four hours took under 0.1 seconds. A period of months, as when only its start is typed, can take about as long as loading. Until it's done, the list says `Searching` and has no targets or tally, and Enter opens nothing. Keys are still answered, within about 0.1 seconds on four cores, and changing or clearing the period gives up the old search. The answer appears by itself.
 
 ## What's proved
 These hold for any catalog and any flight, though they don't rule out a crash. They're about the answers that the program works out. The astronomy, matching names, reading what you type and drawing the answers on the screen are only tested, as the last section says.
@@ -127,8 +127,8 @@ These hold for any catalog and any flight, though they don't rule out a crash. T
 **The list**
 
 These speak of the period that's searched. **That it's the one that you typed is only tested,** unless both of its fields are empty.
-- The list is never left over from earlier filters. A filter that can't be read lists nothing, and so does a period whose end isn't after its start. That filters which are typed rightly are accepted is only tested.
-- Each listed target passes the filters, has one window inside the period that's as long as you asked for, and is there once. No such target is left out.
+- The list is never left over from earlier filters or an earlier period. It's empty until its period has been searched for every target, and each step of that search gets further. A filter that can't be read lists nothing, and so does a period whose end isn't after its start. That filters which are typed rightly are accepted is only tested.
+- Each listed target passes the filters, has one window inside the period that's as long as you asked for, and is there once. Once the search is done, no such target is left out.
 - A target's listed window is its longest inside the period. With both fields empty, it's the longest in the whole flight, whatever was typed before.
 - The target that's opened is the one in the selected row. It opens at the row that holds all of its listed window, or if it has none, at the row in which the period starts.
 - No period changes a target's own timeline or totals.
@@ -154,4 +154,5 @@ The ranges of the limits are part of their type, so they're checked as the file 
 - **The great circle and the climb** between two rows of the track, against a separate calculation.
 - **The warning of holes in a track,** on generated tracks whose steps tie, or are within a second of 24 hours.
 - **Reading a typed length of time,** which minute a period's start or end names, that the list is searched for that period, and that case and spaces don't count in a name.
+- **That a long search goes on by itself, and that keys don't wait for it.** A search that takes one target at a time is compared with a quick one, for generated keys and pauses. The built program's keys are timed with 120,000 targets and 45 days.
 - **The screens:** that keys reach the filters and the selection, that a look at a target leaves those and the focus as they were, that what's worked out is what's drawn, the wording of times, the order of the lists, which of two equal windows or spells is listed, when the stars are said to be `in period`, the tally and the chart. The list, a target's screen and its totals are compared with a plain model, for small generated flights, limits, periods and keys. That Ctrl-T shows the right values, and leaves the screen as it was, has examples only. So do the chart's curve and zoom. Long names, gaps with six causes and the full key are tried at 80 by 24, to see that a target's screen cuts none short. So are generated kinds, to see that one of up to 80 columns shows whole, and that none hides anything else.

@@ -2,18 +2,20 @@
 import ./detail { Detail }
 import ./flight { Flight }
 import ./form { Form, Mistake }
-import ./period { Period }
+import ./period { Period, usual_step_work }
 import ./search { Order }
 import ./survey { Survey }
 import ./windows { Span }
 
 // What a search found.
 pub data Listing {
-  // Positions in the survey. Nothing is listed while the form has a mistake.
+  // Positions in the survey. Nothing is listed while the form has a mistake, or during a search.
   listed: Frozen<List<Size>> = Frozen.of([]),
   // How many more targets would be listed if no time were asked for.
   short_of_time: Int = 0,
   mistake: Mistake? = none,
+  // The period that's typed hasn't been searched for every target yet.
+  is_searching: Bool = false,
 }
 
 // The state is copied for every key, so what's large in it is Frozen.
@@ -25,6 +27,7 @@ pub type App {
   // The last period that could be read. It's kept, so that the other filters needn't judge any
   // minute again.
   pub readonly period: Frozen<Period>,
+  step_work: Size,
   pub readonly listing: Listing,
   // A row of the list.
   pub selected: Size = 0,
@@ -34,7 +37,7 @@ pub type App {
   pub shows_limits: Bool = false,
 }
   // The windows that are kept are those of the period that's typed now.
-  claim @period.value.is_right_for(@survey.value)
+  claim @period.value.is_right_so_far(@survey.value)
   claim if typed_period(@form, @survey.flight) is some(span) { @period.span == span }
   claim if @survey.flight.minutes.size > 0 { @period.span.length() > 0 }
 
@@ -50,12 +53,20 @@ pub type App {
   // The list is the search for what's typed now, in the order that's chosen now.
   claim @listing == listing_for(@survey.value, @period.value, @form, @order)
 
-pub fn App.new(take survey: Survey) -> App {
+  // No target is listed from an earlier period, or from a search that isn't finished.
+  claim if not @listing.listed.value.is_empty() {
+    typed_period(@form, @survey.flight) == @period.span
+      and @period.value.is_right_for(@survey.value)
+  }
+
+// A test can give a small `work_limit`, to make a search take many steps.
+pub fn App.new(take survey: Survey, work_limit: Size? = none) -> App {
   claim identical(result.survey.value, survey)
 
   kinds = Set.of(survey.entries.map(entry => entry.target.kind)).keys().sorted()
   (form, order) = (Form {}, Order.longest)
-  period = Period(survey, Span { start: 0, end: survey.flight.minutes.size })
+  step_work = work_limit else usual_step_work(survey)
+  period = Period(survey, Span { start: 0, end: survey.flight.minutes.size }, step_work)
   listing = listing_for(survey, period, form, order)
   App {
     survey: Frozen.of(survey),
@@ -63,6 +74,7 @@ pub fn App.new(take survey: Survey) -> App {
     form,
     order,
     period: Frozen.of(period),
+    step_work,
     listing,
   }
 }
@@ -76,10 +88,17 @@ pub fn App.set_form(edit self, take form: Form) {
   if form == @form { return }
   @form = form
   if typed_period(@form, @survey.flight) is some(span) and span != @period.span {
-    @period = Frozen.of(Period(@survey.value, span))
+    @period = Frozen.of(Period(@survey.value, span, @step_work))
   }
 
   (@listing, @selected) = (listing_for(@survey.value, @period.value, @form, @order), 0)
+}
+
+pub fn App.continue_search(edit self) {
+  claim @form == old @form and @order == old @order
+
+  @period.edit_value(period => period.search_more(@survey.value, @step_work))
+  @listing = listing_for(@survey.value, @period.value, @form, @order)
 }
 
 pub fn App.next_order(edit self) {
@@ -118,11 +137,19 @@ fn typed_period(form: Form, flight: Flight) -> Span? {
 }
 
 fn listing_for(survey: Survey, period: Period, form: Form, order: Order) -> Listing {
-  proved require period.is_right_for(survey)
+  proved require period.is_right_so_far(survey)
+
+  // A search goes on for as long as its period can be read, and lists nothing until it's finished.
+  claim result.is_searching
+    == (form.period(survey.flight) returns _ and not period.is_finished(survey))
+  claim if result.is_searching { result.listed.value.is_empty() }
 
   // All that `search.matches` claims is true of the list.
   claim if form.filter() returns filter and form.period(survey.flight) returns _ {
-    result.mistake is none and result.listed.value == search.matches(survey, period, filter, order)
+    result.mistake is none
+      and if period.is_finished(survey) {
+        result.listed.value == search.matches(survey, period, filter, order)
+      }
   }
 
   // A filter that can't be read lists nothing, and says so.
@@ -134,8 +161,11 @@ fn listing_for(survey: Survey, period: Period, form: Form, order: Order) -> List
     result.mistake == mistake and result.listed.value.is_empty()
   }
 
-  filter = form.filter() catch mistake { return Listing { mistake } }
+  is_searching = typed_period(form, survey.flight) is not none and not period.is_finished(survey)
+  filter = form.filter() catch mistake { return Listing { mistake, is_searching } }
   _ = form.period(survey.flight) catch mistake { return Listing { mistake } }
+  if is_searching { return Listing { is_searching } }
+
   listed = search.matches(survey, period, filter, order)
   short_of_time = survey.entries.count(entry => filter.describes(entry)) - listed.size
   Listing { listed: Frozen.of(listed), short_of_time }

@@ -29,8 +29,10 @@ pub fn show(edit app: App) {
   heading(app.survey.flight)
   hole_warning(app.survey.flight.holes)
   is_submitted = filters(edit app)
+  if app.listing.is_searching and ui.every("search", 1ms) { app.continue_search() }
+
   if app.listing.listed.value.is_empty() { nothing_listed(app) } else { targets(edit app) }
-  ui.label(tally(app), style: muted)
+  if not app.listing.is_searching { ui.label(tally(app), style: muted) }
 
   ui.label(
     "Type to narrow the list. Tab goes to the next filter, and Enter opens a target.",
@@ -151,11 +153,15 @@ fn nothing_listed(app: App) {
   ui.column(height: :fill, padding: (1, 1), () => {
     if app.listing.mistake is some(mistake) {
       ui.text(mistake.message(app.survey.flight), style: ui.theme().error)
+    }
+
+    if app.listing.is_searching {
+      ui.text("Searching the period...")
     } else if app.listing.short_of_time > 0 {
       ui.text(
         "No match is visible for long enough. To list them and see why, set Unbroken time to 0."
       )
-    } else {
+    } else if app.listing.mistake is none {
       ui.text("No target matches.")
     }
   })

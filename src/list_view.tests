@@ -1,7 +1,7 @@
 import extra/term_ui as ui
 import ./fixtures
 import ./model { Body, Kind, Magnitude, Spell, World }
-import ./screen { Screen, after, down, escape, left, right, shows }
+import ./screen { Screen, after, ctrl_t, down, escape, left, right, shows }
 
 // Returns the names in the table, from the top.
 fn names(lines: [Text]) -> List<Text> {
@@ -228,4 +228,72 @@ test "the list agrees with a plain model after every change" (world: World, step
   }
 
   expect screen.app.opened is some(detail) and detail.selected_stretch().span.start == row_start
+}
+
+type Pause = Int where 0 <= it <= 6
+type Turns = List<(Step, Pause)> where it.size <= 10
+
+// With a `work_limit` of 0, each step of a search judges just one target.
+test "a slow search shows Searching, or else just what a quick one does" (
+  world: World,
+  start: Time,
+  turns: Turns,
+) {
+  var slow = Screen(world.survey(), work_limit: 0), quick = Screen(world.survey()), wish = Wish {}
+  first: (Step, Pause) = (:period_start(start), 0)
+  for (step, pause) in [first] + turns {
+    keys = wish.apply(step, world)
+    expected = quick.press(keys)
+    expect not shows(expected, "Searching")
+    for lines in [slow.press(keys), slow.wait(pause)] {
+      if not shows(lines, "Searching") {
+        expect lines == expected
+        continue
+      }
+
+      expect wish.period() is some(period) and period.length < 10
+      expect lines[..7] == expected[..7]
+      expect lines[7..22].filter(line => not line.is_empty()) == ["Searching the period..."]
+    }
+  }
+
+  expect slow.wait(world.bodies.size) == quick.press("")
+  expect slow.session.next_timeout() is none
+}
+
+const slow_period = "\t\t\t\tmar 20 03:00"
+
+// Returns a screen that has begun to search that period, and has a few steps to go.
+fn while_searching() -> Screen {
+  var screen = Screen(work_limit: 0)
+  expect shows(screen.press(slow_period), "Searching")
+  screen
+}
+
+test "Enter during a search opens nothing, then or later" {
+  var screen = while_searching()
+  expect shows(screen.press("{down}\r"), "Searching")
+  expect screen.wait(7) == after(slow_period) and screen.app.opened is none
+  expect screen.press("\r") == after("{slow_period}\r")
+}
+
+test "a search goes on under the limits" {
+  var screen = while_searching()
+  _ = screen.press(ctrl_t)
+  _ = screen.wait(7)
+  expect screen.press(ctrl_t) == after(slow_period)
+}
+
+test "a search goes on beside another filter's mistake" {
+  var screen = while_searching()
+  lines = screen.press("\t\t\t\tx")
+  expect shows(lines, "Searching") and shows(lines, "Type a magnitude")
+  expect not shows(lines, "of 7 targets") and not shows(screen.wait(7), "Searching")
+  expect screen.press("\x7f") == after(slow_period)
+}
+
+test "a search rests while its period can't be read" {
+  var screen = while_searching()
+  expect screen.press("\tm") == after("{slow_period}\tm") and screen.session.next_timeout() is none
+  expect shows(screen.press("\x7f"), "Searching") and screen.wait(7) == after(slow_period)
 }

@@ -18,8 +18,9 @@ pub type Screen { pub app: App, pub session: ui.Session }
 pub fn Screen.new(
   take survey: Survey = fixtures.survey_of(),
   size: (Int, Int) = (80, 24),
+  work_limit: Size? = none,
 ) -> Screen {
-  Screen { app: App(survey), session: ui.Session.new(size) }
+  Screen { app: App(survey, work_limit), session: ui.Session.new(size) }
 }
 
 pub fn Screen.render(edit self) -> Frame {
@@ -31,6 +32,16 @@ pub fn Screen.render(edit self) -> Frame {
 pub fn Screen.press(edit self, keys: Str) -> List<Text> {
   @session.send_keys(keys)
   @render().text().lines().map(line => line.words().list().join(" "))
+}
+
+// Lets a search take this many steps with no key pressed, and returns the screen's lines.
+pub fn Screen.wait(edit self, steps: Int) -> List<Text> {
+  for _ in 0..steps {
+    @session.advance(1ms)
+    _ = @render()
+  }
+
+  @press("")
 }
 
 pub fn after(keys: Str) -> List<Text> {

@@ -1,6 +1,9 @@
 import ./fixtures
+import ./period { usual_step_work }
 
-fn whole_flight(sky: Survey) -> Period { Period(sky, windows.Span { start: 0, end: 1440 }) }
+fn whole_flight(sky: Survey) -> Period {
+  Period(sky, windows.Span { start: 0, end: 1440 }, usual_step_work(sky))
+}
 
 fn names(filter: Filter, order: Order = :name) -> List<Text> {
   sky = fixtures.survey_of()
@@ -51,7 +54,7 @@ test "the list can be ordered by time or by brightness" {
 // Twice has 148 and then 112 minutes in this period, and Long has 506 in the whole flight.
 test "only the time that's inside the period counts" {
   sky = fixtures.survey_of()
-  period = Period(sky, windows.Span { start: 100, end: 600 })
+  period = Period(sky, windows.Span { start: 100, end: 600 }, usual_step_work(sky))
   expect matches(sky, period, Filter { kind: "galaxy", unbroken_minutes: 148 }, :name) == [0]
   expect matches(sky, period, Filter { kind: "galaxy", unbroken_minutes: 149 }, :name).is_empty()
   expect matches(sky, period, Filter { unbroken_minutes: 500 }, :name).is_empty()

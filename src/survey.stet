@@ -50,18 +50,27 @@ fn entry_for(target: Target, minutes: [Minute]) -> Entry {
   Entry { target, direction, longest, search_key: search_key(target.name) }
 }
 
-// The target's longest window in the whole flight often settles this, with no minute judged.
 pub fn Entry.longest_in(self, minutes: [Minute], within: Span) -> Span {
   require within.end <= minutes.size
   proved require has_its_longest(self, minutes)
 
   claim windows.is_longest_in(minutes, @direction, within, result)
 
+  @known_longest_in(within) else windows.longest(minutes, @direction, within)
+}
+
+// Returns how many minutes `longest_in` has to judge.
+pub fn Entry.work_for(self, within: Span) -> Size {
+  if @known_longest_in(within) is none { within.length() } else { 0 }
+}
+
+// The target's longest window in the whole flight often settles this, with no minute judged.
+fn Entry.known_longest_in(self, within: Span) -> Span? {
   best = @longest
   if best.length() == 0 { return Span { start: within.start, end: within.start } }
   if within.start <= best.start and best.end <= within.end { return best }
   if best.start <= within.start and within.end <= best.end { return within }
-  windows.longest(minutes, @direction, within)
+  none
 }
 
 // Case and spaces don't count in a search, so ngc253 finds NGC 253.
