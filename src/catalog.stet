@@ -67,6 +67,7 @@ spec fn is_complete(target: Target) -> Bool {
   not target.name.is_empty()
     and 0.0 <= target.right_ascension <= 360.0
     and -90.0 <= target.declination <= 90.0
+    and if target.magnitude is some(magnitude) { -30.0 <= magnitude <= 40.0 }
 }
 
 fn parse_target(row: Row, ra_column: RaColumn) -> Target {
@@ -96,6 +97,11 @@ fn required_text(row: Row, column: Str) -> Text {
 fn plain_kind(text: Str) -> Text { unicode.nfc(unicode.lower(unicode.words(text).join(" "))) }
 
 fn parse_magnitude(row: Row) -> F64? {
+  // A number is never refused. It's kept if it could be a magnitude, and otherwise there's none.
+  claim if row.cell("magnitude").to_float() is some(written) {
+    succeeds and if -30.0 <= written <= 40.0 { result == written } else { result is none }
+  }
+
   text = row.cell("magnitude")
   if text.is_empty() { return none }
   text.to_float() else fail row.invalid("magnitude", "a number or empty")
