@@ -72,7 +72,7 @@ The two CSV files need a header of one line with these columns, in any order. Ot
 | `name`, `kind` | Any text on one line |
 | `ra`, `ra_deg` or `ra_hours` | J2000. A plain number, in the unit that's given below, or hours as `06:45:09`, with colons or spaces |
 | `dec` | J2000, in degrees. A plain number, or as `-16:42:58`, with colons or spaces |
-| `magnitude` | A number, or empty |
+| `magnitude` | A number, or empty if there's none. A number below -30 or above 40, such as `-99`, also means none. **A stand-in within that range, such as `-9.99`, can't be noticed** |
 | `calibrator` | `yes` for a calibration star, and otherwise `no` or empty |
 
 The right ascension is read from the first of `ra`, `ra_deg` and `ra_hours`, in that order, that the header has, and the others are ignored. A plain number is degrees under `ra_deg`, and hours from 0 to 24 under `ra_hours`. Under `ra` it's degrees, but if that column has plain numbers and none is above 24, they could be hours, so the file is refused until you rename the column. That goes for a real field near 0h too. **Hours that are mixed with larger numbers in degrees can't be noticed,** and are read as degrees.
@@ -142,6 +142,7 @@ These speak of the period that's searched. **That it's the one that you typed is
 **The files**
 - A CSV file that's accepted gives one target, or one point of the track, for each row. A quoted cell of several lines counts as part of one row. Catching stray quotes that join rows in that way is only tested, and can miss rows that have too few cells.
 - Every target has a name and coordinates that are in range, and the track's times only go forward.
+- No target has a magnitude below -30 or above 40. A cell with such a number is read as no magnitude, and one with any other number as that number. That the target is given what was read is only tested.
 - The flight has each whole minute of the track once, in order, and each is worked out from the two rows on either side of it.
 
 ## What's checked as it runs

@@ -104,7 +104,10 @@ fn parse_magnitude(row: Row) -> F64? {
 
   text = row.cell("magnitude")
   if text.is_empty() { return none }
-  text.to_float() else fail row.invalid("magnitude", "a number or empty")
+  number = text.to_float() else fail row.invalid("magnitude", "a number or empty")
+
+  // Catalogs write a number such as -99 where they have no magnitude.
+  if -30.0 <= number <= 40.0 { number } else { none }
 }
 
 table parse_flag(text: Str) -> Bool? {

@@ -159,6 +159,7 @@ type Notation = plain | colons | spaces | decimal_minutes
 type Sixtieths = Int where 0 <= it < 60
 type Hours = Int where 0 <= it < 24
 type Degrees = Int where 0 <= it < 90
+type Quarters = Int where -400 <= it <= 400
 
 // One row of a catalog. `name`, `kind` and `flag` choose from the lists above.
 data Sample {
@@ -169,7 +170,7 @@ data Sample {
   ra: (Hours, Sixtieths, Sixtieths),
   dec: (Degrees, Sixtieths, Sixtieths),
   is_south: Bool,
-  quarter_magnitudes: i8?,
+  quarter_magnitudes: Quarters?,
 }
 
 type Samples = List<Sample> where 1 <= it.size <= 12
@@ -182,7 +183,11 @@ fn Sample.target(self) -> Target {
     kind: kinds[@kind % 3].1,
     right_ascension: seconds_of((@ra.0, @ra.1, @ra.2)) / 240.0,
     declination: seconds_of((@dec.0, @dec.1, @dec.2)) / if @is_south { -3600.0 } else { 3600.0 },
-    magnitude: @quarter_magnitudes.map(quarters => F64(quarters) / 4.0),
+    magnitude: if @quarter_magnitudes is some(quarters) and -120 <= quarters <= 160 {
+      F64(quarters) / 4.0
+    } else {
+      none
+    },
     is_calibrator: flags[@flag % 8].1,
   }
 }
@@ -206,7 +211,7 @@ fn Sample.cells(self, unit: Unit = :degrees) -> List<Text> {
     kinds[@kind % 3].0,
     @notation.write(@ra.0, @ra.1, @ra.2, @ra_in(unit)),
     sign + @notation.write(@dec.0, @dec.1, @dec.2, target.declination),
-    target.magnitude.map(value => "{value}") else "",
+    @quarter_magnitudes.map(quarters => "{F64(quarters) / 4.0}") else "",
     flags[@flag % 8].0,
   ]
 }
