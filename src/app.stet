@@ -27,6 +27,7 @@ pub type App {
   // The last period that could be read. It's kept, so that the other filters needn't judge any
   // minute again.
   pub readonly period: Frozen<Period>,
+  // How many pairs of a target and a minute each step of its search judges.
   step_work: Size,
   pub readonly listing: Listing,
   // A row of the list.
