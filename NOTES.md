@@ -4,24 +4,14 @@
 None.
 
 ## Rules that must always hold
-1. A minute is offered as usable only if, from where the balloon is in that minute, the target is high enough, clear of the balloon and far enough from the Sun, and the limits on daylight, float, the Sun shield and the Moon are met, if they're set.
-2. When I ask for unbroken time, every target that I'm shown has one window that long, inside the period if I've set one. Separate windows are never added together.
-3. No target that passes my filters is kept from me, once the search for my period is done.
-4. Every minute of the flight is in a window or a gap, and every gap names each limit that's broken in it, and no other.
-5. A calibration star that's offered for a window is near the target, and can be seen for all of the time that's shown, which is inside that window.
-6. A file that's wrong is refused, with the place and the reason. Nothing in it is skipped or guessed.
-7. The unit of a right ascension is never guessed: a catalog whose plain numbers could all be hours loads only if its header gives the unit.
-8. A target has the same windows whether its position is written in hours or in degrees.
-9. No star is offered as its own calibrator, and no other star is lost by that.
-10. Setting or tightening a limit never makes a minute usable. A limit that's left out blocks nothing.
-11. The time that daylight, float, the shield or the Moon alone blocks is exactly the usable time that the target gains if that limit is left out.
-12. With Period start and Period end both empty, the list answers for the whole flight.
-13. A period never changes a target's own windows, gaps or totals.
-14. If a window meets my period, every star that's offered for it can be seen, inside both, for all of the time shown. No nearby calibration star that can be seen then is kept from me.
-15. The list never shows targets or times from an earlier period or an unfinished search.
+1. **Usable minutes.** A minute is offered as usable only if, from where the balloon is in that minute, the target is high enough, clear of the balloon and far enough from the Sun, and the limits on daylight, float, the Sun shield and the Moon are met, if they're set. Setting or tightening a limit never makes a minute usable, and a limit that's left out blocks nothing.
+2. **A target's windows, gaps and totals.** Every minute of the flight is in a window or a gap, and every gap names each limit that's broken in it, and no other. The time that daylight, float, the shield or the Moon alone blocks is exactly the usable time that the target gains if that limit is left out. A period never changes a target's own windows, gaps or totals.
+3. **The list.** It answers for the period that's typed now, which is the whole flight if Period start and Period end are both empty. It never shows targets or times from an earlier period or an unfinished search, and once the search is done, no target that passes my filters is kept from me. When I ask for unbroken time, every target that I'm shown has one window that long inside the period. Separate windows are never added together.
+4. **Calibration stars.** A star that's offered for a window is near the target, and can be seen for all of the time that's shown. That time is inside the window, and inside my period too if the window meets it. No nearby calibration star that can be seen then is kept from me, except that no star is offered as its own calibrator.
+5. **The files.** A file that's wrong is refused, with the place and the reason. Nothing in it is skipped or guessed. So a catalog whose plain right ascensions could all be hours loads only if its header gives the unit, and a target has the same windows whether its position is written in hours or in degrees.
 
 ## Other rules
-- The flight's minutes are the UTC minutes that lie wholly within the track. Each is judged at its start, and no margin is added to the limits.
+- The flight's minutes are the UTC minutes that lie wholly within the track.
 - Between two rows of the track, the balloon follows a great circle at a steady speed and climbs at a steady rate.
 - A track is refused if two neighboring rows are a year or more apart, which is taken for a mistyped year, or at opposite points of the Earth. So is an altitude outside -500 to 100,000 m, which is likely to be in feet.
 - A hole in the track is measured by its two rows' exact times, so 24 hours and a second is one. The warning drops their seconds.
@@ -35,16 +25,16 @@ None.
 - The planets and mountains block nothing.
 - A gap whose causes change is shown as a row for each set of causes. They come in this order: too low, behind balloon, near Sun, daylight, below float, unshaded, near Moon. A row or the chart's key that's too long for one line is broken between causes.
 - The list cuts a long name short, and the target's own screen shows all of it. If the name, kind, magnitude and coordinates don't fit on one line there, the kind gets a line of its own above the chart, and is cut with `…` if it's wider than the screen.
-- The list gives a target's longest window in the period, or the earliest of several that tie. A window that crosses an end of the period is cut there before it's measured.
-- A target opens at the row that holds its listed window. That row is the whole window, even if the period cut it. With no window listed, it opens at the row in which the period starts.
+- Of a target's windows that tie for the longest in the period, the list gives the earliest. A window that crosses an end of the period is cut there before it's measured.
 - A period's time needs the month's three letters, and two digits each for the hour and the minute, so `Dec 25 6:00` and a half-typed `Dec 25 06:0` can't be read. In a flight of over a year, each field means the first such time, whatever the other holds. The flight's own end can only end a period.
 - The list says `not then` and `not visible then` whenever a period is typed, even one that's the whole flight.
 - A long search goes on under Ctrl-T, and while another filter can't be read, when the list says both `Searching` and what to type. It rests while the period itself can't be read, and carries on if the same period comes back.
 - After Esc from a target, the focus is on the filter that had it, and the filters, the order and the selected row are as they were. The cursor is at the end of that filter's text.
-- A filter that can't be read lists nothing, and says what to type. If there are several, it speaks of the first in Tab's order. A typed length of time is rounded up to a whole minute. Its last number may leave out the unit only if it's alone or follows hours, so `1d12` can't be read.
+- If a filter can't be read, the list says what to type. If there are several, it speaks of the first in Tab's order.
+- A typed length of time is rounded up to a whole minute. Its last number may leave out the unit only if it's alone or follows hours, so `1d12` can't be read.
 - Targets that tie in the list's order stay in the catalog's order. By brightness, those with no magnitude come last.
-- Calibration stars are looked for within 15° each time that a target is opened, whatever the list's filters are. Those that last for the whole window come first, and then the nearest. One that shares only part of the window is listed with that part. One that's visible more than once in the window is given its longest spell, or the earliest of several that tie. If the period cuts the window, all of that goes by the part inside it.
-- A row isn't offered for a target if it has the target's name and lies within 0.1° of it, or exactly that far. Names are the same if they differ only in case, in spaces or in how an accent is encoded. Both rows stay in the list, and each that's marked as a calibrator is offered for other targets.
-- A column of the chart's strip is drawn as a window only if all of its minutes are usable. Where it has several causes, it shows the first of S, D, F, U, M, B and L. The key has the marks of the limits that are set, and no others.
-- While Ctrl-T shows the limits, no key reaches the screen that was left, and it comes back with its cursor and its scrolling as they were. The totals are for the whole flight, whichever row is chosen or zoomed. Those for `too low` include the time behind the Earth's edge.
+- Calibration stars are looked for within 15° each time that a target is opened, whatever the list's filters are. Those that last for the whole window come first, and then the nearest. Of a star's spells that tie for the longest, it's given the earliest. If the period cuts the window, that order and that spell go by the part inside it.
+- A row with the target's name is taken for the target itself even if it's exactly 0.1° away, or if an accent in the name is encoded another way. It's still listed, and offered for other targets if it's marked as a calibrator.
+- The chart's key has the marks of the limits that are set, and no others.
+- While Ctrl-T shows the limits, no key reaches the screen that was left, and it comes back with its cursor and its scrolling as they were.
 - It exits with 0 after Ctrl-Q, 130 after Ctrl-C, 1 for a wrong file or no terminal, and 2 for a wrong command line.
