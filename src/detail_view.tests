@@ -1,16 +1,19 @@
 import ./catalog { Target }
 import ./fixtures
 import ./flight { Flight }
+import ./keys { down, escape, home, opening, right, tab_to, typing, up }
 import ./limits
 import ./made_up { Sky, minute_of }
 import ./model { Body, Spell, World }
 import ./samples
-import ./screen { Screen, after, down, escape, panel, right, rows_of, shows, up }
+import ./screen { Screen, after, panel, rows_of, shows }
 import ./survey { Survey }
 import ./track
 
 test "Enter opens the selected target, from any filter" {
-  lines = after(each("twice\r", "\t{right}\r", "twice\t\t\r", "twice\t\t\t\r"))
+  keys =
+    each("twice", typing(kind: right), typing("twice", faintest: ""), typing("twice", unbroken: ""))
+  lines = after(keys + "\r")
   expect lines[0] == "Twice galaxy mag 9.50 RA 270.00° Dec 0.00°"
   expect lines[1] == "2 windows. The longest is 2h 39m."
 }
@@ -35,7 +38,7 @@ test "every window and gap is listed with its cause" {
 }
 
 test "a target that's never visible says why" {
-  lines = after("dazzled\t\t\t0\r")
+  lines = after(opening("dazzled"))
   expect lines[1] == "Never visible on this flight."
   expect shows(lines, "too low + near Sun") and shows(lines, "behind balloon + near Sun")
   expect not shows(lines, "m window")
@@ -51,7 +54,7 @@ test "a catalog in decimal hours puts Antares by the Sun for the whole sample fl
   expect listed[8] == "Sirius star -1.46 10h 44m Dec 21 11:25"
   expect listed.has("1 of 2 targets, longest first · 1 more never visible")
 
-  opened = screen.press("antares\t\t\t0\r")
+  opened = screen.press(opening("antares"))
   expect opened[0] == "Antares star mag 0.96 RA 247.35° Dec -26.43°"
   gaps = panel(opened, 0)
   expect gaps.size > 0 and gaps.all(gap => gap.ends_with("near Sun"))
@@ -296,10 +299,7 @@ fn expect_as_modeled(world: World, opened: model.BodyNumber, typed: Spell?, step
   var selected =
     rows.find_last_where(row => row.0.start <= listed.start) else panic("it's in a row")
   var radius = 15, screen = Screen(world.survey(), (100, 90))
-  _ = screen.press("\t\t\t0")
-  if typed is not none {
-    _ = screen.press("\t{period.time()}\tJan 01 00:{(period.start + period.length).zero_pad(2)}")
-  }
+  _ = screen.press(typing(unbroken: "0", start: typed?.time(), end: typed?.end_time()))
 
   screen.app.selected = screen.app.listing.listed.value.find(opened) else panic("all are listed")
   _ = screen.press("\r")
@@ -343,7 +343,7 @@ test "a gap of over 1,000 hours names both of its causes" {
   track = "time,latitude,longitude,altitude_m\n"
     + "2027-12-01T00:00:00Z,-90,0,37000\n2028-01-13T00:00:00Z,-90,0,37000"
   var screen = Screen(fixtures.survey_of(stars, track))
-  expect panel(screen.press("\t\t\t0\r"), 0).join(" ")
+  expect panel(screen.press(opening("")), 0).join(" ")
     == "Dec 01 00:00 1032h 00m behind balloon + near Sun"
 }
 
@@ -375,7 +375,7 @@ fn screen_with(name: Str, minutes: [Sky]) -> Screen {
   })
 
   var screen = Screen(sky, (80, 24))
-  _ = screen.press("\t\t\t0\r")
+  _ = screen.press(opening(""))
   screen
 }
 
@@ -446,7 +446,7 @@ test "a long kind leaves room for the name, the chart, a star's time and a gap's
   expect shows(lines, "mag 9.00 RA 101.29° Dec -16.72°")
   expect curve_height(lines) >= 5 and lines.join(" ").contains(full_key)
   expect panel(lines, 1) == ["Wezen 11.1° mag 1.83", "Apr 17 06:16 for 2h 17m"]
-  expect rows_of(screen.press("\x1b[H"))[0]
+  expect rows_of(screen.press(home))[0]
     == "Apr 16 00:00 15m too low + daylight + below float + unshaded"
 }
 

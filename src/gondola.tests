@@ -1,7 +1,8 @@
 // The optional limits, as the team sees them on the sample flights.
 import ./flight { Causes }
+import ./keys { opening, typing, up }
 import ./samples { night_survey }
-import ./screen { Screen, panel, rows_of, shows, up }
+import ./screen { Screen, panel, rows_of, shows }
 import ./survey { Survey }
 
 const dark = `"max_sun_elevation_deg": -12`
@@ -9,12 +10,12 @@ const dark = `"max_sun_elevation_deg": -12`
 // Opens the first target with this name, on a screen that's tall enough for all of its rows.
 fn opened(take survey: Survey, name: Str) -> List<Text> {
   var screen = Screen(survey, (80, 100))
-  screen.press("{name}\t\t\t0\r")
+  screen.press(opening(name))
 }
 
 test "daylight leaves 14 of the night flight's 30 targets with four unbroken hours" {
   var before = Screen(night_survey(), (80, 50)), after = Screen(night_survey(dark), (80, 50))
-  (lit, unlit) = (before.press("\t\t\t4h"), after.press("\t\t\t4h"))
+  (lit, unlit) = (before.press(typing(unbroken: "4h")), after.press(typing(unbroken: "4h")))
   expect shows(lit, "30 of 70 targets") and shows(lit, "Achernar star 0.46 5h 05m")
   expect shows(unlit, "14 of 70 targets") and not shows(unlit, "Achernar")
 }
@@ -103,7 +104,7 @@ test "a calibration star that's near the Moon isn't offered" {
 test "five causes and the whole key can be read at 80 by 24" {
   all = [dark, `"min_altitude_m": 30000`, shield(90, 270), away_from_moon].join(", ")
   var screen = Screen(night_survey(all), (80, 24))
-  lines = screen.press("diphda\t\t\t0\r" + up.repeat(30))
+  lines = screen.press(opening("diphda") + up.repeat(30))
   expect rows_of(lines)[0]
     == "Apr 16 00:00 1h 37m behind balloon + near Sun + daylight + below float + unshaded"
   expect lines.any(line => line.starts_with("SS")) and not shows(lines, "…")

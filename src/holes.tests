@@ -1,8 +1,9 @@
 // The list's warning that rows are missing from the track.
 import time
 import ./fixtures
+import ./keys { escape, typing }
 import ./samples
-import ./screen { Screen, escape, shows }
+import ./screen { Screen, shows }
 
 // Shows the sample flight, with only some of its track's rows.
 fn screen_with_rows(keeps: fn(Str) -> Bool) -> Screen {
@@ -25,7 +26,7 @@ test "four missing days are warned of, whatever is typed" {
 
   named = screen.press("wezen")
   expect warnings(named) == [warning] and shows(named, "Wezen star 1.83 73h 24m")
-  mistaken = screen.press("\t\tx")
+  mistaken = screen.press(typing(faintest: "x"))
   expect warnings(mistaken) == [warning] and shows(mistaken, "Type a magnitude")
 }
 
@@ -82,7 +83,7 @@ test "every step of over 24 hours is named or counted, and no other" (first: Sec
   }
 
   var screen = Screen(fixtures.survey_of(track_file: track_file))
-  for keys in ["", "zz", "\t\t\t\tJan 1", " 02:00", escape] {
+  for keys in ["", "zz", typing(start: "Jan 1"), " 02:00", escape] {
     expect warnings(screen.press(keys)) == expected
   }
 }

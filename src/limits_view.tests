@@ -1,9 +1,10 @@
+import ./keys { ctrl_o, ctrl_q, ctrl_t, down, escape, left, tab, tab_to, typing, up }
 import ./model { World }
 import ./samples { night_survey }
-import ./screen { Screen, after, ctrl_t, down, escape, left, panel, shows, up }
+import ./screen { Screen, after, panel, shows }
 
 test "Ctrl-T is named at the foot of both screens" {
-  lines = after(each("", "\t", "\r", "\rz"))
+  lines = after(each("", tab_to(:kind), "\r", "\rz"))
   expect lines[23].ends_with("ctrl+t limits ctrl+q quit")
 }
 
@@ -46,7 +47,7 @@ test "from a target, it gives the totals too, and Esc keeps the row and the zoom
 
 test "the totals agree with a plain model" (world: World, opened: model.BodyNumber) {
   var screen = Screen(world.survey())
-  _ = screen.press("\t\t\t0")
+  _ = screen.press(typing(unbroken: "0"))
   screen.app.selected = screen.app.listing.listed.value.find(opened) else panic("all are listed")
   lines = panel(screen.press("\r{ctrl_t}"), 0)
 
@@ -86,30 +87,31 @@ test "a value is shown in full" {
 test "Esc or Ctrl-T goes back to the screen as it was left, whatever is pressed meanwhile" {
   var looking = Screen(samples.survey_of()), staying = Screen(samples.survey_of())
   keys = each(
-    "a\t\t\t2h{left}" + down.repeat(20),
-    "\t{left}",
+    typing("a", unbroken: "2h") + left + down.repeat(20),
+    typing(kind: left),
     "zz",
-    "\t\t\r{escape}\t",
+    tab_to(:faintest) + "\r{escape}{tab}",
     "sirius\r" + down.repeat(9) + "z",
-    "sirius\r++++\t{down}{down}",
+    "sirius\r++++{tab}{down}{down}",
   )
   expect looking.press(keys) == staying.press(keys)
-  expect shows(looking.press(ctrl_t + "z+1\t\r\x0f{down}"), "min elevation")
+  expect shows(looking.press(ctrl_t + "z+1{tab}\r{ctrl_o}{down}"), "min elevation")
   _ = looking.press(each(escape, ctrl_t))
   expect looking.render().runs() == staying.render().runs()
   expect looking.session.focused_name() == staying.session.focused_name()
-  for key in ["1", down, "\t", escape] { expect looking.press(key) == staying.press(key) }
+  for key in ["1", down, tab, escape] { expect looking.press(key) == staying.press(key) }
 }
 
 test "keys that come faster than the screen is drawn go to the limits, and then back" {
   var screen = Screen()
-  screen.session.send_keys("\t\t\t2h{ctrl_t}9{escape}3\r{ctrl_t}{escape}{escape}0", uses_alt: false)
+  burst = typing(unbroken: "2h") + "{ctrl_t}9{escape}3\r{ctrl_t}{escape}{escape}0"
+  screen.session.send_keys(burst, uses_alt: false)
   _ = screen.render()
   expect screen.app.form.unbroken == "2h30" and screen.app.opened is none
 }
 
 test "Ctrl-Q quits while the limits are shown" {
   var screen = Screen()
-  _ = screen.press(ctrl_t + "\x11")
+  _ = screen.press(ctrl_t + ctrl_q)
   expect screen.session.has_quit()
 }

@@ -1,7 +1,8 @@
 import extra/term_ui as ui
 import ./fixtures
+import ./keys { backspace, ctrl_o, ctrl_t, down, escape, left, retyped, right, tab_to, typing }
 import ./model { Body, Kind, Magnitude, Spell, World }
-import ./screen { Screen, after, ctrl_t, down, escape, left, right, shows }
+import ./screen { Screen, after, shows }
 
 // Returns the names in the table, from the top.
 fn names(lines: [Text]) -> List<Text> {
@@ -21,38 +22,41 @@ test "each key narrows the list" {
   expect names(screen.press("t")).sorted() == ["Distant", "Twice", "Twin"]
   expect names(screen.press("wic")) == ["Twice"]
   expect screen.press("q").has("No target matches.")
-  expect names(screen.press("\x7f")) == ["Twice"]
+  expect names(screen.press(backspace)) == ["Twice"]
 }
 
 test "the kind is chosen with the arrows" {
-  expect names(after("\t{right}")) == ["Twice"]
-  expect names(after("\t{left}")).sorted() == ["Distant", "Lagging", "Twin"]
+  expect names(after(typing(kind: right))) == ["Twice"]
+  expect names(after(typing(kind: left))).sorted() == ["Distant", "Lagging", "Twin"]
 }
 
 test "the filters work together, and Escape clears them all" {
   var screen = Screen()
-  expect names(screen.press("n\t{left}\t1\t2h")).sorted() == ["Distant", "Lagging"]
+  expect names(screen.press(typing("n", kind: left, faintest: "1", unbroken: "2h"))).sorted()
+    == ["Distant", "Lagging"]
   expect screen.press(escape).has("5 of 7 targets, longest first · 2 more never visible")
 }
 
 test "two windows don't add up to the time that's typed" {
-  expect names(after("twice\t\t\t2h39")) == ["Twice"]
-  lines = after("twice\t\t\t2h40")
+  expect names(after(typing("twice", unbroken: "2h39"))) == ["Twice"]
+  lines = after(typing("twice", unbroken: "2h40"))
   expect names(lines).is_empty() and shows(lines, "1 more without that much time")
 }
 
 test "a time of 0 lists a target that's never visible" {
   expect shows(after("dazzled"), "No match is visible for long enough.")
-  expect after("dazzled\t\t\t0").has("Dazzled galaxy 4.00 never")
+  expect after(typing("dazzled", unbroken: "0")).has("Dazzled galaxy 4.00 never")
 }
 
 test "a filter that can't be read lists nothing, and says what to type" {
-  expect names(after(each("\t\tx", "\t\t\tx"))).is_empty()
-  expect shows(after("\t\tx"), "Type a magnitude") and shows(after("\t\t\tx"), "Type a time")
+  (keys, advice) =
+    each((typing(faintest: "x"), "Type a magnitude"), (typing(unbroken: "x"), "Type a time"))
+  lines = after(keys)
+  expect names(lines).is_empty() and shows(lines, advice)
 }
 
 test "the list answers for the period that's typed" {
-  lines = after("\t\t\t\tmar 20 03:00\tmar 20 04:00")
+  lines = after(typing(start: "mar 20 03:00", end: "mar 20 04:00"))
   expect lines[8..10]
     == ["Twice galaxy 9.50 1h 00m Mar 20 03:00", "Long nebula – 1h 00m Mar 20 03:00"]
   expect lines.has("4 of 7 targets, longest first · 3 more not visible then")
@@ -60,27 +64,29 @@ test "the list answers for the period that's typed" {
 
 test "a target opens at the whole of a window that the period cuts" {
   var screen = Screen()
-  expect screen.press("twice\t\t\t\tmar 20 09:00").has("Twice galaxy 9.50 1h 47m Mar 20 09:00")
+  expect screen.press(typing("twice", start: "mar 20 09:00"))
+    .has("Twice galaxy 9.50 1h 47m Mar 20 09:00")
   _ = screen.press("\r")
   expect ui.highlighted_text(screen.render()).contains("Mar 20 08:08   2h 39m window")
 }
 
 test "a mistake in another filter doesn't lose the period" {
   var screen = Screen()
-  before = screen.press("\t\t\t\tmar 20 03:00\tmar 20 04:00\t\t\t")
-  expect shows(screen.press("x"), "Type a magnitude") and screen.press("\x7f") == before
+  _ = screen.press(typing(start: "mar 20 03:00", end: "mar 20 04:00"))
+  before = screen.press(tab_to(:faintest, from: :end))
+  expect shows(screen.press("x"), "Type a magnitude") and screen.press(backspace) == before
 }
 
 test "Ctrl-O changes the order" {
-  expect names(after("\x0f")) == ["Distant", "Lagging", "Twin", "Twice", "Long"]
-  expect names(after("\x0f\x0f")) == ["Distant", "Lagging", "Long", "Twice", "Twin"]
-  expect after("\x0f\x0f\x0f") == after("")
+  expect names(after(ctrl_o)) == ["Distant", "Lagging", "Twin", "Twice", "Long"]
+  expect names(after(ctrl_o.repeat(2))) == ["Distant", "Lagging", "Long", "Twice", "Twin"]
+  expect after(ctrl_o.repeat(3)) == after("")
 }
 
 test "a kind of two words fits in its filter and its column" {
   var screen =
     Screen(fixtures.survey_of(fixtures.catalog_text.replace("galaxy", "globular cluster")))
-  lines = screen.press("\t{right}")
+  lines = screen.press(typing(kind: right))
   expect shows(lines, "‹ globular cluster ›") and shows(lines, "Twice globular cluster 9.50")
 }
 
@@ -88,7 +94,7 @@ test "a kind lists all of its targets, whatever spaces it was written with" {
   catalog =
     fixtures.catalog_text.replace("galaxy", "dark cloud").replace("Nebula", "dark\u{a0}cloud")
   var screen = Screen(fixtures.survey_of(catalog))
-  expect names(screen.press("\t{right}")) == ["Long", "Twice"]
+  expect names(screen.press(typing(kind: right))) == ["Long", "Twice"]
 }
 
 table Query | typed: Str | found: [model.Name] {
@@ -126,11 +132,6 @@ type Wish {
   order_presses: Int = 0,
 }
 
-// Returns the keys that replace the text of a filter. They start and end in the first one.
-fn retyped(filter: Int, text: Str) -> Text {
-  "\t".repeat(filter) + "\x7f".repeat(12) + text + "\t".repeat(6 - filter)
-}
-
 fn typed(time: Time?) -> Text { time.map(minute => "jan 1 00:{minute.zero_pad(2)}") else "" }
 
 // Returns the keys for the step.
@@ -138,32 +139,32 @@ fn Wish.apply(edit self, step: Step, world: World) -> Text {
   match step {
     :name(query) => {
       @query = query
-      retyped(0, query.typed)
+      retyped(:name, query.typed)
     }
     :next_kind => {
       later = Kind.all.filter(kind => Int(kind) > (@kind.map(now => Int(now)) else -1))
       @kind = later.first_where(kind => world.bodies.any(body => body.kind == kind))
-      "\t{right}\t\t\t\t\t"
+      typing(kind: right) + tab_to(:name, from: :kind)
     }
     :faintest(limit) => {
       @faintest = limit
-      retyped(2, limit.map(number => "{number}") else "")
+      retyped(:faintest, limit.map(number => "{number}") else "")
     }
     :unbroken(minutes) => {
       @unbroken = minutes
-      retyped(3, minutes.map(number => "{number}") else "")
+      retyped(:unbroken, minutes.map(number => "{number}") else "")
     }
     :period_start(time) => {
       @period_start = time
-      retyped(4, typed(time))
+      retyped(:start, typed(time))
     }
     :period_end(time) => {
       @period_end = time
-      retyped(5, typed(time))
+      retyped(:end, typed(time))
     }
     :next_order => {
       @order_presses += 1
-      "\x0f"
+      ctrl_o
     }
     :clear => {
       self = Wish { order_presses: @order_presses }
@@ -261,7 +262,7 @@ test "a slow search shows Searching, or else just what a quick one does" (
   expect slow.session.next_timeout() is none
 }
 
-const slow_period = "\t\t\t\tmar 20 03:00"
+const slow_period = typing(start: "mar 20 03:00")
 
 // Returns a screen that has begun to search that period, and has a few steps to go.
 fn while_searching() -> Screen {
@@ -286,14 +287,16 @@ test "a search goes on under the limits" {
 
 test "a search goes on beside another filter's mistake" {
   var screen = while_searching()
-  lines = screen.press("\t\t\t\tx")
+  lines = screen.press(tab_to(:faintest, from: :start) + "x")
   expect shows(lines, "Searching") and shows(lines, "Type a magnitude")
   expect not shows(lines, "of 7 targets") and not shows(screen.wait(7), "Searching")
-  expect screen.press("\x7f") == after(slow_period)
+  expect screen.press(backspace) == after(slow_period)
 }
 
 test "a search rests while its period can't be read" {
   var screen = while_searching()
-  expect screen.press("\tm") == after("{slow_period}\tm") and screen.session.next_timeout() is none
-  expect shows(screen.press("\x7f"), "Searching") and screen.wait(7) == after(slow_period)
+  half_typed = tab_to(:end, from: :start) + "m"
+  expect screen.press(half_typed) == after(slow_period + half_typed)
+  expect screen.session.next_timeout() is none
+  expect shows(screen.press(backspace), "Searching") and screen.wait(7) == after(slow_period)
 }

@@ -1,4 +1,5 @@
 // A number that stands for an unknown magnitude, on each screen.
+import ./keys { backspace, ctrl_o, typing }
 import ./samples
 import ./screen { Screen, panel }
 
@@ -32,14 +33,14 @@ fn listed(lines: [Text]) -> List<Text> {
 
 test "a number beyond -30 or 40 is listed with the unknown magnitudes" {
   var screen = new_screen()
-  expect listed(screen.press("\x0f"))
+  expect listed(screen.press(ctrl_o))
     == ["D -30.00", "F 1.00", "E 40.00", "A –", "B –", "C –", "G –"]
 }
 
 test "it passes no limit on brightness" {
   var screen = new_screen()
-  expect listed(screen.press("\x0f\t\t2")) == ["D -30.00", "F 1.00"]
-  expect listed(screen.press("\x7f100")) == ["D -30.00", "F 1.00", "E 40.00"]
+  expect listed(screen.press(ctrl_o + typing(faintest: "2"))) == ["D -30.00", "F 1.00"]
+  expect listed(screen.press(backspace + "100")) == ["D -30.00", "F 1.00", "E 40.00"]
 }
 
 test "it's shown as unknown on the target's own screen, and for a calibration star" {

@@ -3,9 +3,8 @@ import sockets { FakeSignals }
 import system { FakeDisk, FakeEnv, FakeLog, FakeStdin, FakeStdout }
 import unix { FakeTerminal }
 import ./fixtures { catalog_text, limits_text, track_text }
+import ./keys { ctrl_q }
 import ./samples
-
-const quit = "\x11"
 
 fn disk_with_files() -> FakeDisk {
   var disk = FakeDisk.new()
@@ -26,7 +25,7 @@ with Env = FakeEnv { vars: Map(), arguments: ["catalog.csv", "track.csv", "limit
 test "Ctrl-Q quits, and the terminal is put back" {
   // If the key were lost, the program would rightly keep running.
   run_as_written()
-  Stdin.after(1s, quit)
+  Stdin.after(1s, ctrl_q)
   expect main() == 0 and Terminal.mode is :normal
   expect Stdout.out.contains("Twice")
 }
@@ -51,7 +50,9 @@ test "it says so if there's no terminal" {
 
 test "a wrong file is named, with its line" {
   Fs.files["catalog.csv"] = copy catalog_text.replace("yes", "maybe").bytes
-  Stdin.after(1s, quit)  // A damaged copy of the file may be valid, and then it needs a way to end.
+
+  // A damaged copy of the file may be valid, and then it needs a way to end.
+  Stdin.after(1s, ctrl_q)
   expect main() == 1
   expect Log.lines
     == [`balloon-targets: catalog.csv: line 5: calibrator must be yes, no or empty, not "maybe"`]
@@ -64,7 +65,7 @@ test "a catalog whose right ascensions could be hours is refused until it gives 
     "Canopus,star,06:23:57,-52:41:44,-0.74,yes",
   ]
   Fs.files["catalog.csv"] = samples.catalog_of(rows[..each(2, 3)]).into_bytes()
-  Stdin.after(1s, quit)
+  Stdin.after(1s, ctrl_q)
   expect main() == 1
   expect Log.lines == [
     "balloon-targets: catalog.csv: the numbers in ra could be hours or degrees, "
@@ -81,7 +82,7 @@ test "a wrong optional limit is refused by its name" {
     (`"max_sun_elevation": -12`, `"max_sun_elevation"`),
   )
   Fs.files["limits.json"] = samples.limits_with(added).into_bytes()
-  Stdin.after(1s, quit)
+  Stdin.after(1s, ctrl_q)
   expect main() == 1
   expect Log.lines is [line]
     and line.starts_with("balloon-targets: limits.json: ")
@@ -93,7 +94,7 @@ test "a file that isn't UTF-8 is refused with its line" {
   var bytes = copy catalog_text.bytes
   bytes[bytes.find_bytes("Polar") else panic("it's listed")] = 0xc9
   Fs.files["catalog.csv"] = bytes
-  Stdin.after(1s, quit)
+  Stdin.after(1s, ctrl_q)
   expect main() == 1 and Log.lines == ["balloon-targets: catalog.csv: line 5: it isn't UTF-8 text"]
 }
 

@@ -161,6 +161,8 @@ pub fn World.longest(self, body: Body, within: Spell = Spell { start: 0, length:
 
 pub fn Spell.time(self) -> Text { "Jan 01 00:0{@start}" }
 
+pub fn Spell.end_time(self) -> Text { "Jan 01 00:{(@start + @length).zero_pad(2)}" }
+
 pub fn Body.magnitude_text(self) -> Text {
   if @magnitude is some(magnitude) { "{magnitude}.00" } else { "–" }
 }

@@ -6,13 +6,6 @@ import ./fixtures
 import ./survey { Survey }
 import ./view
 
-pub const up = "\x1b[A"
-pub const down = "\x1b[B"
-pub const right = "\x1b[C"
-pub const left = "\x1b[D"
-pub const escape = "\x1b"
-pub const ctrl_t = "\x14"
-
 pub type Screen { pub app: App, pub session: ui.Session }
 
 pub fn Screen.new(

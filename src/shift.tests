@@ -2,17 +2,13 @@
 import extra/term_ui as ui
 import ./flight { Flight }
 import ./catalog
+import ./keys { ctrl_t, down, escape, shift_tab_to, tab, tab_to, typing, up }
 import ./limits
 import ./model { World }
 import ./samples
-import ./screen { Screen, ctrl_t, down, escape, panel, shows, up }
+import ./screen { Screen, panel, shows }
 import ./survey { Survey }
 import ./track
-
-// Returns the keys that fill in these filters, starting from Name. They end in Period end.
-fn filters(name: Str = "", unbroken: Str = "", start: Str = "", end: Str = "") -> Text {
-  "{name}\t\t\t{unbroken}\t{start}\t{end}"
-}
 
 // Returns the rows of the table, if it fills no more than its part of the screen.
 fn listed(lines: [Text]) -> List<Text> {
@@ -31,13 +27,14 @@ fn selected_row(edit screen: Screen) -> Text {
 
 test "23 of the 50 targets with two unbroken hours have them in one shift" {
   var screen = Screen(samples.survey_of())
-  expect shows(screen.press(filters(unbroken: "2h")), "50 of 70 targets")
-  expect shows(screen.press("Dec 25 10:00\x1b[ZDec 25 06:00"), "23 of 70 targets")
+  expect shows(screen.press(typing(unbroken: "2h")), "50 of 70 targets")
+  _ = screen.press(tab_to(:end, from: :unbroken) + "Dec 25 10:00")
+  expect shows(screen.press(shift_tab_to(:start, from: :end) + "Dec 25 06:00"), "23 of 70 targets")
 }
 
 test "Sirius is listed and opened at its window in the period, and keeps its other windows" {
   var screen = Screen(samples.survey_of())
-  lines = screen.press(filters("sirius", start: "Dec 21 10:00", end: "Dec 21 23:00"))
+  lines = screen.press(typing("sirius", start: "Dec 21 10:00", end: "Dec 21 23:00"))
   expect listed(lines) == ["Sirius star -1.46 10h 44m Dec 21 11:25"]
   expect screen.press("\r")[1] == "11 windows. The longest is 10h 44m."
   expect selected_row(edit screen) == "Dec 21 11:25 10h 44m window"
@@ -46,16 +43,17 @@ test "Sirius is listed and opened at its window in the period, and keeps its oth
 
 test "a target that isn't visible in the period opens where the period starts" {
   var screen = Screen(samples.survey_of())
-  lines = screen.press(filters("sirius", start: "Dec 21 23:00", end: "Dec 22 12:00"))
+  lines = screen.press(typing("sirius", start: "Dec 21 23:00", end: "Dec 22 12:00"))
   expect listed(lines).is_empty() and shows(lines, "· 1 more not visible then")
-  expect listed(screen.press("\x1b[Z\x1b[Z0")) == ["Sirius star -1.46 not then"]
+  expect listed(screen.press(shift_tab_to(:unbroken, from: :end) + "0"))
+    == ["Sirius star -1.46 not then"]
   _ = screen.press("\r")
   expect selected_row(edit screen) == "Dec 21 22:09 15h 23m too low"
 }
 
 test "two nebulae have four hours in the night flight's first day" {
   var screen = night_screen()
-  lines = screen.press(filters("nebula", "4h", end: "apr 17  00:00"))
+  lines = screen.press(typing("nebula", unbroken: "4h", end: "apr 17  00:00"))
   expect listed(lines) is [first, second]
     and first.starts_with("Tarantula Nebula")
     and first.ends_with(" 9h 15m Apr 16 07:49")
@@ -66,7 +64,7 @@ test "two nebulae have four hours in the night flight's first day" {
 
 test "nothing is visible in a period of daylight" {
   var screen = night_screen()
-  lines = screen.press(filters(end: "Apr 16 06:00"))
+  lines = screen.press(typing(end: "Apr 16 06:00"))
   expect listed(lines).is_empty() and shows(lines, "· 70 more not visible then")
 }
 
@@ -74,7 +72,7 @@ test "a period that's the whole flight, across the new year, lists what no perio
   var screen = Screen(samples.survey_of(), (80, 70))
   before = listed(screen.press(""))
   expect before.size == 50
-  expect listed(screen.press(filters(start: "DEC 20 03:00", end: "Jan 1 03:00"))) == before
+  expect listed(screen.press(typing(start: "DEC 20 03:00", end: "Jan 1 03:00"))) == before
 }
 
 test "a period that's wrong lists nothing, and says what to type" {
@@ -88,7 +86,7 @@ test "a period that's wrong lists nothing, and says what to type" {
     ("Dec 25 06:00", "Dec 25 06:00", "end that's after the period's start"),
   )
   var screen = Screen(samples.survey_of())
-  lines = screen.press(filters(start: start, end: end) + "\r")
+  lines = screen.press(typing(start: start, end: end) + "\r")
   expect shows(lines, "Type a Period {advice}") and shows(lines, "0 of 70 targets")
   expect listed(lines).is_empty() and screen.app.opened is none
 }
@@ -97,7 +95,7 @@ test "a period is kept across a look at a target and the limits, and then Esc cl
   var screen = Screen(samples.survey_of())
   at_first = screen.press("")
   (name, moves) = each(("sirius", ""), ("", down.repeat(3)))
-  before = screen.press(filters(name, start: "Dec 21 10:00", end: "Dec 21 23:00") + moves)
+  before = screen.press(typing(name, start: "Dec 21 10:00", end: "Dec 21 23:00") + moves)
   row = selected_row(edit screen)
   for key in ["\r", ctrl_t, escape] { expect screen.press(key) != before }
   expect screen.press(escape) == before and selected_row(edit screen) == row
@@ -107,7 +105,7 @@ test "a period is kept across a look at a target and the limits, and then Esc cl
 
 test "all six filters, both times and 13 targets fit in 80 by 24" {
   var screen = Screen(samples.survey_of(), (80, 24))
-  lines = screen.press(filters(start: "Dec 25 06:00", end: "Dec 25 10:00"))
+  lines = screen.press(typing(start: "Dec 25 06:00", end: "Dec 25 10:00"))
   for title in ["Name", "Kind", "Faintest mag", "Unbroken time", "Period start", "Period end"] {
     expect shows(lines, "╭ {title} ─")
   }
@@ -121,7 +119,7 @@ type MinuteNumber = Int where 0 <= it < 10
 // stars, and then its totals.
 fn screens_of(world: World, target: Int, start: Str, end: Str) -> List<Text> {
   var screen = Screen(world.survey(), (100, 90))
-  _ = screen.press(filters(unbroken: "0", start: start, end: end))
+  _ = screen.press(typing(unbroken: "0", start: start, end: end))
   screen.app.selected = screen.app.listing.listed.value.find(target) else panic("all are listed")
   lines = screen.press("\r" + up.repeat(10))
   lines.map(line => "{line.cut_text("╮╭").0.cut_text("││").0}") + screen.press(ctrl_t)
@@ -140,14 +138,14 @@ test "a period never changes a target's own windows, gaps or totals" (
 // Opens Ankaa in this period, and looks for calibration stars within 30°.
 fn ankaa_in(start: Str, end: Str) -> Screen {
   var screen = Screen(samples.survey_of())
-  _ = screen.press(filters("ankaa", start: start, end: end) + "\r+++")
+  _ = screen.press(typing("ankaa", start: start, end: end) + "\r+++")
   screen
 }
 
 // Scrolls through the calibration stars, and returns each one's name and time.
 fn offered(edit screen: Screen) -> List<Text> {
   var stars = List<Text>()
-  for keys in ["\t", down, down, down, down, "\t"] {
+  for keys in [tab, down, down, down, down, tab] {
     lines = panel(screen.press(keys), 1)
     for at in 1..lines.size {
       above = lines[at - 1]

@@ -1,8 +1,11 @@
 import extra/term_ui as ui
 import ./fixtures
 import ./form { Form }
+import ./keys {
+  backspace, ctrl_o, ctrl_t, down, escape, opening, right, shift_tab, tab, tab_to, typing, up,
+}
 import ./samples
-import ./screen { Screen, ctrl_t, down, escape, right, shows, up }
+import ./screen { Screen, shows }
 
 type Choices = List<u8> where it.size <= 40
 
@@ -37,12 +40,12 @@ test "each screen can be drawn at any size" (columns: u8, rows: u8) {
 test "a flight of one minute can be shown" {
   sky = fixtures.survey_of(track_file: fixtures.track_text.replace("21T00:00", "20T00:01"))
   var screen = Screen(sky)
-  expect screen.press("twice\t\t\t0\rz").any(line => line.contains("Mar 20 00:00 1m too low"))
+  expect screen.press(opening("twice") + "z").any(line => line.contains("Mar 20 00:00 1m too low"))
 }
 
 test "typing carries on in the same filter after a look at a target" {
   var screen = Screen(samples.survey_of())
-  before = screen.press("\t\t\t2h{down}")
+  before = screen.press(typing(unbroken: "2h") + down)
   expect shows(screen.press("\r"), "Windows and gaps")
   expect screen.press(escape) == before
   expect before[9].starts_with("Naos") and ui.highlighted_text(screen.render()).starts_with("Naos")
@@ -51,7 +54,7 @@ test "typing carries on in the same filter after a look at a target" {
 
 test "Right goes on to the next kind after a look at a target" {
   var screen = Screen(samples.survey_of())
-  _ = screen.press("\t{right}")
+  _ = screen.press(typing(kind: right))
   expect shows(screen.press("\r"), "Windows and gaps")
   _ = screen.press(escape)
   expect shows(screen.press(right), "‹ {screen.app.kinds.value[1]} ›")
@@ -59,17 +62,17 @@ test "Right goes on to the next kind after a look at a target" {
 
 test "keys that come faster than the screen is drawn reach the same filters" {
   var screen = Screen()
-  screen.session.send_keys("\t\t\t2h\r{escape}30", uses_alt: false)
+  screen.session.send_keys(typing(unbroken: "2h") + "\r{escape}30", uses_alt: false)
   _ = screen.render()
   expect screen.app.form == Form { unbroken: "2h30" }
 
   // Nothing is listed here, so Enter opens nothing.
-  _ = screen.press("0h\r\t\t\tz\r\t\t1")
+  _ = screen.press("0h\r" + tab_to(:name, from: :unbroken) + typing("z\r", faintest: "1"))
   expect screen.app.form == Form { name: "z", faintest: "1", unbroken: "2h300h" }
 }
 
-const list_keys: [Str; 10] = ["\t", "\x1b[Z", "1", "n", "\x7f", right, down, up, "\x0f", escape]
-const target_keys: [Str; 6] = ["\t", down, up, "+", "-", "z"]
+const list_keys: [Str; 10] = [tab, shift_tab, "1", "n", backspace, right, down, up, ctrl_o, escape]
+const target_keys: [Str; 6] = [tab, down, up, "+", "-", "z"]
 
 // A key in the list, and then perhaps a look at the selected target, with some keys pressed there.
 data Turn { key: u8, look: [u8; 3]? }

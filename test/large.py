@@ -6,7 +6,7 @@ import time
 from datetime import datetime, timedelta
 from pathlib import Path
 
-from terminal import Terminal
+from terminal import Terminal, tab_to
 
 limits = Path(__file__).resolve().parent.parent / "samples" / "limits.json"
 up, down = "\x1b[A", "\x1b[B"
@@ -41,10 +41,10 @@ with Terminal("catalog.csv", "track.csv", limits) as terminal:
         ("+-" * 8 + "z", "z zoom"),
         ("\t" + down * 30 + "z", "whole flight"),
         ("\x1b", "of 120,000 targets"),
-        ("\t\t\t0", "120,000 of 120,000 targets"),
+        (tab_to("unbroken") + "0", "120,000 of 120,000 targets"),
         ("\x0f", "brightest first"),
         ("\x0f", "by name"),
-        ("\t\t\t119999", " 1 of 120,000 targets"),
+        (tab_to("name", "unbroken") + "119999", " 1 of 120,000 targets"),
         ("\x7f\x7f83\r", "Star 119983 .* windows"),
         ("+" * 33, "Calibrators within 180°"),
         (down * 30 + "z", "whole flight"),
@@ -62,12 +62,14 @@ with Terminal("catalog.csv", "track.csv", limits) as terminal:
         print(f"{keys[:12]!r} took {time.monotonic() - start:.2f} s")
 
     start = time.monotonic()
-    terminal.press("\t\t\t\tDec 23 00:00\tJan 15 00:00", "Jan 15.*visible then", seconds=patience)
+    period = tab_to("start") + "Dec 23 00:00" + tab_to("end", "start") + "Jan 15 00:00"
+    terminal.press(period, "Jan 15.*visible then", seconds=patience)
     searching = time.monotonic() - start
 
     # If the other filters searched the period again, these 100 keys would take 50 times as long.
     start = time.monotonic()
-    keys = "\t" + "1\x7f" * 20 + "\t\t" + "x\x7f" * 15 + "\t" + "1\x7f" * 15 + "0"
+    keys = tab_to("name", "end") + "1\x7f" * 20 + tab_to("faintest") + "x\x7f" * 15
+    keys += tab_to("unbroken", "faintest") + "1\x7f" * 15 + "0"
     terminal.press(keys, "120,000 of 120,000 targets", seconds=patience)
     typing = time.monotonic() - start
     print(f"The period took {searching:.2f} s, and the other filters {typing:.2f} s")

@@ -11,7 +11,7 @@ from datetime import datetime, timedelta, timezone
 from math import acos, asin, atan2, cos, degrees, hypot, radians, sin, sqrt, tan
 from pathlib import Path
 
-from terminal import Terminal
+from terminal import Terminal, tab_to
 
 samples = Path(__file__).resolve().parent.parent / "samples"
 j2000 = datetime(2000, 1, 1, 12, tzinfo=timezone.utc)
@@ -159,7 +159,7 @@ def check(track, limits_file, names):
     for name in names:
         with Terminal(samples / "catalog.csv", samples / track, limits_file, rows=200) as terminal:
             terminal.expect("of 70 targets")
-            terminal.press(f"{name}\t\t\t0\r", "Windows and gaps.*quit")
+            terminal.press(name + tab_to("unbroken") + "0\r", "Windows and gaps.*quit")
             shown = labels_on_screen(terminal, [position[0] for position in flight])
             terminal.quit()
 

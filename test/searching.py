@@ -8,7 +8,7 @@ from contextlib import contextmanager
 from datetime import datetime, timedelta
 from pathlib import Path
 
-from terminal import Terminal
+from terminal import Terminal, tab_to
 
 limits = Path(__file__).resolve().parent.parent / "samples" / "limits.json"
 launch = datetime(2027, 4, 15)
@@ -58,15 +58,15 @@ def any_time():
 
 def any_keys():
     """Returns keys that retype a filter, and may change the order. They start and end in Name."""
-    periods = [(4, any_time()), (5, any_time())]
-    place, text = random.choice([(0, "7"), (2, "6"), (3, "2h")] + periods * 3)
-    return ["\t" * place + erase * 12, *text, random.choice(["", "\x0f"]), "\t" * (6 - place)]
+    periods = [("start", any_time()), ("end", any_time())]
+    place, text = random.choice([("name", "7"), ("faintest", "6"), ("unbroken", "2h")] + periods * 3)
+    return [tab_to(place) + erase * 12, *text, random.choice(["", "\x0f"]), tab_to("name", place)]
 
 
 with loaded(limits) as (terminal, second):
     whole_flight = list_on(terminal.screen_after("", second))
-    assert not list_on(terminal.screen_after("\t\t\t\tMay 01 06:00", second / 2))
-    terminal.screen_after("\t", second / 2)
+    assert not list_on(terminal.screen_after(tab_to("start") + "May 01 06:00", second / 2))
+    terminal.screen_after(tab_to("end", "start"), second / 2)
     end = "May 01 10:00"
     for at, key in enumerate(end):
         assert re.search(f"│ ?│ ?{end[:at + 1].strip()} ", terminal.screen_after(key, second / 2))
@@ -80,7 +80,7 @@ with loaded(limits) as (terminal, second):
     assert not list_on(terminal.screen_after(erase * 12, second / 2))
     assert list_on(terminal.screen_after(escape, second)) == whole_flight
 
-    for keys in [back_tab + "May 01 06:00", "\r", "\t\t119999"]:
+    for keys in [back_tab + "May 01 06:00", "\r", tab_to("name", "start") + "119999"]:
         assert not list_on(terminal.screen_after(keys, second / 2))
     start = time.monotonic()
     narrowed = finished_list(terminal, 30 * second)
@@ -104,5 +104,5 @@ with loaded("gondola.json") as (terminal, second):
     print(f"{searching} of {len(waits)} keys met a search, and the slowest took {max(waits):.2f} s")
     assert searching > 20
 
-    assert not list_on(terminal.screen_after("\t\t\t\tMay 01 06:00", second / 2))
+    assert not list_on(terminal.screen_after(tab_to("start") + "May 01 06:00", second / 2))
     terminal.quit(key="\x03", exit_code=130, seconds=second)

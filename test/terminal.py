@@ -9,6 +9,13 @@ import subprocess
 import termios
 import time
 
+filters = ["name", "kind", "faintest", "unbroken", "start", "end"]
+
+
+def tab_to(wanted, focus="name"):
+    """Returns the keys that move the focus to this filter. After the last, Tab goes to the first."""
+    return "\t" * ((filters.index(wanted) - filters.index(focus)) % len(filters))
+
 
 class Terminal:
     def __init__(self, *arguments, rows=24):
