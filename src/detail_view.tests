@@ -99,19 +99,12 @@ const sirius_twice: [Str; 3] = [
   "Mirzam,star,06:22:42,-17:57:21,1.98,yes",
 ]
 
-// Opens this row of a catalog on the sample flight.
-fn opened_row(catalog: Str, row: Size) -> Screen {
-  var screen = Screen(samples.survey_of(catalog))
-  screen.app.selected = screen.app.listing.listed.value.find(row) else panic("it's listed")
-  _ = screen.press("\r")
-  screen
-}
-
 // Returns the name, distance and magnitude of each calibration star on the screen.
 fn stars_on(lines: [Text]) -> List<Text> { panel(lines, 1).filter(line => line.contains("° mag")) }
 
 test "a star that's in the catalog twice isn't offered as its own calibrator" {
-  var screen = opened_row(samples.catalog_of(sirius_twice), 0)
+  var screen = Screen(samples.survey_of(samples.catalog_of(sirius_twice)))
+  _ = screen.open(0)
   for keys in ["", "+", "-", "-"] {
     expect stars_on(screen.press(keys)) == ["Mirzam 5.5° mag 1.98"]
   }
@@ -121,16 +114,16 @@ test "a star that's in the catalog twice isn't offered as its own calibrator" {
 
 test "its second row is still offered for other targets, and under another name" {
   catalog = samples.catalog_of(sirius_twice)
-  var mirzam = opened_row(catalog, 2)
-  var sirius = opened_row(catalog.replace("SIRIUS", "HIP 32349"), 0)
-  expect stars_on(mirzam.press("")) == ["SIRIUS 5.5° mag -1.46"]
-  expect stars_on(sirius.press("")).has("HIP 32349 0.0° mag -1.46")
+  var mirzam = Screen(samples.survey_of(catalog))
+  var sirius = Screen(samples.survey_of(catalog.replace("SIRIUS", "HIP 32349")))
+  expect stars_on(mirzam.open(2)) == ["SIRIUS 5.5° mag -1.46"]
+  expect stars_on(sirius.open(0)).has("HIP 32349 0.0° mag -1.46")
 }
 
 test "a namesake that's a degree away is offered" {
   catalog = samples.catalog_of(["Field star,star,100,-40,4,yes", "Field star,star,100,-41,5,yes"])
-  var screen = opened_row(catalog, 0)
-  expect panel(screen.press(""), 1) == ["Field star 1.0° mag 5.00", "the whole window"]
+  var screen = Screen(samples.survey_of(catalog))
+  expect panel(screen.open(0), 1) == ["Field star 1.0° mag 5.00", "the whole window"]
 }
 
 test "+ and - change how far away a calibration star may be" {
@@ -266,7 +259,6 @@ fn star_lines(world: World, opened: Int, window: Spell, period: Spell, radius: I
   lines
 }
 
-type MinuteNumber = Int where 0 <= it < 10
 type Step = earlier | later | farther | much_farther | nearer
 type Steps = List<Step> where it.size <= 12
 
@@ -281,11 +273,11 @@ test "the timeline and the stars agree with a plain model after every key" (
 test "they agree with it in any period" (
   world: World,
   opened: model.BodyNumber,
-  one: MinuteNumber,
-  other: MinuteNumber,
+  one: model.MinuteNumber,
+  other: model.MinuteNumber,
   steps: Steps,
 ) {
-  period = Spell { start: min(one, other), length: (one - other).abs() + 1 }
+  period = model.spell_between(one, other)
 
   // With no optional limit, more windows are long enough for a period to cut them.
   bare = model.Gondola { daylight: false, float: false, shield: false, moon: false }
@@ -300,9 +292,7 @@ fn expect_as_modeled(world: World, opened: model.BodyNumber, typed: Spell?, step
     rows.find_last_where(row => row.0.start <= listed.start) else panic("it's in a row")
   var radius = 15, screen = Screen(world.survey(), (100, 90))
   _ = screen.press(typing(unbroken: "0", start: typed?.time(), end: typed?.end_time()))
-
-  screen.app.selected = screen.app.listing.listed.value.find(opened) else panic("all are listed")
-  _ = screen.press("\r")
+  _ = screen.open(opened)
 
   for step in [Step.farther, :nearer] + steps {
     (keys, row_step, radius_step) = match step {
@@ -357,8 +347,8 @@ test "two calibration stars with long names can be told apart" {
     and stars.contains("GaiaDR35853498713160606720")
 }
 
-// Opens a target at the smallest size that's supported. It has a namesake 1° away to calibrate it.
-fn screen_with(name: Str, minutes: [Sky]) -> Screen {
+// The target meets these minutes, and has a namesake 1° away to calibrate it.
+fn survey_with_name(name: Str, minutes: [Sky]) -> Survey {
   star = Target {
     name,
     kind: "supernova remnant",
@@ -368,28 +358,20 @@ fn screen_with(name: Str, minutes: [Sky]) -> Screen {
     is_calibrator: true,
   }
 
-  sky = Survey([star, Target { ..star, declination: 1.0 }], Flight {
+  Survey([star, Target { ..star, declination: 1.0 }], Flight {
     ..fixtures.survey_of().flight,
     limits: limits.parse(samples.night_limits_text),
     minutes: minutes.map(minute_of),
   })
-
-  var screen = Screen(sky, (80, 24))
-  _ = screen.press(opening(""))
-  screen
-}
-
-fn opened_with(name: Str, minutes: [Sky]) -> List<Text> {
-  var screen = screen_with(name, minutes)
-  screen.press("")
 }
 
 type WordSizes = List<WordSize> where 1 <= it.size <= 4
 type WordSize = Int where 1 <= it <= 20
 
+fn name_of(sizes: WordSizes) -> Text { sizes.map(size => "X".repeat(size)).join(" ") }
+
 test "no name is cut short on a target's screen" (sizes: WordSizes) {
-  name = sizes.map(size => "X".repeat(size)).join(" ")
-  lines = opened_with(name, [:clear])
+  lines = after(opening(""), survey_with_name(name_of(sizes), [:clear]))
   expect not shows(lines, "…")
   expect lines.sum(line => line.count("X")) == 2 * sizes.sum()
   expect shows(lines, "RA 0.00° Dec 0.00°") and shows(lines, "1.0° mag 10.25")
@@ -408,7 +390,7 @@ test "no row of the timeline is cut short, however long it lasts" {
 
   // With more rows after it, the list has a scroll bar.
   later = List.filled_by(each(0, 20), at => if at % 2 == 0 { Sky.low } else { Sky.high })
-  lines = opened_with("X", List.filled(60 * hours, sky) + later)
+  lines = after(opening(""), survey_with_name("X", List.filled(60 * hours, sky) + later))
   expect not shows(lines, "…")
   expect panel(lines, 0).join(" ").starts_with("Mar 20 00:00 {hours}h 00m {label}")
 }
@@ -417,8 +399,13 @@ test "the chosen gap shows all of its causes, wherever it is and however long th
   sizes: WordSizes,
 ) {
   skies = List.filled_by(9, at => if at % 2 == 0 { Sky.worst } else { Sky.low })
-  var screen = screen_with(sizes.map(size => "X".repeat(size)).join(" "), skies)
-  for (keys, row) in [("", 0), (down.repeat(4), 4), (down.repeat(4), 8), (up.repeat(2), 6)] {
+  var screen = Screen(survey_with_name(name_of(sizes), skies))
+  for (keys, row) in [
+    (opening(""), 0),
+    (down.repeat(4), 4),
+    (down.repeat(4), 8),
+    (up.repeat(2), 6),
+  ] {
     lines = screen.press(keys)
     expect rows_of(lines).has("Mar 20 00:0{row} 1m {worst_label}")
     expect shows(lines, "M near Moon ▒ partly usable") and not shows(lines, "…")
@@ -461,18 +448,15 @@ table Letter | written: Str | drawn: Str | columns: Int {
 type KindSize = Int where 1 <= it <= 100
 type NameSize = Int where 1 <= it <= 200
 
-// Opens a target at 80 by 24, and returns its screen at its window, and then at a gap of six
-// causes. It has enough stars to fill their panel.
-fn screens_with(name: Str, kind: Str, limits_text: Str) -> [List<Text>; 2] {
+// The target has a window, with enough stars to fill their panel, and then a gap of six causes.
+fn survey_with_kind(name: Str, kind: Str, limits_text: Str) -> Survey {
   rows = "{name},{kind},0,0,-10.25,\nGaia DR3 5290720695824013440,star,0,1,1,yes"
     + "\nNear,star,0,2,1,yes".repeat(3)
-  var screen = Screen(Survey(catalog.parse(samples.catalog_of([rows], ra: "ra_deg")), Flight {
+  Survey(catalog.parse(samples.catalog_of([rows], ra: "ra_deg")), Flight {
     start: Moment.epoch(),
     limits: limits.parse(limits_text),
     minutes: [Sky.clear, :worst].map(minute_of),
-  }))
-
-  [screen.press("X\r"), screen.press(down)]
+  })
 }
 
 test "no kind costs the name, the facts, the chart or anything under it" (
@@ -482,15 +466,17 @@ test "no kind costs the name, the facts, the chart or anything under it" (
 ) {
   (name, size) = ("X".repeat(name_size), each(kind_size, 80 / letter.columns))
   limits_text = each(fixtures.limits_text, samples.night_limits_text)
-  usual = screens_with(name, "j", limits_text)
-  for at, lines in screens_with(name, letter.written.repeat(size), limits_text) {
+  var screen = Screen(survey_with_kind(name, letter.written.repeat(size), limits_text))
+  var with_short_kind = Screen(survey_with_kind(name, "j", limits_text))
+  for keys in ["X\r", down] {
+    (lines, usual) = (screen.press(keys), with_short_kind.press(keys))
     expect lines.sum(line => line.count("X")) == name_size
     expect shows(lines, "mag -10.25 RA 0.00° Dec 0.00°") and shows(lines, "One window, of 1m.")
     expect curve_height(lines) >= 2
 
     // From the chart's strip down, nothing depends on the kind.
-    strip = usual[at].find_where(line => line.starts_with("██")) else panic("there's a chart")
-    expect lines[strip..] == usual[at][strip..]
+    strip = usual.find_where(line => line.starts_with("██")) else panic("there's a chart")
+    expect lines[strip..] == usual[strip..]
 
     if size * letter.columns <= 80 {
       expect shows(lines, letter.drawn.repeat(size))

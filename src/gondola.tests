@@ -2,26 +2,22 @@
 import ./flight { Causes }
 import ./keys { opening, typing, up }
 import ./samples { night_survey }
-import ./screen { Screen, panel, rows_of, shows }
-import ./survey { Survey }
+import ./screen { after, panel, rows_of, shows }
 
 const dark = `"max_sun_elevation_deg": -12`
 
-// Opens the first target with this name, on a screen that's tall enough for all of its rows.
-fn opened(take survey: Survey, name: Str) -> List<Text> {
-  var screen = Screen(survey, (80, 100))
-  screen.press(opening(name))
-}
+// This has room for all of a target's rows.
+const tall = (80, 100)
 
 test "daylight leaves 14 of the night flight's 30 targets with four unbroken hours" {
-  var before = Screen(night_survey(), (80, 50)), after = Screen(night_survey(dark), (80, 50))
-  (lit, unlit) = (before.press(typing(unbroken: "4h")), after.press(typing(unbroken: "4h")))
+  lit = after(typing(unbroken: "4h"), night_survey(), (80, 50))
+  unlit = after(typing(unbroken: "4h"), night_survey(dark), (80, 50))
   expect shows(lit, "30 of 70 targets") and shows(lit, "Achernar star 0.46 5h 05m")
   expect shows(unlit, "14 of 70 targets") and not shows(unlit, "Achernar")
 }
 
 test "daylight is named in a target's gaps and in its key" {
-  lines = opened(night_survey(dark), "achernar")
+  lines = after(opening("achernar"), night_survey(dark), tall)
   expect lines[1] == "4 windows. The longest is 2h 41m."
   expect rows_of(lines).has("Apr 17 04:57 2h 41m window")
   expect rows_of(lines)[..3] == [
@@ -33,9 +29,9 @@ test "daylight is named in a target's gaps and in its key" {
 }
 
 test "the climb to float is a gap" {
-  expect opened(night_survey(), "canopus")[1].starts_with("5 windows.")
+  expect after(opening("canopus"), night_survey(), tall)[1].starts_with("5 windows.")
 
-  lines = opened(night_survey(`"min_altitude_m": 30000`), "canopus")
+  lines = after(opening("canopus"), night_survey(`"min_altitude_m": 30000`), tall)
   expect lines[1].starts_with("4 windows.")
   expect rows_of(lines)[..2]
     == ["Apr 16 00:00 1h 56m below float", "Apr 16 01:56 45m behind balloon + below float"]
@@ -44,7 +40,7 @@ test "the climb to float is a gap" {
 }
 
 test "a balloon that floats exactly at the limit meets it" {
-  lines = opened(night_survey(`"min_altitude_m": 33500`), "canopus")
+  lines = after(opening("canopus"), night_survey(`"min_altitude_m": 33500`), tall)
   expect lines[1].starts_with("4 windows.")
   expect rows_of(lines)[2].starts_with("Apr 16 03:00")
     and rows_of(lines)[2].ends_with("m behind balloon")
@@ -58,20 +54,21 @@ test "a shield's left and right differ" {
   (added, shaded, unshaded) =
     each((shield(180, 240), "naos", "ngc1365"), (shield(120, 180), "ngc1365", "naos"))
   survey = samples.survey_of(added: added)
-  expect opened(survey, shaded)[1] == "One window, of 288h 00m."
-  expect opened(survey, unshaded)[1] == "Never visible on this flight."
-  expect rows_of(opened(survey, unshaded)) == ["Dec 20 03:00 288h 00m unshaded"]
+  expect after(opening(shaded), survey, tall)[1] == "One window, of 288h 00m."
+  lines = after(opening(unshaded), survey, tall)
+  expect lines[1] == "Never visible on this flight."
+  expect rows_of(lines) == ["Dec 20 03:00 288h 00m unshaded"]
 }
 
 test "a window starts as the Sun sinks behind the Earth's edge" {
-  expect rows_of(opened(night_survey(shield(90, 270)), "rigel"))[..2]
+  expect rows_of(after(opening("rigel"), night_survey(shield(90, 270)), tall))[..2]
     == ["Apr 16 00:00 6h 15m unshaded", "Apr 16 06:15 2h 14m window"]
 }
 
 const away_from_moon = `"min_moon_angle_deg": 30`
 
 test "the Moon blocks a target from when it rises" {
-  lines = opened(night_survey(away_from_moon), "alphard")
+  lines = after(opening("alphard"), night_survey(away_from_moon), tall)
   expect lines[1] == "Never visible on this flight."
   expect rows_of(lines)[..3] == [
     "Apr 16 00:00 3h 09m too low",
@@ -90,21 +87,19 @@ test "the Moon hides a star that it would miss from the Earth's center" {
 
 test "a calibration star that's near the Moon isn't offered" {
   catalog = samples.catalog_of(["Far,galaxy,140,-18,9,", "Close,star,142,-9,3,yes"])
-  before = opened(night_survey("", catalog), "far")
-  after = opened(night_survey(away_from_moon, catalog), "far")
-  expect before[1] == "5 windows. The longest is 3h 32m." and after[1] == before[1]
-  expect rows_of(before).has("Apr 17 01:12 3h 32m window")
-  expect rows_of(after).filter(row => row.ends_with("window"))
-    == rows_of(before).filter(row => row.ends_with("window"))
-  expect panel(before, 1)[0] == "Close 9.2° mag 3.00"
-    and panel(before, 1)[1].ends_with("for 2h 48m")
-  expect panel(after, 1)[0].starts_with("None is visible")
+  usual = after(opening("far"), night_survey("", catalog), tall)
+  moonlit = after(opening("far"), night_survey(away_from_moon, catalog), tall)
+  expect usual[1] == "5 windows. The longest is 3h 32m." and moonlit[1] == usual[1]
+  expect rows_of(usual).has("Apr 17 01:12 3h 32m window")
+  expect rows_of(moonlit).filter(row => row.ends_with("window"))
+    == rows_of(usual).filter(row => row.ends_with("window"))
+  expect panel(usual, 1)[0] == "Close 9.2° mag 3.00" and panel(usual, 1)[1].ends_with("for 2h 48m")
+  expect panel(moonlit, 1)[0].starts_with("None is visible")
 }
 
 test "five causes and the whole key can be read at 80 by 24" {
   all = [dark, `"min_altitude_m": 30000`, shield(90, 270), away_from_moon].join(", ")
-  var screen = Screen(night_survey(all), (80, 24))
-  lines = screen.press(opening("diphda") + up.repeat(30))
+  lines = after(opening("diphda") + up.repeat(30), night_survey(all), (80, 24))
   expect rows_of(lines)[0]
     == "Apr 16 00:00 1h 37m behind balloon + near Sun + daylight + below float + unshaded"
   expect lines.any(line => line.starts_with("SS")) and not shows(lines, "…")
@@ -113,7 +108,7 @@ test "five causes and the whole key can be read at 80 by 24" {
 }
 
 test "with no optional limit, Sirius has the windows that it always had" {
-  lines = opened(samples.survey_of(), "sirius")
+  lines = after(opening("sirius"), samples.survey_of(), tall)
   expect lines[1] == "11 windows. The longest is 10h 44m."
   expect rows_of(lines).has("Dec 21 11:25 10h 44m window")
 }

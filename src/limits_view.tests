@@ -48,8 +48,8 @@ test "from a target, it gives the totals too, and Esc keeps the row and the zoom
 test "the totals agree with a plain model" (world: World, opened: model.BodyNumber) {
   var screen = Screen(world.survey())
   _ = screen.press(typing(unbroken: "0"))
-  screen.app.selected = screen.app.listing.listed.value.find(opened) else panic("all are listed")
-  lines = panel(screen.press("\r{ctrl_t}"), 0)
+  _ = screen.open(opened)
+  lines = panel(screen.press(ctrl_t), 0)
 
   minutes = List.filled_by(10, minute => world.causes(world.bodies[opened], minute))
   expect lines[1] == "Total usable time: {minutes.count(causes => causes.is_empty())}m"

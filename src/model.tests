@@ -64,7 +64,13 @@ pub data Tick { zenith: Zenith, sun: Sun, hazard: Hazard }
 pub data World { bodies: [Body; 6], ticks: [Tick; 10], gondola: Gondola }
 
 pub type BodyNumber = Int where 0 <= it < 6
+pub type MinuteNumber = Int where 0 <= it < 10
 pub data Spell { start: Int, length: Int }
+
+// It holds both of these minutes, whichever is first.
+pub fn spell_between(one: MinuteNumber, other: MinuteNumber) -> Spell {
+  Spell { start: min(one, other), length: (one - other).abs() + 1 }
+}
 
 // Returns what the program is given for this world.
 pub fn World.survey(self) -> Survey {

@@ -37,8 +37,20 @@ pub fn Screen.wait(edit self, steps: Int) -> List<Text> {
   @press("")
 }
 
-pub fn after(keys: Str) -> List<Text> {
-  var screen = Screen()
+// Opens the listed target that has this position in the catalog, and returns its screen's lines.
+// To open one by its name, press `keys.opening`.
+pub fn Screen.open(edit self, target: Size) -> List<Text> {
+  @app.selected = @app.listing.listed.value.find(target) else panic("it's listed")
+  @press("\r")
+}
+
+// Returns the lines of a new screen, once these keys have been typed.
+pub fn after(
+  keys: Str,
+  take survey: Survey = fixtures.survey_of(),
+  size: (Int, Int) = (80, 24),
+) -> List<Text> {
+  var screen = Screen(survey, size)
   screen.press(keys)
 }
 

@@ -113,26 +113,27 @@ test "all six filters, both times and 13 targets fit in 80 by 24" {
   expect lines[5] == "│Dec 25 06:00 ││Dec 25 10:00 │" and listed(lines).size == 13
 }
 
-type MinuteNumber = Int where 0 <= it < 10
-
-// Opens the target, and returns its screen at its first row, without the panel of calibration
-// stars, and then its totals.
-fn screens_of(world: World, target: Int, start: Str, end: Str) -> List<Text> {
-  var screen = Screen(world.survey(), (100, 90))
-  _ = screen.press(typing(unbroken: "0", start: start, end: end))
-  screen.app.selected = screen.app.listing.listed.value.find(target) else panic("all are listed")
-  lines = screen.press("\r" + up.repeat(10))
-  lines.map(line => "{line.cut_text("╮╭").0.cut_text("││").0}") + screen.press(ctrl_t)
+fn without_stars(lines: [Text]) -> List<Text> {
+  lines.map(line => "{line.cut_text("╮╭").0.cut_text("││").0}")
 }
 
 test "a period never changes a target's own windows, gaps or totals" (
   world: World,
   target: model.BodyNumber,
-  one: MinuteNumber,
-  other: MinuteNumber,
+  one: model.MinuteNumber,
+  other: model.MinuteNumber,
 ) {
-  (start, end) = ("Jan 1 00:0{min(one, other)}", "Jan 1 00:{(max(one, other) + 1).zero_pad(2)}")
-  expect screens_of(world, target, start, end) == screens_of(world, target, "", "")
+  period = model.spell_between(one, other)
+  var in_period = Screen(world.survey(), (100, 90)), in_flight = Screen(world.survey(), (100, 90))
+  _ = in_period.press(typing(unbroken: "0", start: period.time(), end: period.end_time()))
+  _ = in_flight.press(typing(unbroken: "0"))
+  _ = in_period.open(target)
+  _ = in_flight.open(target)
+
+  to_first_row = up.repeat(10)
+  expect without_stars(in_period.press(to_first_row))
+    == without_stars(in_flight.press(to_first_row))
+  expect in_period.press(ctrl_t) == in_flight.press(ctrl_t)
 }
 
 // Opens Ankaa in this period, and looks for calibration stars within 30°.
