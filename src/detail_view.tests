@@ -6,7 +6,7 @@ import ./limits
 import ./made_up { Sky, minute_of }
 import ./model { Body, Spell, World }
 import ./samples
-import ./screen { Screen, after, panel, rows_of, shows }
+import ./screen { Screen, after, listed, panel, rows_of, shows }
 import ./survey { Survey }
 import ./track
 
@@ -50,9 +50,9 @@ test "a catalog in decimal hours puts Antares by the Sun for the whole sample fl
     ra: "ra_hours",
   )
   var screen = Screen(samples.survey_of(catalog), (80, 100))
-  listed = screen.press("")
-  expect listed[8] == "Sirius star -1.46 10h 44m Dec 21 11:25"
-  expect listed.has("1 of 2 targets, longest first · 1 more never visible")
+  lines = screen.press("")
+  expect listed(lines)[0] == "Sirius star -1.46 10h 44m Dec 21 11:25"
+  expect lines.has("1 of 2 targets, longest first · 1 more never visible")
 
   opened = screen.press(opening("antares"))
   expect opened[0] == "Antares star mag 0.96 RA 247.35° Dec -26.43°"
@@ -63,7 +63,7 @@ test "a catalog in decimal hours puts Antares by the Sun for the whole sample fl
 test "a field near 0h loads under ra_deg" {
   catalog = samples.catalog_of(["NGC 253,galaxy,11.888,-25.288,7.1,"], ra: "ra_deg")
   var screen = Screen(samples.survey_of(catalog))
-  expect screen.press("")[8] == "NGC 253 galaxy 7.10 18h 08m Dec 25 09:43"
+  expect listed(screen.press(""))[0] == "NGC 253 galaxy 7.10 18h 08m Dec 25 09:43"
   opened = screen.press("\r")
   expect opened[0] == "NGC 253 galaxy mag 7.10 RA 11.89° Dec -25.29°"
   expect opened[1] == "12 windows. The longest is 18h 08m."
@@ -287,9 +287,9 @@ test "they agree with it in any period" (
 fn expect_as_modeled(world: World, opened: model.BodyNumber, typed: Spell?, steps: Steps) {
   (body, period) = (world.bodies[opened], typed else Spell { start: 0, length: 10 })
   rows = timeline_of(body, world)
-  listed = world.longest(body, period)
+  longest = world.longest(body, period)
   var selected =
-    rows.find_last_where(row => row.0.start <= listed.start) else panic("it's in a row")
+    rows.find_last_where(row => row.0.start <= longest.start) else panic("it's in a row")
   var radius = 15, screen = Screen(world.survey(), (100, 90))
   _ = screen.press(typing(unbroken: "0", start: typed?.time(), end: typed?.end_time()))
   _ = screen.open(opened)

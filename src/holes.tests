@@ -3,7 +3,7 @@ import time
 import ./fixtures
 import ./keys { escape, typing }
 import ./samples
-import ./screen { Screen, shows }
+import ./screen { Screen, listed, shows, shows_every_filter }
 
 // Shows the sample flight, with only some of its track's rows.
 fn screen_with_rows(keeps: fn(Str) -> Bool) -> Screen {
@@ -18,11 +18,8 @@ test "four missing days are warned of, whatever is typed" {
   warning = "The track has no rows from Dec 23 21:00 to Dec 28 03:00"
   lines = screen.press("")
   expect warnings(lines) == [warning]
-  for title in ["Name", "Kind", "Faintest mag", "Unbroken time", "Period start", "Period end"] {
-    expect shows(lines, "╭ {title} ─")
-  }
-
-  expect lines.count(line => line.contains("m Dec") and line != warning) == 12
+  expect shows_every_filter(lines)
+  expect listed(lines).count(row => row.contains("m Dec")) == 12
 
   named = screen.press("wezen")
   expect warnings(named) == [warning] and shows(named, "Wezen star 1.83 73h 24m")

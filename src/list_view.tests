@@ -2,18 +2,16 @@ import extra/term_ui as ui
 import ./fixtures
 import ./keys { backspace, ctrl_o, ctrl_t, down, escape, left, retyped, right, tab_to, typing }
 import ./model { Body, Kind, Magnitude, Spell, World }
-import ./screen { Screen, after, shows }
+import ./screen { Screen, after, listed, shows }
 
-// Returns the names in the table, from the top.
-fn names(lines: [Text]) -> List<Text> {
-  all_names = ["Twice", "Long", "Dazzled", "Polar", "Twin", "Lagging", "Distant"]
-  lines.map(line => "{line.cut(' ').0}").filter(word => all_names.any(name => name == word))
-}
+// Returns the names in the list, from the top. Each of the fixture's is one word.
+fn names(lines: [Text]) -> List<Text> { listed(lines).map(row => "{row.cut(' ').0}") }
 
 test "it starts with the visible targets, the longest window first" {
   lines = after("")
   expect lines[0] == "Targets from the balloon Mar 20 00:00 to Mar 21 00:00 UTC"
-  expect lines[8] == "Long nebula – 8h 26m Mar 20 01:55"
+  expect lines[7] == "Name Kind Mag Unbroken From (UTC)"
+  expect listed(lines)[0] == "Long nebula – 8h 26m Mar 20 01:55"
   expect lines.has("5 of 7 targets, longest first · 2 more never visible")
 }
 
@@ -45,7 +43,7 @@ test "two windows don't add up to the time that's typed" {
 
 test "a time of 0 lists a target that's never visible" {
   expect shows(after("dazzled"), "No match is visible for long enough.")
-  expect after(typing("dazzled", unbroken: "0")).has("Dazzled galaxy 4.00 never")
+  expect listed(after(typing("dazzled", unbroken: "0"))) == ["Dazzled galaxy 4.00 never"]
 }
 
 test "a filter that can't be read lists nothing, and says what to type" {
@@ -57,15 +55,15 @@ test "a filter that can't be read lists nothing, and says what to type" {
 
 test "the list answers for the period that's typed" {
   lines = after(typing(start: "mar 20 03:00", end: "mar 20 04:00"))
-  expect lines[8..10]
+  expect listed(lines)[..2]
     == ["Twice galaxy 9.50 1h 00m Mar 20 03:00", "Long nebula – 1h 00m Mar 20 03:00"]
   expect lines.has("4 of 7 targets, longest first · 3 more not visible then")
 }
 
 test "a target opens at the whole of a window that the period cuts" {
   var screen = Screen()
-  expect screen.press(typing("twice", start: "mar 20 09:00"))
-    .has("Twice galaxy 9.50 1h 47m Mar 20 09:00")
+  expect listed(screen.press(typing("twice", start: "mar 20 09:00")))
+    == ["Twice galaxy 9.50 1h 47m Mar 20 09:00"]
   _ = screen.press("\r")
   expect ui.highlighted_text(screen.render()).contains("Mar 20 08:08   2h 39m window")
 }
@@ -205,16 +203,15 @@ test "the list agrees with a plain model after every change" (world: World, step
   var screen = Screen(world.survey()), wish = Wish {}
   for step in [Step.clear] + steps {
     lines = screen.press(wish.apply(step, world))
-    listed = wish.listed(world)
-    rows = lines.filter(line => world.bodies.any(body => line.starts_with(body.name.text)))
-    expect rows == listed.map(body => wish.row_of(body, world))
+    bodies = wish.listed(world)
+    expect listed(lines) == bodies.map(body => wish.row_of(body, world))
 
     is_mistaken = wish.period() is none
     expect shows(lines, "Type a Period") == is_mistaken
 
-    more = world.bodies.count(body => wish.describes(body) and not is_mistaken) - listed.size
+    more = world.bodies.count(body => wish.describes(body) and not is_mistaken) - bodies.size
     tally = lines[lines.size - 3]
-    expect tally.starts_with("{listed.size} of 6 targets")
+    expect tally.starts_with("{bodies.size} of 6 targets")
     expect if more == 0 { not tally.contains("more") } else { tally.contains("· {more} more") }
   }
 

@@ -1,7 +1,7 @@
 // A number that stands for an unknown magnitude, on each screen.
 import ./keys { backspace, ctrl_o, typing }
 import ./samples
-import ./screen { Screen, panel }
+import ./screen { Screen, listed, panel }
 
 fn new_screen() -> Screen {
   Screen(
@@ -24,23 +24,23 @@ fn new_screen() -> Screen {
 }
 
 // Returns each listed target's name and magnitude.
-fn listed(lines: [Text]) -> List<Text> {
-  lines.filter_map(line => match line.words().list() {
-    [name, "star", magnitude, ..] => "{name} {magnitude}"
-    else => none
+fn magnitudes(lines: [Text]) -> List<Text> {
+  listed(lines).map(row => {
+    [name, "star", magnitude, ..] = row.words().list() else panic("every target is a star")
+    "{name} {magnitude}"
   })
 }
 
 test "a number beyond -30 or 40 is listed with the unknown magnitudes" {
   var screen = new_screen()
-  expect listed(screen.press(ctrl_o))
+  expect magnitudes(screen.press(ctrl_o))
     == ["D -30.00", "F 1.00", "E 40.00", "A –", "B –", "C –", "G –"]
 }
 
 test "it passes no limit on brightness" {
   var screen = new_screen()
-  expect listed(screen.press(ctrl_o + typing(faintest: "2"))) == ["D -30.00", "F 1.00"]
-  expect listed(screen.press(backspace + "100")) == ["D -30.00", "F 1.00", "E 40.00"]
+  expect magnitudes(screen.press(ctrl_o + typing(faintest: "2"))) == ["D -30.00", "F 1.00"]
+  expect magnitudes(screen.press(backspace + "100")) == ["D -30.00", "F 1.00", "E 40.00"]
 }
 
 test "it's shown as unknown on the target's own screen, and for a calibration star" {

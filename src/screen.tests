@@ -3,6 +3,7 @@ import extra/term_ui as ui
 import extra/tui { Frame }
 import ./app { App }
 import ./fixtures
+import ./keys { Filter }
 import ./survey { Survey }
 import ./view
 
@@ -44,6 +45,11 @@ pub fn Screen.open(edit self, target: Size) -> List<Text> {
   @press("\r")
 }
 
+// Returns the highlighted row of the list or the timeline, with one space between its words.
+pub fn Screen.selected_row(edit self) -> Text {
+  ui.highlighted_text(@render()).words().list().join(" ")
+}
+
 // Returns the lines of a new screen, once these keys have been typed.
 pub fn after(
   keys: Str,
@@ -55,6 +61,16 @@ pub fn after(
 }
 
 pub fn shows(lines: [Text], text: Str) -> Bool { lines.any(line => line.contains(text)) }
+
+pub fn shows_every_filter(lines: [Text]) -> Bool {
+  Filter.all.all(filter => shows(lines, "╭ {filter.title} ─"))
+}
+
+// Returns the list's rows, which lie between the columns' titles and the three lines at the foot.
+pub fn listed(lines: [Text]) -> List<Text> {
+  titles = lines.find_where(line => line.starts_with("Name Kind")) else return []
+  lines[titles + 1..lines.size - 3].filter(line => not line.is_empty())
+}
 
 // Returns the lines of the left panel or the right one, without its scroll bar or blank lines.
 pub fn panel(lines: [Text], side: Int) -> List<Text> {

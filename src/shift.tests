@@ -1,28 +1,17 @@
 // Planning one shift, as the team does it on the sample flights.
-import extra/term_ui as ui
 import ./flight { Flight }
 import ./catalog
 import ./keys { ctrl_t, down, escape, shift_tab_to, tab, tab_to, typing, up }
 import ./limits
 import ./model { World }
 import ./samples
-import ./screen { Screen, panel, shows }
+import ./screen { Screen, listed, panel, shows, shows_every_filter }
 import ./survey { Survey }
 import ./track
-
-// Returns the rows of the table, if it fills no more than its part of the screen.
-fn listed(lines: [Text]) -> List<Text> {
-  titles = lines.find_where(line => line.starts_with("Name Kind")) else return []
-  lines[titles + 1..lines.size - 3].filter(line => not line.is_empty())
-}
 
 fn night_screen() -> Screen {
   flight = Flight(track.parse(samples.night_track_text), limits.parse(samples.night_limits_text))
   Screen(Survey(catalog.parse(samples.catalog_text), flight))
-}
-
-fn selected_row(edit screen: Screen) -> Text {
-  ui.highlighted_text(screen.render()).words().list().join(" ")
 }
 
 test "23 of the 50 targets with two unbroken hours have them in one shift" {
@@ -37,7 +26,7 @@ test "Sirius is listed and opened at its window in the period, and keeps its oth
   lines = screen.press(typing("sirius", start: "Dec 21 10:00", end: "Dec 21 23:00"))
   expect listed(lines) == ["Sirius star -1.46 10h 44m Dec 21 11:25"]
   expect screen.press("\r")[1] == "11 windows. The longest is 10h 44m."
-  expect selected_row(edit screen) == "Dec 21 11:25 10h 44m window"
+  expect screen.selected_row() == "Dec 21 11:25 10h 44m window"
   expect shows(screen.press(ctrl_t), "Total usable time: 114h 02m")
 }
 
@@ -48,7 +37,7 @@ test "a target that isn't visible in the period opens where the period starts" {
   expect listed(screen.press(shift_tab_to(:unbroken, from: :end) + "0"))
     == ["Sirius star -1.46 not then"]
   _ = screen.press("\r")
-  expect selected_row(edit screen) == "Dec 21 22:09 15h 23m too low"
+  expect screen.selected_row() == "Dec 21 22:09 15h 23m too low"
 }
 
 test "two nebulae have four hours in the night flight's first day" {
@@ -96,9 +85,9 @@ test "a period is kept across a look at a target and the limits, and then Esc cl
   at_first = screen.press("")
   (name, moves) = each(("sirius", ""), ("", down.repeat(3)))
   before = screen.press(typing(name, start: "Dec 21 10:00", end: "Dec 21 23:00") + moves)
-  row = selected_row(edit screen)
+  row = screen.selected_row()
   for key in ["\r", ctrl_t, escape] { expect screen.press(key) != before }
-  expect screen.press(escape) == before and selected_row(edit screen) == row
+  expect screen.press(escape) == before and screen.selected_row() == row
   expect screen.session.focused_name() == "period end"
   expect screen.press(escape) == at_first and shows(at_first, "50 of 70 targets")
 }
@@ -106,10 +95,7 @@ test "a period is kept across a look at a target and the limits, and then Esc cl
 test "all six filters, both times and 13 targets fit in 80 by 24" {
   var screen = Screen(samples.survey_of(), (80, 24))
   lines = screen.press(typing(start: "Dec 25 06:00", end: "Dec 25 10:00"))
-  for title in ["Name", "Kind", "Faintest mag", "Unbroken time", "Period start", "Period end"] {
-    expect shows(lines, "╭ {title} ─")
-  }
-
+  expect shows_every_filter(lines)
   expect lines[5] == "│Dec 25 06:00 ││Dec 25 10:00 │" and listed(lines).size == 13
 }
 
@@ -159,7 +145,7 @@ fn offered(edit screen: Screen) -> List<Text> {
 
 test "a window that's longer than the shift has the stars of the shift" {
   var screen = ankaa_in("Dec 25 06:00", "Dec 25 10:00")
-  expect selected_row(edit screen) == "Dec 22 12:59 180h 36m window"
+  expect screen.selected_row() == "Dec 22 12:59 180h 36m window"
   expect offered(edit screen) == [
     "Achernar: Dec 25 06:00 for 4h 00m",
     "Fomalhaut: Dec 25 06:00 for 4h 00m",
@@ -181,7 +167,7 @@ test "stars that last for the shift come first, and a window outside it has its 
   ]
 
   expect not shows(screen.press(up + up), "in period")
-  expect selected_row(edit screen) == "Dec 21 11:03 23h 57m window"
+  expect screen.selected_row() == "Dec 21 11:03 23h 57m window"
   expect offered(edit screen)[..2]
     == ["Acamar: the whole window", "Achernar: Dec 21 17:38 for 13h 14m"]
 }

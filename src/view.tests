@@ -1,11 +1,10 @@
-import extra/term_ui as ui
 import ./fixtures
 import ./form { Form }
 import ./keys {
   backspace, ctrl_o, ctrl_t, down, escape, opening, right, shift_tab, tab, tab_to, typing, up,
 }
 import ./samples
-import ./screen { Screen, shows }
+import ./screen { Screen, listed, shows }
 
 type Choices = List<u8> where it.size <= 40
 
@@ -48,7 +47,7 @@ test "typing carries on in the same filter after a look at a target" {
   before = screen.press(typing(unbroken: "2h") + down)
   expect shows(screen.press("\r"), "Windows and gaps")
   expect screen.press(escape) == before
-  expect before[9].starts_with("Naos") and ui.highlighted_text(screen.render()).starts_with("Naos")
+  expect listed(before)[1].starts_with("Naos") and screen.selected_row().starts_with("Naos")
   expect screen.press("30")[2] == "│any ││‹ any › ││any ││2h30 │"
 }
 
