@@ -8,7 +8,6 @@ import ./model { Body, Spell, World }
 import ./samples
 import ./screen { Screen, after, listed, panel, rows_of, shows }
 import ./survey { Survey }
-import ./track
 
 test "Enter opens the selected target, from any filter" {
   keys =
@@ -425,8 +424,7 @@ test "a long kind leaves room for the name, the chart, a star's time and a gap's
     ["Gaia DR3 5290720695824013440,{kind},101.29,-16.72,9,", "Wezen,star,107.10,-26.39,1.83,yes"],
     ra: "ra_deg",
   )
-  flight = Flight(track.parse(samples.night_track_text), limits.parse(samples.night_limits_text))
-  var screen = Screen(Survey(catalog.parse(stars), flight))
+  var screen = Screen(samples.night_survey(stars))
   lines = screen.press("gaia\r")
   expect shows(lines, "Gaia DR3 5290720695824013440")
     and shows(lines, kind.lower_ascii().first_bytes(79))

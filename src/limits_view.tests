@@ -1,6 +1,6 @@
 import ./keys { ctrl_o, ctrl_q, ctrl_t, down, escape, left, tab, tab_to, typing, up }
 import ./model { World }
-import ./samples { night_survey }
+import ./samples { night_track_with }
 import ./screen { Screen, after, panel, shows }
 
 test "Ctrl-T is named at the foot of both screens" {
@@ -9,7 +9,7 @@ test "Ctrl-T is named at the foot of both screens" {
 }
 
 test "from the list, it gives each limit's cause and value, and no totals" {
-  var screen = Screen(night_survey(`"max_sun_elevation_deg": -12`))
+  var screen = Screen(night_track_with(`"max_sun_elevation_deg": -12`))
   expect panel(screen.press(ctrl_t), 0) == [
     "Cause Limit",
     "too low min elevation 20°",
@@ -24,7 +24,7 @@ test "from the list, it gives each limit's cause and value, and no totals" {
 }
 
 test "from a target, it gives the totals too, and Esc keeps the row and the zoom" {
-  var screen = Screen(night_survey(`"max_sun_elevation_deg": -12`))
+  var screen = Screen(night_track_with(`"max_sun_elevation_deg": -12`))
   before = screen.press("achernar\r" + up.repeat(20) + "{down}z")
   expect panel(screen.press(ctrl_t), 0)[..11] == [
     "Achernar",
@@ -71,7 +71,7 @@ test "the totals agree with a plain model" (world: World, opened: model.BodyNumb
 
 test "a value is shown in full" {
   var screen = Screen(
-    night_survey(
+    night_track_with(
       `"min_altitude_m": 33500.5, "min_moon_angle_deg": 0.3, `
         + `"min_sun_azimuth_deg": 112.25, "max_sun_azimuth_deg": 247.75`
     )

@@ -30,6 +30,13 @@ pub fn survey_of(
   Survey(catalog.parse(catalog_file), flight)
 }
 
-pub fn night_survey(added: Str = "", catalog_file: Str = catalog_text) -> Survey {
+// The night flight with the other flight's three limits, so that a test can add one at a time.
+pub fn night_track_with(added: Str, catalog_file: Str = catalog_text) -> Survey {
   survey_of(catalog_file, added, night_track_text)
+}
+
+// The night flight with its own limits, in which every optional one is set.
+pub fn night_survey(catalog_file: Str = catalog_text) -> Survey {
+  flight = Flight(track.parse(night_track_text), limits.parse(night_limits_text))
+  Survey(catalog.parse(catalog_file), flight)
 }

@@ -1,18 +1,8 @@
 // Planning one shift, as the team does it on the sample flights.
-import ./flight { Flight }
-import ./catalog
 import ./keys { ctrl_t, down, escape, shift_tab_to, tab, tab_to, typing, up }
-import ./limits
 import ./model { World }
 import ./samples
 import ./screen { Screen, listed, panel, shows, shows_every_filter }
-import ./survey { Survey }
-import ./track
-
-fn night_screen() -> Screen {
-  flight = Flight(track.parse(samples.night_track_text), limits.parse(samples.night_limits_text))
-  Screen(Survey(catalog.parse(samples.catalog_text), flight))
-}
 
 test "23 of the 50 targets with two unbroken hours have them in one shift" {
   var screen = Screen(samples.survey_of())
@@ -41,7 +31,7 @@ test "a target that isn't visible in the period opens where the period starts" {
 }
 
 test "two nebulae have four hours in the night flight's first day" {
-  var screen = night_screen()
+  var screen = Screen(samples.night_survey())
   lines = screen.press(typing("nebula", unbroken: "4h", end: "apr 17  00:00"))
   expect listed(lines) is [first, second]
     and first.starts_with("Tarantula Nebula")
@@ -52,7 +42,7 @@ test "two nebulae have four hours in the night flight's first day" {
 }
 
 test "nothing is visible in a period of daylight" {
-  var screen = night_screen()
+  var screen = Screen(samples.night_survey())
   lines = screen.press(typing(end: "Apr 16 06:00"))
   expect listed(lines).is_empty() and shows(lines, "· 70 more not visible then")
 }
