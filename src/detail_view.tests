@@ -1,13 +1,8 @@
-import ./catalog { Target }
-import ./fixtures
-import ./flight { Flight }
-import ./keys { down, escape, home, opening, right, tab_to, typing, up }
-import ./limits
-import ./made_up { Sky, minute_of }
-import ./model { Body, Spell, World }
+// Examples of a target's screen. detail_model.tests compares it with the plain model, and
+// detail_layout.tests checks that all of it fits.
+import ./keys { down, escape, opening, right, typing }
 import ./samples
-import ./screen { Screen, after, listed, panel, rows_of, shows }
-import ./survey { Survey }
+import ./screen { Screen, after, listed, panel, shows }
 
 test "Enter opens the selected target, from any filter" {
   keys =
@@ -171,315 +166,4 @@ test "a row of the timeline is green only if it's a window" {
   _ = screen.press("twice\r")
   rows = screen.render().runs().flat_map(row => row).filter(run => run.text.starts_with("Mar 20"))
   expect rows.map(run => run.style.color == :green) == [false, true, false, true, false]
-}
-
-const marks: [(Str, Str); 7] = [
-  ("near Sun", "S"),
-  ("daylight", "D"),
-  ("below float", "F"),
-  ("unshaded", "U"),
-  ("near Moon", "M"),
-  ("behind balloon", "B"),
-  ("too low", "L"),
-]
-
-// Returns the chart's strip at a width of 100, where each minute has 9 or 10 of the 95 columns.
-fn strip_of(body: Body, world: World) -> Text {
-  var strip = ""
-  for column in 0..95 {
-    label = world.label(body, column * 10 / 95)
-    strip.add(marks.first_where(mark => label.contains(mark.0))?.1 else "█")
-  }
-
-  strip
-}
-
-fn key_of(gondola: model.Gondola) -> Text {
-  var key = "█ window L too low B behind balloon S near Sun "
-  if gondola.daylight { key.add("D daylight ") }
-  if gondola.float { key.add("F below float ") }
-  if gondola.shield { key.add("U unshaded ") }
-  if gondola.moon { key.add("M near Moon ") }
-  key + "▒ partly usable"
-}
-
-// Returns the rows of the timeline, each with its label.
-fn timeline_of(body: Body, world: World) -> List<(Spell, Text)> {
-  var rows = List<(Spell, Text)>(), start = 0
-  for end in 1..=world.ticks.size {
-    label = world.label(body, start)
-    if end == world.ticks.size or world.label(body, end) != label {
-      rows.push((Spell { start, length: end - start }, label))
-      start = end
-    }
-  }
-
-  rows
-}
-
-// Returns the part of the window that's inside the period, if it has minutes outside it too.
-fn part_inside(window: Spell, period: Spell) -> Spell? {
-  inside = List
-    .filled_by(window.length, at => window.start + at)
-    .filter(minute => period.start <= minute < period.start + period.length)
-  if 0 < inside.size < window.length {
-    Spell { start: inside[0], length: inside.size }
-  } else {
-    none
-  }
-}
-
-// Returns the two lines for each star that should be offered for a window of the opened body.
-fn star_lines(world: World, opened: Int, window: Spell, period: Spell, radius: Int) -> List<Text> {
-  part = part_inside(window, period) else window
-  var stars = List<(Body, Int, Spell)>()
-  for star in world.bodies {
-    tenths = (star.place.tenths - world.bodies[opened].place.tenths).abs()
-    is_itself = star.name == world.bodies[opened].name and tenths <= 1
-    shared = world.longest(star, part)
-    if not is_itself and star.is_calibrator and tenths < 10 * radius and shared.length > 0 {
-      stars.push((star, tenths, shared))
-    }
-  }
-
-  stars.sort_by(((_, tenths, shared)) => (shared.length < part.length, tenths))
-  var lines = List<Text>()
-  for (star, tenths, shared) in stars {
-    lines.push("{star.name.text} {tenths / 10}.{tenths % 10}° mag {star.magnitude_text()}")
-    lines.push(
-      if shared.length == window.length {
-        "the whole window"
-      } else {
-        "{shared.time()} for {shared.length}m"
-      }
-    )
-  }
-
-  lines
-}
-
-type Step = earlier | later | farther | much_farther | nearer
-type Steps = List<Step> where it.size <= 12
-
-test "the timeline and the stars agree with a plain model after every key" (
-  world: World,
-  opened: model.BodyNumber,
-  steps: Steps,
-) {
-  expect_as_modeled(world, opened, none, steps)
-}
-
-test "they agree with it in any period" (
-  world: World,
-  opened: model.BodyNumber,
-  one: model.MinuteNumber,
-  other: model.MinuteNumber,
-  steps: Steps,
-) {
-  period = model.spell_between(one, other)
-
-  // With no optional limit, more windows are long enough for a period to cut them.
-  bare = model.Gondola { daylight: false, float: false, shield: false, moon: false }
-  expect_as_modeled(World { ..world, gondola: each(world.gondola, bare) }, opened, period, steps)
-}
-
-fn expect_as_modeled(world: World, opened: model.BodyNumber, typed: Spell?, steps: Steps) {
-  (body, period) = (world.bodies[opened], typed else Spell { start: 0, length: 10 })
-  rows = timeline_of(body, world)
-  longest = world.longest(body, period)
-  var selected =
-    rows.find_last_where(row => row.0.start <= longest.start) else panic("it's in a row")
-  var radius = 15, screen = Screen(world.survey(), (100, 90))
-  _ = screen.press(typing(unbroken: "0", start: typed?.time(), end: typed?.end_time()))
-  _ = screen.open(opened)
-
-  for step in [Step.farther, :nearer] + steps {
-    (keys, row_step, radius_step) = match step {
-      :earlier => (up, -1, 0)
-      :later => (down, 1, 0)
-      :farther => ("+", 0, 5)
-      :much_farther => ("+++", 0, 15)
-      :nearer => ("-", 0, -5)
-    }
-
-    selected = (selected + row_step).clamp(0, rows.size - 1)
-    radius = (radius + radius_step).clamp(5, 180)
-    lines = screen.press(keys)
-    expect lines[0] == body.heading()
-    expect lines.has(strip_of(body, world)) and lines.join(" ").contains(key_of(world.gondola))
-    expect rows_of(lines) == rows.map(((spell, label)) => "{spell.time()} {spell.length}m {label}")
-
-    (window, selected_label) = rows[selected]
-    is_cut = selected_label == "window" and part_inside(window, period) is not none
-    expect shows(lines, "Calibrators {radius}° in period") == is_cut
-    expect shows(lines, "Calibrators within {radius}°") != is_cut
-
-    stars = star_lines(world, opened, window, period, radius)
-    if selected_label != "window" {
-      expect panel(lines, 1) == ["Select a window to see its calibration stars."]
-    } else if stars.is_empty() {
-      time = if is_cut { "this part of the window" } else { "this window" }
-      expect panel(lines, 1).join(" ") == "None is visible in {time}. Press + to look farther."
-    } else {
-      expect panel(lines, 1) == stars
-    }
-  }
-}
-
-// Over the South Pole in summer, this target is 62° up and within 45° of the Sun for 43 days.
-test "a gap of over 1,000 hours names both of its causes" {
-  stars = "name,kind,ra,dec,magnitude,calibrator\nHigh,star,270,-62,1,"
-  track = "time,latitude,longitude,altitude_m\n"
-    + "2027-12-01T00:00:00Z,-90,0,37000\n2028-01-13T00:00:00Z,-90,0,37000"
-  var screen = Screen(fixtures.survey_of(stars, track))
-  expect panel(screen.press(opening("")), 0).join(" ")
-    == "Dec 01 00:00 1032h 00m behind balloon + near Sun"
-}
-
-test "two calibration stars with long names can be told apart" {
-  renamed = fixtures.catalog_text
-    .replace("Twin", "Gaia DR3 5853498713190525696")
-    .replace("Lagging", "Gaia DR3 5853498713160606720")
-  var screen = Screen(fixtures.survey_of(renamed))
-  stars = panel(screen.press("twice\r"), 1).join("").replace(" ", "")
-  expect stars.contains("GaiaDR35853498713190525696")
-    and stars.contains("GaiaDR35853498713160606720")
-}
-
-// The target meets these minutes, and has a namesake 1° away to calibrate it.
-fn survey_with_name(name: Str, minutes: [Sky]) -> Survey {
-  star = Target {
-    name,
-    kind: "supernova remnant",
-    right_ascension: 0.0,
-    declination: 0.0,
-    magnitude: 10.25,
-    is_calibrator: true,
-  }
-
-  Survey([star, Target { ..star, declination: 1.0 }], Flight {
-    ..fixtures.survey_of().flight,
-    limits: limits.parse(samples.night_limits_text),
-    minutes: minutes.map(minute_of),
-  })
-}
-
-type WordSizes = List<WordSize> where 1 <= it.size <= 4
-type WordSize = Int where 1 <= it <= 20
-
-fn name_of(sizes: WordSizes) -> Text { sizes.map(size => "X".repeat(size)).join(" ") }
-
-test "no name is cut short on a target's screen" (sizes: WordSizes) {
-  lines = after(opening(""), survey_with_name(name_of(sizes), [:clear]))
-  expect not shows(lines, "…")
-  expect lines.sum(line => line.count("X")) == 2 * sizes.sum()
-  expect shows(lines, "RA 0.00° Dec 0.00°") and shows(lines, "1.0° mag 10.25")
-}
-
-const worst_label = "behind balloon + near Sun + daylight + below float + unshaded + near Moon"
-
-test "no row of the timeline is cut short, however long it lasts" {
-  (sky, label) = each(
-    (Sky.clear, "window"),
-    (Sky.low_and_sunny, "too low + near Sun"),
-    (Sky.high_and_sunny, "behind balloon + near Sun"),
-    (Sky.worst, worst_label),
-  )
-  hours = each(1, 999, 1000)
-
-  // With more rows after it, the list has a scroll bar.
-  later = List.filled_by(each(0, 20), at => if at % 2 == 0 { Sky.low } else { Sky.high })
-  lines = after(opening(""), survey_with_name("X", List.filled(60 * hours, sky) + later))
-  expect not shows(lines, "…")
-  expect panel(lines, 0).join(" ").starts_with("Mar 20 00:00 {hours}h 00m {label}")
-}
-
-test "the chosen gap shows all of its causes, wherever it is and however long the name" (
-  sizes: WordSizes,
-) {
-  skies = List.filled_by(9, at => if at % 2 == 0 { Sky.worst } else { Sky.low })
-  var screen = Screen(survey_with_name(name_of(sizes), skies))
-  for (keys, row) in [
-    (opening(""), 0),
-    (down.repeat(4), 4),
-    (down.repeat(4), 8),
-    (up.repeat(2), 6),
-  ] {
-    lines = screen.press(keys)
-    expect rows_of(lines).has("Mar 20 00:0{row} 1m {worst_label}")
-    expect shows(lines, "M near Moon ▒ partly usable") and not shows(lines, "…")
-  }
-}
-
-const full_key = key_of(model.Gondola { daylight: true, float: true, shield: true, moon: true })
-
-// Counts the lines that have some of the chart's curve or limits.
-fn curve_height(lines: [Text]) -> Int {
-  lines.count(line => line.chars.any(char => char is '⠁'..='⣿'))
-}
-
-test "a long kind leaves room for the name, the chart, a star's time and a gap's causes" {
-  kind = each("q".repeat(300), "eclipsing binary of W UMa type (contact binary)")
-  stars = samples.catalog_of(
-    ["Gaia DR3 5290720695824013440,{kind},101.29,-16.72,9,", "Wezen,star,107.10,-26.39,1.83,yes"],
-    ra: "ra_deg",
-  )
-  var screen = Screen(samples.night_survey(stars))
-  lines = screen.press("gaia\r")
-  expect shows(lines, "Gaia DR3 5290720695824013440")
-    and shows(lines, kind.lower_ascii().first_bytes(79))
-  expect shows(lines, "mag 9.00 RA 101.29° Dec -16.72°")
-  expect curve_height(lines) >= 5 and lines.join(" ").contains(full_key)
-  expect panel(lines, 1) == ["Wezen 11.1° mag 1.83", "Apr 17 06:16 for 2h 17m"]
-  expect rows_of(screen.press(home))[0]
-    == "Apr 16 00:00 15m too low + daylight + below float + unshaded"
-}
-
-// What a kind may be written in. None of these is drawn anywhere else on a target's screen.
-table Letter | written: Str | drawn: Str | columns: Int {
-  plain      | "j"          | "j"        | 1
-  accented   | "e\u{301}"   | "é"        | 1
-  wide       | "星"         | "星"       | 2
-  control    | "\x01"       | "?"        | 1
-}
-
-type KindSize = Int where 1 <= it <= 100
-type NameSize = Int where 1 <= it <= 200
-
-// The target has a window, with enough stars to fill their panel, and then a gap of six causes.
-fn survey_with_kind(name: Str, kind: Str, limits_text: Str) -> Survey {
-  rows = "{name},{kind},0,0,-10.25,\nGaia DR3 5290720695824013440,star,0,1,1,yes"
-    + "\nNear,star,0,2,1,yes".repeat(3)
-  Survey(catalog.parse(samples.catalog_of([rows], ra: "ra_deg")), Flight {
-    start: Moment.epoch(),
-    limits: limits.parse(limits_text),
-    minutes: [Sky.clear, :worst].map(minute_of),
-  })
-}
-
-test "no kind costs the name, the facts, the chart or anything under it" (
-  name_size: NameSize,
-  letter: Letter,
-  kind_size: KindSize,
-) {
-  (name, size) = ("X".repeat(name_size), each(kind_size, 80 / letter.columns))
-  limits_text = each(fixtures.limits_text, samples.night_limits_text)
-  var screen = Screen(survey_with_kind(name, letter.written.repeat(size), limits_text))
-  var with_short_kind = Screen(survey_with_kind(name, "j", limits_text))
-  for keys in ["X\r", down] {
-    (lines, usual) = (screen.press(keys), with_short_kind.press(keys))
-    expect lines.sum(line => line.count("X")) == name_size
-    expect shows(lines, "mag -10.25 RA 0.00° Dec 0.00°") and shows(lines, "One window, of 1m.")
-    expect curve_height(lines) >= 2
-
-    // From the chart's strip down, nothing depends on the kind.
-    strip = usual.find_where(line => line.starts_with("██")) else panic("there's a chart")
-    expect lines[strip..] == usual[strip..]
-
-    if size * letter.columns <= 80 {
-      expect shows(lines, letter.drawn.repeat(size))
-    } else {
-      expect shows(lines, letter.drawn.repeat(79 / letter.columns) + "…")
-    }
-  }
 }

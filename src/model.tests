@@ -178,3 +178,94 @@ pub fn Body.heading(self) -> Text {
   ra = "{@place.tenths / 10}.{@place.tenths % 10}0"
   "{@name.text} {@kind.name} mag {@magnitude_text()} RA {ra}° Dec 0.00°"
 }
+
+const marks: [(Str, Str); 7] = [
+  ("near Sun", "S"),
+  ("daylight", "D"),
+  ("below float", "F"),
+  ("unshaded", "U"),
+  ("near Moon", "M"),
+  ("behind balloon", "B"),
+  ("too low", "L"),
+]
+
+// Returns the chart's strip at a width of 100, where each minute has 9 or 10 of the 95 columns.
+pub fn World.strip(self, body: Body) -> Text {
+  var strip = ""
+  for column in 0..95 {
+    label = @label(body, column * 10 / 95)
+    strip.add(marks.first_where(mark => label.contains(mark.0))?.1 else "█")
+  }
+
+  strip
+}
+
+pub fn Gondola.key(self) -> Text {
+  var key = "█ window L too low B behind balloon S near Sun "
+  if @daylight { key.add("D daylight ") }
+  if @float { key.add("F below float ") }
+  if @shield { key.add("U unshaded ") }
+  if @moon { key.add("M near Moon ") }
+  key + "▒ partly usable"
+}
+
+// Returns the rows of the timeline, each with its label.
+pub fn World.timeline(self, body: Body) -> List<(Spell, Text)> {
+  var rows = List<(Spell, Text)>(), start = 0
+  for end in 1..=@ticks.size {
+    label = @label(body, start)
+    if end == @ticks.size or @label(body, end) != label {
+      rows.push((Spell { start, length: end - start }, label))
+      start = end
+    }
+  }
+
+  rows
+}
+
+// Returns the part of the window that's inside the period, if it has minutes outside it too.
+pub fn part_inside(window: Spell, period: Spell) -> Spell? {
+  inside = List
+    .filled_by(window.length, at => window.start + at)
+    .filter(minute => period.start <= minute < period.start + period.length)
+  if 0 < inside.size < window.length {
+    Spell { start: inside[0], length: inside.size }
+  } else {
+    none
+  }
+}
+
+// Returns the two lines for each star that should be offered for a window of the opened body.
+pub fn World.star_lines(
+  self,
+  opened: Int,
+  window: Spell,
+  period: Spell,
+  radius: Int,
+) -> List<Text> {
+  part = part_inside(window, period) else window
+  var stars = List<(Body, Int, Spell)>()
+  for star in @bodies {
+    tenths = (star.place.tenths - @bodies[opened].place.tenths).abs()
+    is_itself = star.name == @bodies[opened].name and tenths <= 1
+    shared = @longest(star, part)
+    if not is_itself and star.is_calibrator and tenths < 10 * radius and shared.length > 0 {
+      stars.push((star, tenths, shared))
+    }
+  }
+
+  stars.sort_by(((_, tenths, shared)) => (shared.length < part.length, tenths))
+  var lines = List<Text>()
+  for (star, tenths, shared) in stars {
+    lines.push("{star.name.text} {tenths / 10}.{tenths % 10}° mag {star.magnitude_text()}")
+    lines.push(
+      if shared.length == window.length {
+        "the whole window"
+      } else {
+        "{shared.time()} for {shared.length}m"
+      }
+    )
+  }
+
+  lines
+}
