@@ -128,6 +128,18 @@ test "+ and - change how far away a calibration star may be" {
   expect shows(after("long\r" + "+".repeat(40)), "Calibrators within 180°")
 }
 
+test "= does as + does, and the radius starts again when a target is opened" {
+  var screen = Screen(samples.survey_of())
+  usual: List<Text> = ["Wezen 11.1° mag 1.83", "Adhara 12.6° mag 1.50", "Mirzam 5.5° mag 1.98"]
+  wider = screen.press("sirius\r=")
+  expect shows(wider, "Calibrators within 20°")
+  expect stars_on(wider)[..3] == usual and stars_on(wider)[3].starts_with("Saiph 15.6°")
+
+  _ = screen.press(escape)
+  again = screen.press("\r")
+  expect shows(again, "Calibrators within 15°") and stars_on(again) == usual
+}
+
 // Twin is already up when Long rises, and goes behind the balloon long before Long sets.
 test "a star that's lost early isn't said to last for the whole window" {
   lines = after("long\r++++++")

@@ -5,6 +5,8 @@ pub const down = "\x1b[B"
 pub const right = "\x1b[C"
 pub const left = "\x1b[D"
 pub const home = "\x1b[H"
+pub const page_up = "\x1b[5~"
+pub const page_down = "\x1b[6~"
 pub const tab = "\t"
 pub const shift_tab = "\x1b[Z"
 pub const backspace = "\x7f"

@@ -1,7 +1,10 @@
 import extra/term_ui as ui
 import ./fixtures
-import ./keys { backspace, ctrl_o, ctrl_t, down, escape, left, retyped, right, tab_to, typing }
+import ./keys {
+  backspace, ctrl_o, ctrl_t, down, escape, left, page_down, page_up, retyped, right, tab_to, typing,
+}
 import ./model { Body, Kind, Magnitude, Spell, World }
+import ./samples
 import ./screen { Screen, after, listed, shows }
 
 // Returns the names in the list, from the top. Each of the fixture's is one word.
@@ -28,6 +31,25 @@ test "the kind is chosen with the arrows" {
   expect names(after(typing(kind: left))).sorted() == ["Distant", "Lagging", "Twin"]
 }
 
+test "Space goes to the next kind too" {
+  var screen = Screen(samples.survey_of())
+  lines = screen.press(typing(kind: " "))
+  expect shows(lines, "‹ cloud ›")
+  expect listed(lines)
+    == ["Vela C cloud – 102h 59m Dec 24 00:04", "Coalsack cloud – 9h 31m Dec 29 22:27"]
+  expect lines.has("2 of 70 targets, longest first · 2 more never visible")
+  expect shows(screen.press(" "), "‹ cluster ›")
+}
+
+test "Page Down and Page Up move through the list" {
+  var screen = Screen(samples.survey_of())
+  rows = listed(screen.press(""))
+  expect rows[0].starts_with("Menkent ") and rows[12].starts_with("Vela C ")
+  expect screen.press("{page_down}\r")[0].starts_with("Vela C ")
+  _ = screen.press(escape)
+  expect screen.press("{page_up}\r")[0].starts_with("Menkent ")
+}
+
 test "the filters work together, and Escape clears them all" {
   var screen = Screen()
   expect names(screen.press(typing("n", kind: left, faintest: "1", unbroken: "2h"))).sorted()
@@ -51,6 +73,22 @@ test "a filter that can't be read lists nothing, and says what to type" {
     each((typing(faintest: "x"), "Type a magnitude"), (typing(unbroken: "x"), "Type a time"))
   lines = after(keys)
   expect names(lines).is_empty() and shows(lines, advice)
+}
+
+test "of several filters that can't be read, only the first in Tab's order is spoken of" {
+  var screen = Screen(samples.survey_of())
+  for (keys, advice) in [
+    (typing(faintest: "x", unbroken: "y", start: "z"), "Type a magnitude"),
+    (tab_to(:faintest, from: :start) + backspace, "Type a time"),
+    (
+      tab_to(:unbroken, from: :faintest) + backspace,
+      "Type a Period start from Dec 20 03:00 to Jan 01 02:59",
+    ),
+  ] {
+    lines = screen.press(keys)
+    expect lines.filter(line => line.starts_with("Type a")) is [only] and only.starts_with(advice)
+    expect listed(lines).is_empty() and shows(lines, "0 of 70 targets")
+  }
 }
 
 test "the list answers for the period that's typed" {

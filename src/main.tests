@@ -89,6 +89,17 @@ test "a wrong optional limit is refused by its name" {
     and line.contains(name)
 }
 
+test "a limit that isn't JSON is refused with its place, and its name unless it has a comma" {
+  (written, named, column) = each(("30,000", "", 24), ("30km", `"min_altitude_m": `, 23))
+  Fs.files["limits.json"] = samples.night_limits_text.replace("30000", written).into_bytes()
+  Stdin.after(1s, ctrl_q)
+  expect main() == 1
+  expect Log.lines == [
+    "balloon-targets: limits.json: {named}must be JSON, "
+      + "but has a syntax error at line 6, column {column}",
+  ]
+}
+
 test "a file that isn't UTF-8 is refused with its line" {
   // In Latin-1, É is this one byte.
   var bytes = copy catalog_text.bytes

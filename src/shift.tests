@@ -162,6 +162,15 @@ test "stars that last for the shift come first, and a window outside it has its 
     == ["Acamar: the whole window", "Achernar: Dec 21 17:38 for 13h 14m"]
 }
 
+// Mirzam is offered for the rest of this window, but is too low by then.
+test "a period of a window's last two minutes has only the stars that are still up" {
+  var screen = Screen(samples.survey_of())
+  lines = screen.press(typing("sirius", start: "Dec 21 22:07", end: "Dec 21 22:09") + "\r")
+  expect screen.selected_row() == "Dec 21 11:25 10h 44m window"
+  expect shows(lines, "╭ Calibrators 15° in period ")
+  expect offered(edit screen) == ["Wezen: Dec 21 22:07 for 2m", "Adhara: Dec 21 22:07 for 2m"]
+}
+
 test "a window that's wholly inside the period has the stars that it has with no period" {
   (start, end) = each(("", ""), ("Dec 22 12:00", "Dec 30 03:00"))
   var screen = ankaa_in(start, end)
