@@ -2,7 +2,7 @@
 import ./detail { Detail }
 import ./flight { Flight }
 import ./form { Form, Mistake }
-import ./period { Period, usual_step_work }
+import ./period_search { PeriodSearch }
 import ./search { Order }
 import ./survey { Survey }
 import ./windows { Span }
@@ -24,11 +24,9 @@ pub type App {
   pub readonly kinds: Frozen<List<Text>>,
   pub readonly form: Form,
   pub readonly order: Order,
-  // The last period that could be read. It's kept, so that the other filters needn't judge any
-  // minute again.
-  pub readonly period: Frozen<Period>,
-  // How many pairs of a target and a minute each step of its search judges.
-  step_work: Size,
+  // The search of the last period that could be read. It's kept, so that the other filters needn't
+  // judge any minute again.
+  pub readonly period_search: Frozen<PeriodSearch>,
   pub readonly listing: Listing,
   // A row of the list.
   pub selected: Size = 0,
@@ -38,44 +36,43 @@ pub type App {
   pub shows_limits: Bool = false,
 }
   // The windows that are kept are those of the period that's typed now.
-  claim @period.value.is_right_so_far(@survey.value)
-  claim if typed_period(@form, @survey.flight) is some(span) { @period.span == span }
-  claim if @survey.flight.minutes.size > 0 { @period.span.length() > 0 }
+  claim @period_search.value.is_right_so_far(@survey.value)
+  claim if typed_period(@form, @survey.flight) is some(period) { @period_search.period == period }
+  claim if @survey.flight.minutes.size > 0 { @period_search.period.length() > 0 }
 
   // With no period, they're the whole flight's, whatever was typed before.
-  claim if @period.span.start == 0 and @period.span.end == @survey.flight.minutes.size {
-    @period.value.is_whole_flight_of(@survey.value)
-  }
+  claim if @period_search.period.start == 0
+      and @period_search.period.end == @survey.flight.minutes.size {
+        @period_search.value.is_whole_flight_of(@survey.value)
+      }
 
   claim if not @form.has_period() and @survey.flight.minutes.size > 0 {
-    @period.value.is_whole_flight_of(@survey.value)
+    @period_search.value.is_whole_flight_of(@survey.value)
   }
 
   // The list is the search for what's typed now, in the order that's chosen now.
-  claim @listing == listing_for(@survey.value, @period.value, @form, @order)
+  claim @listing == listing_for(@survey.value, @period_search.value, @form, @order)
 
   // No target is listed from an earlier period, or from a search that isn't finished.
   claim if not @listing.listed.value.is_empty() {
-    typed_period(@form, @survey.flight) == @period.span
-      and @period.value.is_right_for(@survey.value)
+    typed_period(@form, @survey.flight) == @period_search.period
+      and @period_search.value.is_right_for(@survey.value)
   }
 
-// A test can give a small `work_limit`, to make a search take many steps.
-pub fn App.new(take survey: Survey, work_limit: Size? = none) -> App {
+// A test can give a small `step_work`, to make a search take many steps.
+pub fn App.new(take survey: Survey, step_work: Size? = none) -> App {
   claim identical(result.survey.value, survey)
 
   kinds = Set.of(survey.entries.map(entry => entry.target.kind)).keys().sorted()
   (form, order) = (Form {}, Order.longest)
-  step_work = work_limit else usual_step_work(survey)
-  period = Period(survey, Span { start: 0, end: survey.flight.minutes.size }, step_work)
-  listing = listing_for(survey, period, form, order)
+  searched = PeriodSearch(survey, Span { start: 0, end: survey.flight.minutes.size }, step_work)
+  listing = listing_for(survey, searched, form, order)
   App {
     survey: Frozen.of(survey),
     kinds: Frozen.of(kinds),
     form,
     order,
-    period: Frozen.of(period),
-    step_work,
+    period_search: Frozen.of(searched),
     listing,
   }
 }
@@ -88,25 +85,25 @@ pub fn App.set_form(edit self, take form: Form) {
 
   if form == @form { return }
   @form = form
-  if typed_period(@form, @survey.flight) is some(span) and span != @period.span {
-    @period = Frozen.of(Period(@survey.value, span, @step_work))
+  if typed_period(@form, @survey.flight) is some(period) and period != @period_search.period {
+    @period_search = Frozen.of(PeriodSearch(@survey.value, period, @period_search.step_work))
   }
 
-  (@listing, @selected) = (listing_for(@survey.value, @period.value, @form, @order), 0)
+  (@listing, @selected) = (listing_for(@survey.value, @period_search.value, @form, @order), 0)
 }
 
 pub fn App.continue_search(edit self) {
   claim @form == old @form and @order == old @order
 
-  @period.edit_value(period => period.search_more(@survey.value, @step_work))
-  @listing = listing_for(@survey.value, @period.value, @form, @order)
+  @period_search.edit_value(searched => searched.advance(@survey.value))
+  @listing = listing_for(@survey.value, @period_search.value, @form, @order)
 }
 
 pub fn App.next_order(edit self) {
   claim @form == old @form
 
   @order = Order.all[(Int(@order) + 1) % Order.all.size]
-  (@listing, @selected) = (listing_for(@survey.value, @period.value, @form, @order), 0)
+  (@listing, @selected) = (listing_for(@survey.value, @period_search.value, @form, @order), 0)
 }
 
 pub fn App.open_selected(edit self) {
@@ -117,39 +114,40 @@ pub fn App.open_selected(edit self) {
 
   // It opens at the window that's listed, or else where the period starts.
   claim if (old @listing.listed.value).get(old @selected) is some(at) {
-    @opened is some(detail) and detail.is_at(@period.longest[at])
+    @opened is some(detail) and detail.is_at(@period_search.longest[at])
   }
 
   // Its calibration stars are for the list's period, and each that it opens with can be used then.
   claim if (old @listing.listed.value).get(old @selected) is not none {
     @opened is some(detail)
-      and detail.period == @period.span
+      and detail.period == @period_search.period
       and every star in detail.calibrators.value {
-        @period.span.start <= star.shared.start and star.shared.end <= @period.span.end
+        @period_search.period.start <= star.shared.start
+          and star.shared.end <= @period_search.period.end
       }
   }
 
   at = @listing.listed.value.get(@selected) else return
-  @opened = Detail(@survey, at, @period.span, @period.longest[at])
+  @opened = Detail(@survey, at, @period_search.period, @period_search.longest[at])
 }
 
 fn typed_period(form: Form, flight: Flight) -> Span? {
   form.period(flight) catch _ { none }
 }
 
-fn listing_for(survey: Survey, period: Period, form: Form, order: Order) -> Listing {
-  proved require period.is_right_so_far(survey)
+fn listing_for(survey: Survey, searched: PeriodSearch, form: Form, order: Order) -> Listing {
+  proved require searched.is_right_so_far(survey)
 
   // A search goes on for as long as its period can be read, and lists nothing until it's finished.
   claim result.is_searching
-    == (form.period(survey.flight) returns _ and not period.is_finished(survey))
+    == (form.period(survey.flight) returns _ and not searched.is_finished(survey))
   claim if result.is_searching { result.listed.value.is_empty() }
 
   // All that `search.matches` claims is true of the list.
   claim if form.filter() returns filter and form.period(survey.flight) returns _ {
     result.mistake is none
-      and if period.is_finished(survey) {
-        result.listed.value == search.matches(survey, period, filter, order)
+      and if searched.is_finished(survey) {
+        result.listed.value == search.matches(survey, searched, filter, order)
       }
   }
 
@@ -162,12 +160,12 @@ fn listing_for(survey: Survey, period: Period, form: Form, order: Order) -> List
     result.mistake == mistake and result.listed.value.is_empty()
   }
 
-  is_searching = typed_period(form, survey.flight) is not none and not period.is_finished(survey)
+  is_searching = typed_period(form, survey.flight) is not none and not searched.is_finished(survey)
   filter = form.filter() catch mistake { return Listing { mistake, is_searching } }
   _ = form.period(survey.flight) catch mistake { return Listing { mistake } }
   if is_searching { return Listing { is_searching } }
 
-  listed = search.matches(survey, period, filter, order)
+  listed = search.matches(survey, searched, filter, order)
   short_of_time = survey.entries.count(entry => filter.describes(entry)) - listed.size
   Listing { listed: Frozen.of(listed), short_of_time }
 }

@@ -126,7 +126,7 @@ fn targets(edit app: App) {
       at = listed[row]
       ui.label(
         cell_text(app, at, column),
-        style: Style { dim: app.period.longest[at].length() == 0 },
+        style: Style { dim: app.period_search.longest[at].length() == 0 },
         align: columns[column].align,
       )
     },
@@ -136,7 +136,7 @@ fn targets(edit app: App) {
 
 // `at` is a position in the survey.
 fn cell_text(app: App, at: Size, column: Size) -> Text {
-  (target, window) = (app.survey.entries[at].target, app.period.longest[at])
+  (target, window) = (app.survey.entries[at].target, app.period_search.longest[at])
   is_visible = window.length() > 0
   match column {
     0 => target.name

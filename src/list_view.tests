@@ -269,13 +269,13 @@ test "the list agrees with a plain model after every change" (world: World, step
 type Pause = Int where 0 <= it <= 6
 type Turns = List<(Step, Pause)> where it.size <= 10
 
-// With a `work_limit` of 0, each step of a search judges just one target.
+// With a `step_work` of 0, each step of a search judges just one target.
 test "a slow search shows Searching, or else just what a quick one does" (
   world: World,
   start: Time,
   turns: Turns,
 ) {
-  var slow = Screen(world.survey(), work_limit: 0), quick = Screen(world.survey()), wish = Wish {}
+  var slow = Screen(world.survey(), step_work: 0), quick = Screen(world.survey()), wish = Wish {}
   first: (Step, Pause) = (:period_start(start), 0)
   for (step, pause) in [first] + turns {
     keys = wish.apply(step, world)
@@ -301,7 +301,7 @@ const slow_period = typing(start: "mar 20 03:00")
 
 // Returns a screen that has begun to search that period, and has a few steps to go.
 fn while_searching() -> Screen {
-  var screen = Screen(work_limit: 0)
+  var screen = Screen(step_work: 0)
   expect shows(screen.press(slow_period), "Searching")
   screen
 }

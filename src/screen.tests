@@ -12,9 +12,9 @@ pub type Screen { pub app: App, pub session: ui.Session }
 pub fn Screen.new(
   take survey: Survey = fixtures.survey_of(),
   size: (Int, Int) = (80, 24),
-  work_limit: Size? = none,
+  step_work: Size? = none,
 ) -> Screen {
-  Screen { app: App(survey, work_limit), session: ui.Session.new(size) }
+  Screen { app: App(survey, step_work), session: ui.Session.new(size) }
 }
 
 pub fn Screen.render(edit self) -> Frame {

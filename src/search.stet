@@ -1,6 +1,6 @@
 // Narrows a survey to the targets that the user asked for.
 import unicode
-import ./period { Period }
+import ./period_search { PeriodSearch }
 import ./survey { Entry, Survey }
 import ./windows
 
@@ -35,16 +35,17 @@ pub fn Filter.describes(self, entry: Entry) -> Bool {
   @words.all(word => entry.search_key.contains(word))
 }
 
-// Returns the positions in the survey of the targets that pass the filter in this period.
-pub fn matches(survey: Survey, period: Period, filter: Filter, order: Order) -> List<Size> {
-  proved require period.is_right_for(survey)
+// Returns the positions in the survey of the targets that pass the filter in the period that was
+// searched.
+pub fn matches(survey: Survey, searched: PeriodSearch, filter: Filter, order: Order) -> List<Size> {
+  proved require searched.is_right_for(survey)
 
   // Each target that's listed fits the description, and has one window in the period that's long
   // enough.
   claim every at in result {
     at < survey.entries.size
       and filter.describes(survey.entries[at])
-      and has_window_of(survey, period, at, filter.unbroken_minutes)
+      and has_window_of(survey, searched, at, filter.unbroken_minutes)
   }
 
   // A target that fits is left out only if every one of its windows in the period is too short.
@@ -53,8 +54,8 @@ pub fn matches(survey: Survey, period: Period, filter: Filter, order: Order) -> 
       windows.has_no_longer_window(
         survey.flight.minutes,
         entry.direction,
-        period.span.start,
-        period.span.end,
+        searched.period.start,
+        searched.period.end,
         filter.unbroken_minutes - 1,
       )
     }
@@ -68,13 +69,13 @@ pub fn matches(survey: Survey, period: Period, filter: Filter, order: Order) -> 
   for at, entry in entries {
     invariant found.all_distinct(listed => listed) and every listed in found { listed < at }
 
-    if period.longest[at].length() >= filter.unbroken_minutes and filter.describes(entry) {
+    if searched.longest[at].length() >= filter.unbroken_minutes and filter.describes(entry) {
       found.push(at)
     }
   }
 
   match order {
-    :longest => found.sort_by_int(at => -period.longest[at].length())
+    :longest => found.sort_by_int(at => -searched.longest[at].length())
     :brightest => found.sort_by(at => entries[at].target.magnitude else F64.infinity())
     :name => found.sort_by(at => entries[at].search_key[..])
   }
@@ -82,11 +83,11 @@ pub fn matches(survey: Survey, period: Period, filter: Filter, order: Order) -> 
   found
 }
 
-spec fn has_window_of(survey: Survey, period: Period, at: Int, minutes: Int) -> Bool {
-  window = period.longest[at]
+spec fn has_window_of(survey: Survey, searched: PeriodSearch, at: Int, minutes: Int) -> Bool {
+  window = searched.longest[at]
   window.length() >= minutes
-    and period.span.start <= window.start
-    and window.end <= period.span.end
+    and searched.period.start <= window.start
+    and window.end <= searched.period.end
     and windows.is_unbroken(
       survey.flight.minutes,
       survey.entries[at].direction,

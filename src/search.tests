@@ -1,8 +1,7 @@
 import ./fixtures
-import ./period { usual_step_work }
 
-fn whole_flight(sky: Survey) -> Period {
-  Period(sky, windows.Span { start: 0, end: 1440 }, usual_step_work(sky))
+fn whole_flight(sky: Survey) -> PeriodSearch {
+  PeriodSearch(sky, windows.Span { start: 0, end: 1440 })
 }
 
 fn names(filter: Filter, order: Order = :name) -> List<Text> {
@@ -54,8 +53,8 @@ test "the list can be ordered by time or by brightness" {
 // Twice has 148 and then 112 minutes in this period, and Long has 506 in the whole flight.
 test "only the time that's inside the period counts" {
   sky = fixtures.survey_of()
-  period = Period(sky, windows.Span { start: 100, end: 600 }, usual_step_work(sky))
-  expect matches(sky, period, Filter { kind: "galaxy", unbroken_minutes: 148 }, :name) == [0]
-  expect matches(sky, period, Filter { kind: "galaxy", unbroken_minutes: 149 }, :name).is_empty()
-  expect matches(sky, period, Filter { unbroken_minutes: 500 }, :name).is_empty()
+  searched = PeriodSearch(sky, windows.Span { start: 100, end: 600 })
+  expect matches(sky, searched, Filter { kind: "galaxy", unbroken_minutes: 148 }, :name) == [0]
+  expect matches(sky, searched, Filter { kind: "galaxy", unbroken_minutes: 149 }, :name).is_empty()
+  expect matches(sky, searched, Filter { unbroken_minutes: 500 }, :name).is_empty()
 }

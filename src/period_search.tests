@@ -4,7 +4,7 @@ import ./model { Spell, World }
 // Twice can be seen from minute 89 up to 248, and again from 488 up to 647.
 fn twice_in(start: Size, end: Size) -> (Int, Int) {
   survey = fixtures.survey_of()
-  window = Period(survey, Span { start, end }, usual_step_work(survey)).longest[0]
+  window = PeriodSearch(survey, Span { start, end }).longest[0]
   (window.start, window.end)
 }
 
@@ -29,7 +29,7 @@ test "the windows of every period agree with a plain model" (world: World) {
   survey = world.survey()
   for start in 0..10 {
     for end in start + 1..=10 {
-      found = Period(survey, Span { start, end }, usual_step_work(survey)).longest
+      found = PeriodSearch(survey, Span { start, end }).longest
       expect found.map(window => Spell { start: window.start, length: window.length() })
         == world.bodies.map(body => world.longest(body, Spell { start, length: end - start }))
     }
