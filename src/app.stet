@@ -1,22 +1,12 @@
 // The state of the interface, and what the user can do to it. Nothing here draws or reads keys.
 import ./detail { Detail }
 import ./flight { Flight }
-import ./form { Form, Mistake }
+import ./form { Form }
+import ./listing { Listing }
 import ./period_search { PeriodSearch }
 import ./search { Order }
 import ./survey { Survey }
 import ./windows { Span }
-
-// What a search found.
-pub data Listing {
-  // Positions in the survey. Nothing is listed while the form has a mistake, or during a search.
-  listed: Frozen<List<Size>> = Frozen.of([]),
-  // How many more targets would be listed if no time were asked for.
-  short_of_time: Int = 0,
-  mistake: Mistake? = none,
-  // The period that's typed hasn't been searched for every target yet.
-  is_searching: Bool = false,
-}
 
 // The state is copied for every key, so what's large in it is Frozen.
 pub type App {
@@ -51,10 +41,10 @@ pub type App {
   }
 
   // The list is the search for what's typed now, in the order that's chosen now.
-  claim @listing == listing_for(@survey.value, @period_search.value, @form, @order)
+  claim @listing == Listing(@survey.value, @period_search.value, @form, @order)
 
   // No target is listed from an earlier period, or from a search that isn't finished.
-  claim if not @listing.listed.value.is_empty() {
+  claim if not @listing.listed().is_empty() {
     typed_period(@form, @survey.flight) == @period_search.period
       and @period_search.value.is_right_for(@survey.value)
   }
@@ -66,7 +56,7 @@ pub fn App.new(take survey: Survey, step_work: Size? = none) -> App {
   kinds = Set.of(survey.entries.map(entry => entry.target.kind)).keys().sorted()
   (form, order) = (Form {}, Order.longest)
   searched = PeriodSearch(survey, Span { start: 0, end: survey.flight.minutes.size }, step_work)
-  listing = listing_for(survey, searched, form, order)
+  listing = Listing(survey, searched, form, order)
   App {
     survey: Frozen.of(survey),
     kinds: Frozen.of(kinds),
@@ -89,36 +79,36 @@ pub fn App.set_form(edit self, take form: Form) {
     @period_search = Frozen.of(PeriodSearch(@survey.value, period, @period_search.step_work))
   }
 
-  (@listing, @selected) = (listing_for(@survey.value, @period_search.value, @form, @order), 0)
+  (@listing, @selected) = (Listing(@survey.value, @period_search.value, @form, @order), 0)
 }
 
 pub fn App.continue_search(edit self) {
   claim @form == old @form and @order == old @order
 
   @period_search.edit_value(searched => searched.advance(@survey.value))
-  @listing = listing_for(@survey.value, @period_search.value, @form, @order)
+  @listing = Listing(@survey.value, @period_search.value, @form, @order)
 }
 
 pub fn App.next_order(edit self) {
   claim @form == old @form
 
   @order = Order.all[(Int(@order) + 1) % Order.all.size]
-  (@listing, @selected) = (listing_for(@survey.value, @period_search.value, @form, @order), 0)
+  (@listing, @selected) = (Listing(@survey.value, @period_search.value, @form, @order), 0)
 }
 
 pub fn App.open_selected(edit self) {
   // The target that's opened is the one in the selected row.
-  claim if (old @listing.listed.value).get(old @selected) is some(at) {
+  claim if (old @listing).listed().get(old @selected) is some(at) {
     @opened is some(detail) and detail.target == at and identical(detail.survey, @survey)
   }
 
   // It opens at the window that's listed, or else where the period starts.
-  claim if (old @listing.listed.value).get(old @selected) is some(at) {
+  claim if (old @listing).listed().get(old @selected) is some(at) {
     @opened is some(detail) and detail.is_at(@period_search.longest[at])
   }
 
   // Its calibration stars are for the list's period, and each that it opens with can be used then.
-  claim if (old @listing.listed.value).get(old @selected) is not none {
+  claim if (old @listing).listed().get(old @selected) is not none {
     @opened is some(detail)
       and detail.period == @period_search.period
       and every star in detail.calibrators.value {
@@ -127,45 +117,10 @@ pub fn App.open_selected(edit self) {
       }
   }
 
-  at = @listing.listed.value.get(@selected) else return
+  at = @listing.listed().get(@selected) else return
   @opened = Detail(@survey, at, @period_search.period, @period_search.longest[at])
 }
 
 fn typed_period(form: Form, flight: Flight) -> Span? {
   form.period(flight) catch _ { none }
-}
-
-fn listing_for(survey: Survey, searched: PeriodSearch, form: Form, order: Order) -> Listing {
-  proved require searched.is_right_so_far(survey)
-
-  // A search goes on for as long as its period can be read, and lists nothing until it's finished.
-  claim result.is_searching
-    == (form.period(survey.flight) returns _ and not searched.is_finished(survey))
-  claim if result.is_searching { result.listed.value.is_empty() }
-
-  // All that `search.matches` claims is true of the list.
-  claim if form.filter() returns filter and form.period(survey.flight) returns _ {
-    result.mistake is none
-      and if searched.is_finished(survey) {
-        result.listed.value == search.matches(survey, searched, filter, order)
-      }
-  }
-
-  // A filter that can't be read lists nothing, and says so.
-  claim if form.filter() fails mistake {
-    result.mistake == mistake and result.listed.value.is_empty()
-  }
-
-  claim if form.filter() returns _ and form.period(survey.flight) fails mistake {
-    result.mistake == mistake and result.listed.value.is_empty()
-  }
-
-  is_searching = typed_period(form, survey.flight) is not none and not searched.is_finished(survey)
-  filter = form.filter() catch mistake { return Listing { mistake, is_searching } }
-  _ = form.period(survey.flight) catch mistake { return Listing { mistake } }
-  if is_searching { return Listing { is_searching } }
-
-  listed = search.matches(survey, searched, filter, order)
-  short_of_time = survey.entries.count(entry => filter.describes(entry)) - listed.size
-  Listing { listed: Frozen.of(listed), short_of_time }
 }

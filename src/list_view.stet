@@ -29,10 +29,10 @@ pub fn show(edit app: App) {
   heading(app.survey.flight)
   hole_warning(app.survey.flight.holes)
   is_submitted = filters(edit app)
-  if app.listing.is_searching and ui.every("search", 1ms) { app.continue_search() }
+  if app.listing is :searching(_) and ui.every("search", 1ms) { app.continue_search() }
 
-  if app.listing.listed.value.is_empty() { nothing_listed(app) } else { targets(edit app) }
-  if not app.listing.is_searching { ui.label(tally(app), style: muted) }
+  if app.listing.listed().is_empty() { nothing_listed(app) } else { targets(edit app) }
+  if app.listing is not :searching(_) { ui.label(tally(app), style: muted) }
 
   ui.label(
     "Type to narrow the list. Tab goes to the next filter, and Enter opens a target.",
@@ -115,7 +115,7 @@ fn kind_chooser(edit form: Form, kinds: [Text]) {
 }
 
 fn targets(edit app: App) {
-  listed = app.listing.listed.value
+  listed = app.listing.listed()
   selected = ui.table_list(
     "targets",
     columns,
@@ -151,29 +151,28 @@ fn cell_text(app: App, at: Size, column: Size) -> Text {
 
 fn nothing_listed(app: App) {
   ui.column(height: :fill, padding: (1, 1), () => {
-    if app.listing.mistake is some(mistake) {
+    if app.listing.mistake() is some(mistake) {
       ui.text(mistake.message(app.survey.flight), style: ui.theme().error)
     }
 
-    if app.listing.is_searching {
-      ui.text("Searching the period...")
-    } else if app.listing.short_of_time > 0 {
-      ui.text(
+    match app.listing {
+      :searching(_) => ui.text("Searching the period...")
+      :found(found) if found.short_of_time > 0 => ui.text(
         "No match is visible for long enough. To list them and see why, set Unbroken time to 0."
       )
-    } else if app.listing.mistake is none {
-      ui.text("No target matches.")
+      :found(_) => ui.text("No target matches.")
+      :mistaken(_) => {}
     }
   })
 }
 
 fn tally(app: App) -> Text {
   total = app.survey.entries.size.with_noun("target", "targets")
-  counted = "{app.listing.listed.value.size.with_commas()} of {total}, {order_text(app.order)}"
-  if app.listing.short_of_time == 0 { return counted }
+  counted = "{app.listing.listed().size.with_commas()} of {total}, {order_text(app.order)}"
+  if app.listing.short_of_time() == 0 { return counted }
   unseen = if app.form.has_period() { "not visible then" } else { "never visible" }
   reason = if app.form.unbroken.is_blank() { unseen } else { "without that much time" }
-  "{counted} · {app.listing.short_of_time.with_commas()} more {reason}"
+  "{counted} · {app.listing.short_of_time().with_commas()} more {reason}"
 }
 
 table order_text(order: search.Order) -> Str {

@@ -41,7 +41,7 @@ pub fn Screen.wait(edit self, steps: Int) -> List<Text> {
 // Opens the listed target that has this position in the catalog, and returns its screen's lines.
 // To open one by its name, press `keys.opening`.
 pub fn Screen.open(edit self, target: Size) -> List<Text> {
-  @app.selected = @app.listing.listed.value.find(target) else panic("it's listed")
+  @app.selected = @app.listing.listed().find(target) else panic("it's listed")
   @press("\r")
 }
 

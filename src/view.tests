@@ -17,7 +17,7 @@ test "whatever is pressed or clicked, the calibrators belong to the selected win
     events = screen.session.active_events()
     screen.session.send_event(events[choice % events.size])
     _ = screen.render()
-    expect screen.app.selected < max(screen.app.listing.listed.value.size, 1)
+    expect screen.app.selected < max(screen.app.listing.listed().size, 1)
     detail = screen.app.opened else continue
     stretch = detail.selected_stretch()
     for star in detail.calibrators.value {
@@ -82,7 +82,7 @@ test "looking at targets makes no difference to what the list's keys do" (turns:
   for turn in turns {
     key = list_keys[turn.key % 10]
     expect looking.press(key) == staying.press(key)
-    if turn.look is some(choices) and not looking.app.listing.listed.value.is_empty() {
+    if turn.look is some(choices) and not looking.app.listing.listed().is_empty() {
       _ = looking.press("\r")
       expect looking.session.focused_name() == "timeline"
       for choice in choices { _ = looking.press(target_keys[choice % 6]) }
