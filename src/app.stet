@@ -25,25 +25,27 @@ pub type App {
   pub opened_from: Text? = none,
   pub shows_limits: Bool = false,
 }
-  // The windows that are kept are those of the period that's typed now.
-  claim @period_search.value.is_right_so_far(@survey.value)
+  // 1. The search is of the period that's typed now. Its period is never an empty one.
   claim if typed_period(@form, @survey.flight) is some(period) { @period_search.period == period }
   claim if @survey.flight.minutes.size > 0 { @period_search.period.length() > 0 }
 
-  // With no period, they're the whole flight's, whatever was typed before.
-  claim if @period_search.period.start == 0
-      and @period_search.period.end == @survey.flight.minutes.size {
-        @period_search.value.is_whole_flight_of(@survey.value)
-      }
+  // 2. Each window that the search has found is its target's longest in that period.
+  claim @period_search.value.is_right_so_far(@survey.value)
 
+  // 3. A search of the whole flight is finished, and has the windows that loading found.
+  claim if @period_search.period == Span { start: 0, end: @survey.flight.minutes.size } {
+    @period_search.value.is_whole_flight_of(@survey.value)
+  }
+
+  // 4. The list is made from that search, for the filters and the order that are set now.
+  claim @listing == Listing(@survey.value, @period_search.value, @form, @order)
+
+  // It follows from 1 and 3 that with no period, the windows are the whole flight's.
   claim if not @form.has_period() and @survey.flight.minutes.size > 0 {
     @period_search.value.is_whole_flight_of(@survey.value)
   }
 
-  // The list is the search for what's typed now, in the order that's chosen now.
-  claim @listing == Listing(@survey.value, @period_search.value, @form, @order)
-
-  // No target is listed from an earlier period, or from a search that isn't finished.
+  // It follows from 1, 2 and 4 that no target is listed from an earlier or unfinished search.
   claim if not @listing.listed().is_empty() {
     typed_period(@form, @survey.flight) == @period_search.period
       and @period_search.value.is_right_for(@survey.value)

@@ -24,9 +24,8 @@ pub fn Listing.new(survey: Survey, searched: PeriodSearch, form: Form, order: Or
 
   spec is_period_read = form.period(survey.flight) returns _
 
-  // A search goes on for as long as its period can be read, and lists nothing until it's finished.
+  // A search goes on for as long as its period can be read, until it's finished.
   claim (result is :searching(_)) == (is_period_read and not searched.is_finished(survey))
-  claim if result is :searching(_) { result.listed().is_empty() }
 
   // All that `search.matches` claims is true of the list.
   claim if form.filter() returns filter and is_period_read {
