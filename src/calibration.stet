@@ -1,4 +1,4 @@
-// Finds the calibration stars for one window of a target. `window` may also be part of one.
+// Finds a target's calibration stars for a span of minutes, which is all or part of a window.
 import ./sphere { angle_between }
 import ./survey { Entry, Survey, search_key }
 import ./windows { Span }
@@ -14,7 +14,7 @@ pub data Calibrator {
   // Its position in the survey.
   at: Size,
   degrees_away: F64,
-  // The longest part of the window in which it can be seen without a break.
+  // The longest part of the span in which it can be seen without a break.
   shared: Span,
 }
 
@@ -38,33 +38,27 @@ spec fn is_nearby_calibrator(survey: Survey, target: Int, other: Int, radius: Ra
 }
 
 // It's a nearby calibration star, and the distance that's given is its own. The time that's given
-// is inside the window, it can be seen throughout that time, and it has no longer spell there.
+// is inside the span, it can be seen throughout that time, and it has no longer spell there.
 pub spec fn is_rightly_offered(
   survey: Survey,
   target: Int,
-  window: Span,
+  span: Span,
   radius: Radius,
   star: Calibrator,
 ) -> Bool {
   if not is_nearby_calibrator(survey, target, star.at, radius) { return false }
   (minutes, direction) = (survey.flight.minutes, survey.entries[star.at].direction)
   star.degrees_away == angle_between(survey.entries[target].direction, direction)
-    and window.start <= star.shared.start < star.shared.end <= window.end
+    and span.start <= star.shared.start < star.shared.end <= span.end
     and windows.is_unbroken(minutes, direction, star.shared.start, star.shared.end)
-    and windows.has_no_longer_window(
-      minutes,
-      direction,
-      window.start,
-      window.end,
-      star.shared.length(),
-    )
+    and windows.has_no_longer_window(minutes, direction, span.start, span.end, star.shared.length())
 }
 
-// It isn't a nearby calibration star, or it can't be seen for even a minute of the window.
+// It isn't a nearby calibration star, or it can't be seen for even a minute of the span.
 pub spec fn is_rightly_left_out(
   survey: Survey,
   target: Int,
-  window: Span,
+  span: Span,
   radius: Radius,
   other: Int,
 ) -> Bool {
@@ -72,8 +66,8 @@ pub spec fn is_rightly_left_out(
     windows.has_no_longer_window(
       survey.flight.minutes,
       survey.entries[other].direction,
-      window.start,
-      window.end,
+      span.start,
+      span.end,
       0,
     )
   }
@@ -83,52 +77,52 @@ pub spec fn is_rightly_left_out(
 pub spec fn are_right(
   survey: Survey,
   target: Int,
-  window: Span,
+  span: Span,
   radius: Radius,
   stars: [Calibrator],
 ) -> Bool {
-  (every star in stars { is_rightly_offered(survey, target, window, radius, star) })
+  (every star in stars { is_rightly_offered(survey, target, span, radius, star) })
     and stars.all_distinct(star => star.at)
     and every other in 0..survey.entries.size {
       stars.any(star => star.at == other)
-        or is_rightly_left_out(survey, target, window, radius, other)
+        or is_rightly_left_out(survey, target, span, radius, other)
     }
 }
 
-// The stars that an earlier search of the same window found within `radius`.
+// The stars that an earlier search of the same span found within `radius`.
 pub data Known { radius: Radius, stars: [Calibrator] }
 
-// Those that last for the whole window come first, and then the nearest. To judge a star takes as
-// many steps as the window has minutes, so those that are `known` aren't judged again.
-pub fn for_window(
+// Those that last for all of the span come first, and then the nearest. To judge a star takes as
+// many steps as the span has minutes, so those that are `known` aren't judged again.
+pub fn for_span(
   survey: Survey,
   target: Size,
-  window: Span,
+  span: Span,
   radius: Radius,
   known: Known? = none,
 ) -> List<Calibrator> {
-  require target < survey.entries.size, window.end <= survey.flight.minutes.size
+  require target < survey.entries.size, span.end <= survey.flight.minutes.size
   proved require if known is some(earlier) {
-    are_right(survey, target, window, earlier.radius, earlier.stars)
+    are_right(survey, target, span, earlier.radius, earlier.stars)
   }
 
-  claim are_right(survey, target, window, radius, result)
+  claim are_right(survey, target, span, radius, result)
 
-  var found = in_ring(survey, target, window, known?.radius, radius)
+  var found = in_ring(survey, target, span, known?.radius, radius)
   if known is some(earlier) {
     kept = earlier.stars.filter(star => star.degrees_away <= F64(radius))
 
     // They're still right at this radius, and none of them is in the ring.
-    prove every star in kept { is_rightly_offered(survey, target, window, radius, star) }
+    prove every star in kept { is_rightly_offered(survey, target, span, radius, star) }
     prove every star in kept { is_inside(survey, target, star.at, earlier.radius) }
     prove kept.all_distinct(star => star.at)
     found += kept
   }
 
   prove found.all_distinct(star => star.at)
-  prove are_right(survey, target, window, radius, found)
+  prove are_right(survey, target, span, radius, found)
 
-  found.sort_by(star => (star.shared != window, star.degrees_away))
+  found.sort_by(star => (star.shared != span, star.degrees_away))
   found
 }
 
@@ -136,21 +130,21 @@ pub fn for_window(
 fn in_ring(
   survey: Survey,
   target: Size,
-  window: Span,
+  span: Span,
   inner: Radius?,
   outer: Radius,
 ) -> List<Calibrator> {
-  require target < survey.entries.size, window.end <= survey.flight.minutes.size
+  require target < survey.entries.size, span.end <= survey.flight.minutes.size
 
   claim result.all_distinct(star => star.at)
   claim every star in result {
-    is_rightly_offered(survey, target, window, outer, star)
+    is_rightly_offered(survey, target, span, outer, star)
       and not is_inside(survey, target, star.at, inner)
   }
 
   claim every other in 0..survey.entries.size {
     result.any(star => star.at == other)
-      or is_rightly_left_out(survey, target, window, outer, other)
+      or is_rightly_left_out(survey, target, span, outer, other)
       or is_inside(survey, target, other, inner)
   }
 
@@ -164,7 +158,7 @@ fn in_ring(
     if is_namesake and degrees_away <= same_star_degrees { continue }
     if inner is some(searched) and degrees_away <= F64(searched) { continue }
     if degrees_away <= F64(outer) {
-      shared = entry.longest_in(survey.flight.minutes, window)
+      shared = entry.longest_in(survey.flight.minutes, span)
       if shared.length() > 0 { found.push(Calibrator { at, degrees_away, shared }) }
     }
   }

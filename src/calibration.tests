@@ -7,13 +7,13 @@ const rising = Span { start: 89, end: 248 }
 // Returns each star's name, and the minutes that it shares.
 fn offered(
   target: Str,
-  window: Span,
+  span: Span,
   radius: Radius,
   catalog: Str = fixtures.catalog_text,
 ) -> List<(Text, Int, Int)> {
   sky = fixtures.survey_of(catalog)
   at = sky.entries.find_where(entry => entry.target.name == target) else panic("it's listed")
-  for_window(sky, at, window, radius).map(star => {
+  for_span(sky, at, span, radius).map(star => {
     (sky.entries[star.at].target.name, star.shared.start, star.shared.end)
   })
 }
@@ -51,11 +51,11 @@ test "building on an earlier search gives the same stars, in the same order" (
   world: World,
   target: model.BodyNumber,
 ) {
-  (sky, window) = (world.survey(), Span { start: 2, end: 5 })
+  (sky, span) = (world.survey(), Span { start: 2, end: 5 })
   (before, after) = (each(5, 15, 30, 180), each(5, 15, 30, 180))
-  stars = for_window(sky, target, window, before)
-  expect for_window(sky, target, window, after, Known { radius: before, stars })
-    == for_window(sky, target, window, after)
+  stars = for_span(sky, target, span, before)
+  expect for_span(sky, target, span, after, Known { radius: before, stars })
+    == for_span(sky, target, span, after)
 }
 
 // Those with the same number are ways to write one name.
@@ -92,8 +92,8 @@ test "every marked row is offered but the target's own, however the radius got t
   sky = fixtures.survey_of("name,kind,ra,dec,magnitude,calibrator\n" + lines.join("\n"))
   (day, radius) = (Span { start: 0, end: 1440 }, each(10, 20))
   for target, own in rows {
-    stars = for_window(sky, target, day, 15)
-    expect for_window(sky, target, day, radius, Known { radius: 15, stars }) == stars
+    stars = for_span(sky, target, day, 15)
+    expect for_span(sky, target, day, radius, Known { radius: 15, stars }) == stars
     for at, row in rows {
       is_itself = row.spelling.name == own.spelling.name
         and (row.offset.thousandths - own.offset.thousandths).abs() <= 100

@@ -133,7 +133,7 @@ pub fn Detail.step_radius(edit self, steps: Int) {
   if stretch.is_window() {
     known = Known { radius: @radius, stars: @calibrators.value }
     part = part_to_calibrate(stretch.span, @period)
-    @calibrators = Frozen.of(calibration.for_window(@survey.value, @target, part, radius, known))
+    @calibrators = Frozen.of(calibration.for_span(@survey.value, @target, part, radius, known))
   }
 
   @radius = radius
@@ -154,7 +154,7 @@ fn calibrators_for(
   claim are_right_for(survey, target, stretch, period, radius, result)
 
   if not stretch.is_window() { return [] }
-  calibration.for_window(survey, target, part_to_calibrate(stretch.span, period), radius)
+  calibration.for_span(survey, target, part_to_calibrate(stretch.span, period), radius)
 }
 
 // A window that meets the period has the stars of the minutes that are in both. Any other window
