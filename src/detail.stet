@@ -18,7 +18,8 @@ pub type Detail {
   // A position in `stretches`.
   pub readonly selected: Size,
   pub readonly radius: Radius,
-  // These are for the selected stretch, so there are none while it's a gap.
+  // These are for the selected window, or for its part in the period if the period cuts it. A gap
+  // has none.
   pub readonly calibrators: Frozen<List<Calibrator>>,
   pub is_zoomed: Bool = false,
 }
@@ -31,7 +32,7 @@ pub type Detail {
   // So are the totals, which are for the whole flight.
   claim @totals.value == Totals(@survey.flight.minutes, @survey.entries[@target].direction)
 
-  // The stars are those for the stretch that's selected now, and the radius that's set now.
+  // The stars are right for the row that's selected now, the period, and the radius that's set now.
   claim are_right_for(
     @survey.value,
     @target,
@@ -91,7 +92,7 @@ pub fn Detail.selected_stretch(self) -> Stretch { @stretches.value[@selected] }
 // Returns whether the selected row is a window whose stars are for only its part in the period.
 pub fn Detail.is_cut_by_period(self) -> Bool {
   row = @selected_stretch()
-  row.is_window() and part_to_calibrate(row.span, @period) != row.span
+  span_to_calibrate(row, @period) is some(span) and span != row.span
 }
 
 // The selected row is the one in which `listed` starts. Unless that's empty, the row is a window
@@ -129,36 +130,41 @@ pub fn Detail.step_radius(edit self, steps: Int) {
   claim @period == old @period
 
   radius = Radius.of(@radius + steps * radius_step) else return
-  stretch = @selected_stretch()
-  if stretch.is_window() {
-    known = Known { radius: @radius, stars: @calibrators.value }
-    part = part_to_calibrate(stretch.span, @period)
-    @calibrators = Frozen.of(calibration.for_span(@survey.value, @target, part, radius, known))
-  }
-
+  known = Known { radius: @radius, stars: @calibrators.value }
+  @calibrators =
+    Frozen.of(calibrators_for(@survey.value, @target, @selected_stretch(), @period, radius, known))
   @radius = radius
 }
 
-fn part_to_calibrate(window: Span, period: Span) -> Span {
-  (start, end) = (max(window.start, period.start), min(window.end, period.end))
-  if start < end { Span { start, end } } else { window }
+// Returns the minutes that a row's calibration stars are for. A gap has none.
+fn span_to_calibrate(stretch: Stretch, period: Span) -> Span? {
+  if not stretch.is_window() { return none }
+  (start, end) = (max(stretch.span.start, period.start), min(stretch.span.end, period.end))
+  if start < end { Span { start, end } } else { stretch.span }
 }
 
+// `known` has the same row's stars at another radius.
 fn calibrators_for(
   survey: Survey,
   target: Size,
   stretch: Stretch,
   period: Span,
   radius: Radius,
+  known: Known? = none,
 ) -> List<Calibrator> {
+  proved require if known is some(earlier) {
+    are_right_for(survey, target, stretch, period, earlier.radius, earlier.stars)
+  }
+
   claim are_right_for(survey, target, stretch, period, radius, result)
 
-  if not stretch.is_window() { return [] }
-  calibration.for_span(survey, target, part_to_calibrate(stretch.span, period), radius)
+  span = span_to_calibrate(stretch, period) else return []
+  calibration.for_span(survey, target, span, radius, known)
 }
 
 // A window that meets the period has the stars of the minutes that are in both. Any other window
-// has those of all its minutes.
+// has those of all its minutes. That's worked out again here, so that a slip in `span_to_calibrate`
+// can't change the claims too.
 spec fn are_right_for(
   survey: Survey,
   target: Size,
