@@ -18,9 +18,15 @@ const columns = [
   ui.TableColumn { title: "From (UTC)", width: :fixed(13), align: :right },
 ]
 
-const filter_names: [Str; 6] = [
-  "name", "kind", "faintest", "unbroken", "period start", "period end",
-]
+// The filters, in Tab's order. Each one's widget goes by the name of its case.
+table Field    | title: Str      | row: Int | width: ui.Length {
+  name         | "Name"          | 0        | :fill
+  kind         | "Kind"          | 0        | :fixed(22)
+  faintest     | "Faintest mag"  | 0        | :fixed(18)
+  unbroken     | "Unbroken time" | 0        | :fixed(19)
+  period_start | "Period start"  | 1        | :fill
+  period_end   | "Period end"    | 1        | :fill
+}
 
 pub fn show(edit app: App) {
   // The widgets forget the focus while a target's screen is drawn in their place.
@@ -39,7 +45,7 @@ pub fn show(edit app: App) {
     style: muted,
   )
   if ui.is_pressed(:enter) or is_submitted {
-    app.opened_from = filter_names.first_where(filter => ui.has_focus(filter))
+    app.opened_from = Field.all.first_where(field => ui.has_focus(field.name))?.name
     app.open_selected()
   }
 
@@ -67,42 +73,44 @@ fn hole_warning(holes: [Hole]) {
 // Returns true when Enter is pressed in a text field.
 fn filters(edit app: App) -> Bool {
   var form = app.form, is_submitted = false
-  ui.row(() => {
-    ui.panel("Name", width: :fill, () => {
-      if ui.text_input("name", edit form.name, placeholder: "any") { is_submitted = true }
-    })
-
-    ui.panel("Kind", width: :fixed(22), () => kind_chooser(edit form, app.kinds.value))
-    ui.panel("Faintest mag", width: :fixed(18), () => {
-      if ui.text_input("faintest", edit form.faintest, placeholder: "any") { is_submitted = true }
-    })
-
-    ui.panel("Unbroken time", width: :fixed(19), () => {
-      if ui.text_input("unbroken", edit form.unbroken, placeholder: "any, or e.g. 2h30") {
-        is_submitted = true
+  for fields in Field.all.chunks_by(field => field.row) {
+    ui.row(() => {
+      for field in fields {
+        ui.panel(field.title, width: field.width, () => {
+          if input(field, edit form, app) { is_submitted = true }
+        })
       }
     })
-  })
-
-  flight = app.survey.flight
-  ui.row(() => {
-    ui.panel("Period start", width: :fill, () => {
-      placeholder = "the flight's start, {words.day_and_time(flight.start)}"
-      if ui.text_input("period start", edit form.period_start, placeholder) { is_submitted = true }
-    })
-
-    ui.panel("Period end", width: :fill, () => {
-      placeholder = "the flight's end, {words.day_and_time(flight.time_at(flight.minutes.size))}"
-      if ui.text_input("period end", edit form.period_end, placeholder) { is_submitted = true }
-    })
-  })
+  }
 
   app.set_form(form)
   is_submitted
 }
 
-fn kind_chooser(edit form: Form, kinds: [Text]) {
-  ui.control("kind", children: has_focus => {
+// Returns true when Enter is pressed in it, if it's a text field.
+fn input(field: Field, edit form: Form, app: App) -> Bool {
+  flight = app.survey.flight
+  match field {
+    :name => ui.text_input(field.name, edit form.name, "any")
+    :kind => {
+      kind_chooser(field.name, edit form, app.kinds.value)
+      false
+    }
+    :faintest => ui.text_input(field.name, edit form.faintest, "any")
+    :unbroken => ui.text_input(field.name, edit form.unbroken, "any, or e.g. 2h30")
+    :period_start => {
+      start = words.day_and_time(flight.start)
+      ui.text_input(field.name, edit form.period_start, "the flight's start, {start}")
+    }
+    :period_end => {
+      end = words.day_and_time(flight.time_at(flight.minutes.size))
+      ui.text_input(field.name, edit form.period_end, "the flight's end, {end}")
+    }
+  }
+}
+
+fn kind_chooser(name: Str, edit form: Form, kinds: [Text]) {
+  ui.control(name, children: has_focus => {
     if ui.is_pressed(:left) { form.step_kind(kinds, -1) }
     if ui.is_pressed(:right, help: "next kind") or ui.is_pressed(:char(' ')) {
       form.step_kind(kinds, 1)

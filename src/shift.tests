@@ -78,7 +78,7 @@ test "a period is kept across a look at a target and the limits, and then Esc cl
   row = screen.selected_row()
   for key in ["\r", ctrl_t, escape] { expect screen.press(key) != before }
   expect screen.press(escape) == before and screen.selected_row() == row
-  expect screen.session.focused_name() == "period end"
+  expect screen.session.focused_name() == "period_end"
   expect screen.press(escape) == at_first and shows(at_first, "50 of 70 targets")
 }
 
