@@ -10,13 +10,19 @@ import ./words
 
 const muted = Style { dim: true }
 
-const columns = [
-  ui.TableColumn { title: "Name", width: :fill },
-  ui.TableColumn { title: "Kind", width: :fixed(17) },
-  ui.TableColumn { title: "Mag", width: :fixed(6), align: :right },
-  ui.TableColumn { title: "Unbroken", width: :fixed(10), align: :right },
-  ui.TableColumn { title: "From (UTC)", width: :fixed(13), align: :right },
-]
+table Column | title: Str   | width: ui.Length | align: ui.Align {
+  name       | "Name"       | :fill            | :left
+  kind       | "Kind"       | :fixed(17)       | :left
+  magnitude  | "Mag"        | :fixed(6)        | :right
+  unbroken   | "Unbroken"   | :fixed(10)       | :right
+  from       | "From (UTC)" | :fixed(13)       | :right
+}
+
+const table_columns = Column.all.map(column => ui.TableColumn {
+  title: column.title,
+  width: column.width,
+  align: column.align,
+})
 
 // The filters, in Tab's order. Each one's widget goes by the name of its case.
 table Field    | title: Str      | row: Int | width: ui.Length {
@@ -126,16 +132,16 @@ fn targets(edit app: App) {
   listed = app.listing.listed()
   selected = ui.table_list(
     "targets",
-    columns,
+    table_columns,
     listed.size,
     app.selected,
     takes_focus: false,
-    (row, column) => {
-      at = listed[row]
+    (row, place) => {
+      (at, column) = (listed[row], Column.all[place])
       ui.label(
         cell_text(app, at, column),
         style: Style { dim: app.period_search.longest[at].length() == 0 },
-        align: columns[column].align,
+        align: column.align,
       )
     },
   )
@@ -143,17 +149,17 @@ fn targets(edit app: App) {
 }
 
 // `at` is a position in the survey.
-fn cell_text(app: App, at: Size, column: Size) -> Text {
+fn cell_text(app: App, at: Size, column: Column) -> Text {
   (target, window) = (app.survey.entries[at].target, app.period_search.longest[at])
   is_visible = window.length() > 0
   match column {
-    0 => target.name
-    1 => target.kind
-    2 => words.magnitude(target.magnitude)
-    3 if is_visible => words.duration(window.length())
-    3 => if app.form.has_period() { "not then" } else { "never" }
-    _ if is_visible => words.day_and_time(app.survey.flight.time_at(window.start))
-    else => ""
+    :name => target.name
+    :kind => target.kind
+    :magnitude => words.magnitude(target.magnitude)
+    :unbroken if is_visible => words.duration(window.length())
+    :unbroken => if app.form.has_period() { "not then" } else { "never" }
+    :from if is_visible => words.day_and_time(app.survey.flight.time_at(window.start))
+    :from => ""
   }
 }
 
