@@ -18,8 +18,8 @@ const timeline_width = 50
 const bold = Style { bold: true }
 
 pub fn show(edit detail: Detail) {
-  heading(detail)
-  height_chart(detail)
+  heading(detail, under_it: () => height_chart(detail))
+  chart_key(detail)
   ui.row(height: :weighted(3), () => {
     timeline(edit detail)
     calibrators(detail)
@@ -36,13 +36,18 @@ pub fn show(edit detail: Detail) {
   if ui.is_pressed(:char('-'), help: "nearer") { detail.step_radius(-1) }
 }
 
-fn heading(detail: Detail) {
+// A kind that the first line has no room for gets a line of its own. That's taken from what's
+// `under_it`, and not from the panels, where it could hide a cause or a star's time.
+fn heading(detail: Detail, under_it: fn()) {
   target = detail.entry().target
+  facts = facts_of(target)
+  var fits_one_line = true
   ui.with_size(height: :auto, (columns, _) => {
-    if fits_one_line(target, columns) {
+    fits_one_line = tui.display_width("{target.name}  {target.kind}  {facts}") <= columns
+    if fits_one_line {
       ui.row(gap: 2, () => {
         ui.label(target.name, style: bold, width: :fill)
-        ui.label("{target.kind}  {facts_of(target)}")
+        ui.label("{target.kind}  {facts}")
       })
 
       ui.label(summary(detail))
@@ -50,14 +55,16 @@ fn heading(detail: Detail) {
       ui.text(target.name, style: bold)
       ui.row(gap: 2, () => {
         ui.label(summary(detail), width: :fill)
-        ui.label(facts_of(target))
+        ui.label(facts)
       })
     }
   })
-}
 
-fn fits_one_line(target: Target, columns: Size) -> Bool {
-  tui.display_width("{target.name}  {target.kind}  {facts_of(target)}") <= columns
+  // A `column` would claim a line for the kind, even on a screen that has none to spare.
+  ui.with_size(height: :weighted(4), (_, _) => {
+    if not fits_one_line { ui.label(target.kind) }
+    under_it()
+  })
 }
 
 fn facts_of(target: Target) -> Text {
@@ -78,15 +85,12 @@ fn summary(detail: Detail) -> Text {
 
 fn height_chart(detail: Detail) {
   (entry, selected) = (detail.entry(), detail.selected_stretch().span)
-  ui.with_size(height: :weighted(4), (columns, _) => {
-    // A kind that the heading has no room for takes its line from the curve, and not from the
-    // panels, where it could hide a cause or a star's time.
-    if not fits_one_line(entry.target, columns) { ui.label(entry.target.kind) }
-    ui.canvas((edit frame) => {
-      chart.draw(edit frame, detail.survey.flight, entry.direction, detail.charted(), selected)
-    })
+  ui.canvas((edit frame) => {
+    chart.draw(edit frame, detail.survey.flight, entry.direction, detail.charted(), selected)
   })
+}
 
+fn chart_key(detail: Detail) {
   ui.with_size(height: :auto, (columns, _) => {
     for line in legend.key(detail.survey.flight.limits, columns) {
       ui.styled_text(line, wraps: false, align: :center)
