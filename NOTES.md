@@ -1,7 +1,7 @@
 # Notes
 
 ## Open questions
-None.
+- Should a calibration star's name always show whole if it has a tab or a control character in it? Those aren't counted when its panel decides whether the name needs lines of its own, so such a name can be cut with `…`. Measuring it by `tui.display_width` in `calibrator_rows` would mend that, but would change what's on the screen.
 
 ## Rules that must always hold
 1. **Usable minutes.** A minute is offered as usable only if, from where the balloon is in that minute, the target is high enough, clear of the balloon and far enough from the Sun, and the limits on daylight, float, the Sun shield and the Moon are met, if they're set. Setting or tightening a limit never makes a minute usable, and a limit that's left out blocks nothing.

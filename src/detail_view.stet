@@ -149,6 +149,8 @@ fn calibrator_rows(star: Calibrator, detail: Detail) {
   facts = "{star.degrees_away.to_fixed(1)}° mag {words.magnitude(target.magnitude)}"
 
   // Names such as Gaia's differ only near their ends, so a long one gets lines of its own.
+  // Every other width comes from `tui`, which counts what's drawn. This one differs only in leaving
+  // out tabs and control characters, so a name that has them may be cut. NOTES.md asks about that.
   ui.with_size(height: :auto, (columns, _) => {
     if unicode.display_width("{target.name} {facts}") <= columns {
       ui.row(gap: 1, () => {

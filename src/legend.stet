@@ -1,5 +1,4 @@
 // The words, marks and colors that stand for a window, and for each cause of a gap.
-import unicode
 import extra/tui { Color, Run, Style }
 import ./flight { Causes }
 import ./limits { Cause, Limits }
@@ -80,7 +79,7 @@ pub fn key(limits: Limits, columns: Size) -> List<List<Run>> {
 fn in_lines(runs: [Run], gap: Str, columns: Size) -> List<List<Run>> {
   var lines = List<List<Run>>(), used = 0
   for run in runs {
-    width = unicode.display_width(run.text)
+    width = tui.display_width(run.text)
     if edit lines.last() is some(line) and used + gap.size + width <= columns {
       line.push(Run { ..run, text: gap + run.text })
       used += gap.size + width
