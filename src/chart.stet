@@ -2,7 +2,8 @@
 // limits, a strip that says what each column's minutes are, a mark under the selected ones, and the
 // times.
 import extra/tui { Frame, Style }
-import ./flight { Causes, Flight, Minute }
+import ./causes { Causes }
+import ./flight { Flight, Minute }
 import ./legend
 import ./sphere { Direction }
 import ./windows { Span }

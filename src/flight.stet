@@ -1,69 +1,13 @@
 // The sky from the balloon in each minute of the flight, and which limits a target breaks in it.
 import ./astronomy
-import ./limits { Cause, Limits }
+import ./causes { Causes }
+import ./limits { Limits }
 import ./sphere { Direction, angle_between, bearing, cos, sin }
 import ./track { Hole, Position, Track }
 
 // An altitude between two rows of the track is rounded, which can put one that's exactly at the
 // limit a little under it.
 const rounding_m = 1e-9
-
-// The limits that a target breaks in one minute.
-pub data Causes {
-  too_low: Bool = false,
-  behind_balloon: Bool = false,
-  near_sun: Bool = false,
-  daylight: Bool = false,
-  below_float: Bool = false,
-  unshaded: Bool = false,
-  near_moon: Bool = false,
-}
-
-pub fn Causes.only(cause: Cause) -> Causes {
-  match cause {
-    :too_low => Causes { too_low: true }
-    :behind_balloon => Causes { behind_balloon: true }
-    :near_sun => Causes { near_sun: true }
-    :daylight => Causes { daylight: true }
-    :below_float => Causes { below_float: true }
-    :unshaded => Causes { unshaded: true }
-    :near_moon => Causes { near_moon: true }
-  }
-}
-
-pub fn Causes.has(self, cause: Cause) -> Bool {
-  match cause {
-    :too_low => @too_low
-    :behind_balloon => @behind_balloon
-    :near_sun => @near_sun
-    :daylight => @daylight
-    :below_float => @below_float
-    :unshaded => @unshaded
-    :near_moon => @near_moon
-  }
-}
-
-pub fn Causes.is_empty(self) -> Bool {
-  not (@too_low
-    or @behind_balloon
-    or @near_sun
-    or @daylight
-    or @below_float
-    or @unshaded
-    or @near_moon)
-}
-
-pub fn Causes.union(self, other: Causes) -> Causes {
-  Causes {
-    too_low: @too_low or other.too_low,
-    behind_balloon: @behind_balloon or other.behind_balloon,
-    near_sun: @near_sun or other.near_sun,
-    daylight: @daylight or other.daylight,
-    below_float: @below_float or other.below_float,
-    unshaded: @unshaded or other.unshaded,
-    near_moon: @near_moon or other.near_moon,
-  }
-}
 
 // The azimuths from the Sun, in degrees, at which the Sun shield gives shade.
 pub data Shade { from: F64, to: F64 }

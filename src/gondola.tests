@@ -1,5 +1,5 @@
 // The optional limits, as the team sees them on the sample flights.
-import ./flight { Causes }
+import ./causes { Causes }
 import ./keys { opening, typing, up }
 import ./samples { night_track_with }
 import ./screen { after, panel, rows_of, shows }

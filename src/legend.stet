@@ -1,7 +1,7 @@
 // The words, marks and colors that stand for a window, and for each cause of a gap.
 import extra/tui { Color, Run, Style }
-import ./flight { Causes }
-import ./limits { Cause, Limits }
+import ./causes { Cause, Causes }
+import ./limits { Limits }
 
 // For a column of the chart that has both usable and blocked minutes.
 pub const mixed_mark = "▒"

@@ -1,8 +1,9 @@
 // Proves that a minute is judged by the optional limits as the team wrote them, that no limit can
 // help a target, and that the totals say what a limit costs it. Nothing here runs.
 import ./astronomy
-import ./flight { Causes, Flight, Minute }
-import ./limits { Cause, Limits }
+import ./causes { Cause, Causes }
+import ./flight { Flight, Minute }
+import ./limits { Limits }
 import ./sphere { Direction, angle_between, bearing, cos, sin }
 import ./totals { Totals }
 import ./track { Position, Track }

@@ -1,5 +1,6 @@
 // The telescope's pointing limits, and how they're read from a file.
 import json { Json }
+import ./causes { Cause }
 import ./rows { Invalid }
 
 // The lowest elevation may be negative, since a balloon can see below the horizontal.
@@ -31,9 +32,6 @@ pub data Limits {
     "min_sun_azimuth_deg must be under max_sun_azimuth_deg"
 
 Limits is Json { null_is_none = false }
-
-// Each limit, named for what a minute that breaks it is called.
-pub type Cause = too_low | behind_balloon | near_sun | daylight | below_float | unshaded | near_moon
 
 pub fn Limits.is_set(self, cause: Cause) -> Bool {
   match cause {

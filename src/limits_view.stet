@@ -1,10 +1,10 @@
 // What Ctrl-T shows: the limits, and what each of them costs the target that's open.
 import extra/term_ui as ui
 import extra/tui { Style }
+import ./causes { Cause, Causes }
 import ./detail { Detail }
-import ./flight { Causes }
 import ./legend
-import ./limits { Cause, Limits }
+import ./limits { Limits }
 import ./words
 
 const cause_width = 14
