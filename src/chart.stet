@@ -3,8 +3,9 @@
 // times.
 import extra/tui { Frame, Style }
 import ./causes { Causes }
-import ./flight { Flight, Minute }
+import ./flight { Flight }
 import ./legend
+import ./minute { Minute }
 import ./sphere { Direction }
 import ./windows { Span }
 import ./words

@@ -2,8 +2,9 @@
 // help a target, and that the totals say what a limit costs it. Nothing here runs.
 import ./astronomy
 import ./causes { Cause, Causes }
-import ./flight { Flight, Minute }
+import ./flight { Flight }
 import ./limits { Limits }
+import ./minute { Minute }
 import ./sphere { Direction, angle_between, bearing, cos, sin }
 import ./totals { Totals }
 import ./track { Position, Track }

@@ -1,5 +1,5 @@
 // Minutes that are made by hand, for the tests to share.
-import ./flight { Extras, Minute, Moon, Shade }
+import ./minute { Extras, Minute, Moon, Shade }
 import ./sphere { cos, direction, sin }
 
 // What the target meets in a minute.

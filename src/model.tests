@@ -1,8 +1,9 @@
 // A plain model of what a flight offers, for the screens to be compared with. Everything is on the
 // equator, so it needs only whole numbers, and shares no code with the program.
 import ./catalog { Target }
-import ./flight { Extras, Flight, Minute, Moon, Shade }
+import ./flight { Flight }
 import ./limits { Limits }
+import ./minute { Extras, Minute, Moon, Shade }
 import ./sphere { cos, direction, sin }
 import ./survey { Survey }
 

@@ -2,7 +2,8 @@
 import parallel
 import unicode
 import ./catalog { Target }
-import ./flight { Flight, Minute }
+import ./flight { Flight }
+import ./minute { Minute }
 import ./sphere { Direction }
 import ./windows { Span }
 

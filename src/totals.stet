@@ -1,7 +1,7 @@
 // Adds up a target's minutes over the whole flight, to show what each limit costs it. None of these
 // is unbroken time.
 import ./causes { Cause, Causes }
-import ./flight { Minute }
+import ./minute { Minute }
 import ./sphere { Direction }
 
 // The minutes that break a limit, and those of them that break no other.

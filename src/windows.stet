@@ -1,6 +1,6 @@
 // Divides a flight into the windows in which a target can be seen, and the gaps between them.
 import ./causes { Causes }
-import ./flight { Minute }
+import ./minute { Minute }
 import ./sphere { Direction }
 
 // The minutes of the flight from `start` up to `end`, which is left out.
