@@ -1,5 +1,5 @@
 // Minutes that are made by hand, for the tests to share.
-import ./minute { Extras, Minute, Moon, Shade }
+import ./minute { Minute, Moon, OptionalLimits, Shade }
 import ./sphere { cos, direction, sin }
 
 // What the target meets in a minute.
@@ -25,7 +25,7 @@ pub fn minute_of(sky: Sky) -> Minute {
     :high | :high_and_sunny | :worst => 70.0
   }
 
-  extras = Extras {
+  optional_limits = OptionalLimits {
     is_daylight: sky is :daylight | :worst,
     is_below_float: sky is :below_float | :worst,
     shade: if sky is :unshaded | :worst { Shade { from: 0.0, to: 1.0 } } else { none },
@@ -41,6 +41,6 @@ pub fn minute_of(sky: Sky) -> Minute {
     lowest_sine: sin(20.0),
     highest_sine: sin(55.0),
     sun_cosine: cos(45.0),
-    extras: Frozen.of(extras),
+    optional_limits: Frozen.of(optional_limits),
   }
 }

@@ -15,8 +15,8 @@ pub data Shade { from: F64, to: F64 }
 // Where the Moon is seen, and the cosine of the least angle from it.
 pub data Moon { center: Direction, cosine: F64 }
 
-// What the optional limits ask in one minute.
-pub data Extras {
+// The limits on daylight, float, the Sun shield and the Moon, as they stand in one minute.
+pub data OptionalLimits {
   is_daylight: Bool = false,
   is_below_float: Bool = false,
   // Each of these is none while its limit doesn't apply.
@@ -24,23 +24,23 @@ pub data Extras {
   moon: Moon? = none,
 }
 
-// The limits are kept as sines and a cosine, so that two dot products can judge a target. Loading
-// reads every minute for every target, and its time grows with this record's size, so the rest is
-// behind a pointer.
+// The three required limits are kept as sines and a cosine, so that two dot products can judge a
+// target. Loading reads every minute for every target, and its time grows with this record's size,
+// so the optional ones are behind a pointer.
 pub data Minute {
   zenith: Direction,
   sun: Direction,
   lowest_sine: F64,
   highest_sine: F64,
   sun_cosine: F64,
-  extras: Frozen<Extras>? = none,
+  optional_limits: Frozen<OptionalLimits>? = none,
 }
 
 pub fn Minute.new(position: Position, limits: Limits) -> Minute {
   horizon = astronomy.horizon_elevation(position.altitude_m)
   (zenith, sun) = (astronomy.zenith(position.place, position.time), astronomy.sun(position.time))
   sun_elevation = elevation_of(sun, zenith)
-  extras = Extras {
+  optional_limits = OptionalLimits {
     is_daylight: limits.max_sun_elevation_deg is some(highest) and not (sun_elevation <= highest),
     is_below_float: limits.min_altitude_m is some(lowest)
       and not (position.altitude_m + rounding_m >= lowest),
@@ -54,7 +54,11 @@ pub fn Minute.new(position: Position, limits: Limits) -> Minute {
     lowest_sine: sin(max(limits.min_elevation_deg, horizon)),
     highest_sine: sin(limits.max_elevation_deg),
     sun_cosine: cos(limits.min_sun_angle_deg),
-    extras: if extras == Extras {} { none } else { Frozen.of(extras) },
+    optional_limits: if optional_limits == OptionalLimits {} {
+      none
+    } else {
+      Frozen.of(optional_limits)
+    },
   }
 }
 
@@ -68,16 +72,18 @@ fn moon_above(horizon: F64, zenith: Direction, position: Position, limits: Limit
   if elevation_of(center, zenith) > horizon { Moon { center, cosine } } else { none }
 }
 
-fn Minute.is_daylight(self) -> Bool { @extras is some(extras) and extras.is_daylight }
+fn Minute.is_daylight(self) -> Bool { @optional_limits is some(limits) and limits.is_daylight }
 
-fn Minute.is_below_float(self) -> Bool { @extras is some(extras) and extras.is_below_float }
+fn Minute.is_below_float(self) -> Bool {
+  @optional_limits is some(limits) and limits.is_below_float
+}
 
 fn Minute.is_near_moon(self, target: Direction) -> Bool {
-  @extras?.moon is some(moon) and not (target.dot(moon.center) <= moon.cosine)
+  @optional_limits?.moon is some(moon) and not (target.dot(moon.center) <= moon.cosine)
 }
 
 fn Minute.is_unshaded(self, target: Direction) -> Bool {
-  shade = @extras?.shade else return false
+  shade = @optional_limits?.shade else return false
   azimuth = bearing(target, @sun, @zenith) else return true
 
   // A bearing to the left is negative, and straight toward the Sun is both 0° and 360°.

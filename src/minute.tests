@@ -65,7 +65,7 @@ fn facing_north(from: F64, to: F64) -> Minute {
     ..over_the_pole(0.0, usual),
     zenith: vec3(0.0, 0.0, 1.0),
     sun: vec3(0.0, 1.0, 0.0),
-    extras: Frozen.of(Extras { shade: Shade { from, to } }),
+    optional_limits: Frozen.of(OptionalLimits { shade: Shade { from, to } }),
   }
 }
 
@@ -110,7 +110,9 @@ test "the Moon matters while it's above the Earth's edge, and only then" {
 test "a target that's exactly as far from the Moon as the limit meets it" {
   minute = Minute {
     ..over_the_pole(0.0, usual),
-    extras: Frozen.of(Extras { moon: Moon { center: direction(0.0, 0.0), cosine: cos(30.0) } }),
+    optional_limits: Frozen.of(OptionalLimits {
+      moon: Moon { center: direction(0.0, 0.0), cosine: cos(30.0) },
+    }),
   }
 
   expect not minute.causes(direction(each(-30.0, 30.0), 0.0)).near_moon

@@ -3,7 +3,7 @@
 import ./catalog { Target }
 import ./flight { Flight }
 import ./limits { Limits }
-import ./minute { Extras, Minute, Moon, Shade }
+import ./minute { Minute, Moon, OptionalLimits, Shade }
 import ./sphere { cos, direction, sin }
 import ./survey { Survey }
 
@@ -90,7 +90,7 @@ pub fn World.survey(self) -> Survey {
     lowest_sine: sin(20.0),
     highest_sine: sin(55.0),
     sun_cosine: cos(45.0),
-    extras: Frozen.of(Extras {
+    optional_limits: Frozen.of(OptionalLimits {
       is_daylight: @gondola.daylight and tick.hazard.is_daylight,
       is_below_float: @gondola.float and tick.hazard.is_below_float,
       shade: if @gondola.shield and tick.hazard.needs_shade {
