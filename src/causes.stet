@@ -1,7 +1,15 @@
 // Why a target can't be seen: a cause for each limit, and sets of them.
 
-// Each limit, named for what a minute that breaks it is called.
-pub type Cause = too_low | behind_balloon | near_sun | daylight | below_float | unshaded | near_moon
+// Each limit, with what a minute that breaks it is called.
+pub table Cause  | label: Str {
+  too_low        | "too low"
+  behind_balloon | "behind balloon"
+  near_sun       | "near Sun"
+  daylight       | "daylight"
+  below_float    | "below float"
+  unshaded       | "unshaded"
+  near_moon      | "near Moon"
+}
 
 // The limits that a target breaks in one minute.
 pub data Causes {

@@ -21,26 +21,40 @@ pub fn label(causes: Causes) -> Text {
   claim result.contains("window") == causes.is_empty()
 
   var names = List<Str>()
-  if causes.too_low { names.push("too low") }
-  if causes.behind_balloon { names.push("behind balloon") }
-  if causes.near_sun { names.push("near Sun") }
-  if causes.daylight { names.push("daylight") }
-  if causes.below_float { names.push("below float") }
-  if causes.unshaded { names.push("unshaded") }
-  if causes.near_moon { names.push("near Moon") }
+  for cause in Cause.all {
+    if causes.has(cause) { names.push(cause.label) }
+  }
+
   if names.is_empty() { "window" } else { names.join(" + ") }
 }
 
+table look_of(cause: Cause) -> (Str, Style) {
+  :too_low        => ("L", Style { color: :blue })
+  :behind_balloon => ("B", Style { color: :magenta })
+  :near_sun       => ("S", Style { color: :yellow })
+  :daylight       => ("D", Style { color: :cyan })
+  :below_float    => ("F", Style { color: :red })
+  :unshaded       => ("U", Style { color: orange })
+  :near_moon      => ("M", Style { color: gray })
+}
+
+pub fn style_of(cause: Cause) -> Style { look_of(cause).1 }
+
 // Where there's room for only one cause, the Sun comes first, since it can do damage.
+const by_priority: [Cause; 7] = [
+  :near_sun,
+  :daylight,
+  :below_float,
+  :unshaded,
+  :near_moon,
+  :behind_balloon,
+  :too_low,
+]
+
 fn look(causes: Causes) -> (Str, Style) {
-  if causes.near_sun { return ("S", Style { color: :yellow }) }
-  if causes.daylight { return ("D", Style { color: :cyan }) }
-  if causes.below_float { return ("F", Style { color: :red }) }
-  if causes.unshaded { return ("U", Style { color: orange }) }
-  if causes.near_moon { return ("M", Style { color: gray }) }
-  if causes.behind_balloon { return ("B", Style { color: :magenta }) }
-  if causes.too_low { return ("L", Style { color: :blue }) }
-  ("█", Style { color: :green })
+  first =
+    by_priority.first_where(cause => causes.has(cause)) else return ("█", Style { color: :green })
+  look_of(first)
 }
 
 pub fn mark(causes: Causes) -> Str { look(causes).0 }

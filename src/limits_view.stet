@@ -1,7 +1,7 @@
 // What Ctrl-T shows: the limits, and what each of them costs the target that's open.
 import extra/term_ui as ui
 import extra/tui { Style }
-import ./causes { Cause, Causes }
+import ./causes { Cause }
 import ./detail { Detail }
 import ./legend
 import ./limits { Limits }
@@ -23,8 +23,7 @@ pub fn show(limits: Limits, opened: Detail?) {
 
   for cause in Cause.all {
     ui.row(gap: 2, style: Style { dim: not limits.is_set(cause) }, () => {
-      causes = Causes.only(cause)
-      ui.label(legend.label(causes), style: legend.style(causes), width: :fixed(cause_width))
+      ui.label(cause.label, style: legend.style_of(cause), width: :fixed(cause_width))
       ui.text(value_of(cause, limits) else "not set", width: :fill)
       if opened is some(detail) and limits.is_set(cause) {
         blocked = detail.totals.blocked_by(cause)
