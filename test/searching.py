@@ -60,7 +60,8 @@ def any_keys():
     """Returns keys that retype a filter, and may change the order. They start and end in Name."""
     periods = [("start", any_time()), ("end", any_time())]
     place, text = random.choice([("name", "7"), ("faintest", "6"), ("unbroken", "2h")] + periods * 3)
-    return [tab_to(place) + erase * 12, *text, random.choice(["", "\x0f"]), tab_to("name", place)]
+    order = random.choice(["", "\x0f"])
+    return [tab_to(place) + erase * 12, *text, order, tab_to("name", place)]
 
 
 with loaded(limits) as (terminal, second):

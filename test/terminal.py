@@ -13,7 +13,7 @@ filters = ["name", "kind", "faintest", "unbroken", "start", "end"]
 
 
 def tab_to(wanted, focus="name"):
-    """Returns the keys that move the focus to this filter. After the last, Tab goes to the first."""
+    """Returns the keys that move to this filter. After the last, Tab goes to the first."""
     return "\t" * ((filters.index(wanted) - filters.index(focus)) % len(filters))
 
 
